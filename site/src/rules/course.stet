@@ -1,0 +1,28 @@
+// The record of one turn: the move that was made, and what each diner then did.
+import ./menu { CourseNumber }
+import ./players { Player }
+import ./seating { Direction, Figure, Gap, seat_count }
+import ./species { Gift, Side }
+
+// The saucer stops at every seat but its sender's.
+pub const stop_count = seat_count - 1
+
+pub data Move { gap: Gap, direction: Direction }
+
+// `side` is none for a player, who has no habit to show.
+pub data Visit { figure: Figure, gift: Gift, side: Side? }
+
+pub data Course {
+  number: CourseNumber,
+  sender: Player,
+  move: Move,
+  visits: List<Visit> = [],
+  is_settled: Bool = false,
+}
+
+pub fn Course.payer(self) -> Player { @sender.opponent() }
+pub fn Course.price(self) -> Int { menu.price(@number) }
+pub fn Course.collected(self) -> Int { @visits.sum(visit => Int(visit.gift)) }
+
+// What the payer has to cover. It's negative if there's an excess to pocket.
+pub fn Course.shortfall(self) -> Int { @price() - @collected() }

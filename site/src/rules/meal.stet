@@ -1,0 +1,185 @@
+// One whole game. A turn begins with `send`, and `advance` then plays it out a beak at a time, so
+// the rules hold at every moment that the page shows, and not only between turns.
+import ./coins { Coins, Transfer }
+import ./course { Course, Move, Visit, stop_count }
+import ./menu { course_count }
+import ./players { Player, wild_count }
+import ./seating { Figure, Seat, Seating, seat_after, steps_between }
+import ./species { Offer, Species, most_given }
+
+// The species of each wild bird, by its figure.
+pub type Flock = [Species; wild_count]
+
+// The saucer visits eight diners, the payer settles up, and the waiter takes the price.
+pub type Step = visit(Visit) | settle | pay_waiter
+
+pub type Meal {
+  pub readonly flock: Flock,
+  pub readonly opener: Player,
+  pub readonly seating: Seating,
+  pub readonly coins: Coins,
+  pub readonly paid: List<Course> = [],
+  pub readonly current: Course? = none,
+}
+  // The players take turns, until coffee has been paid for.
+  claim @paid.size <= course_count
+  claim @paid.count(course => course.sender == @opener) == (@paid.size + 1) / 2
+  claim @paid.count(course => course.sender != @opener) == @paid.size / 2
+  claim if @current is some(course) {
+    course.number == @paid.size
+      and course.sender == @mover()
+      and course.visits.size <= stop_count
+      and (if course.is_settled { course.visits.size == stop_count })
+  }
+  // The saucer holds just what was seen to go in, and the till just the prices so far.
+  claim @coins.at(:saucer) == @due_in_saucer()
+  claim @coins.at(:till) == @paid.sum(course => course.price())
+  // No purse runs dry, so no bird has to break its habit, and no shortfall goes uncovered.
+  claim every figure in 0..wild_count {
+    @coins.at(:purse(figure)) >= most_given * @visits_left(figure)
+  }
+  claim every player: Player {
+    @purse(player) >= menu.most_still_owed(@courses_covered(player))
+  }
+
+spec fn Meal.due_in_saucer(self) -> Int {
+  course = @current else return 0
+  if course.is_settled { course.price() } else { course.collected() }
+}
+
+spec fn Meal.visits_left(self, figure: Figure) -> Int {
+  unpaid = course_count - @paid.size
+  course = @current else return unpaid
+  start = @seating.seat_of(course.sender.figure)
+  stop = steps_between(start, @seating.seat_of(figure), course.move.direction)
+  if stop <= course.visits.size { unpaid - 1 } else { unpaid }
+}
+
+spec fn Meal.courses_covered(self, player: Player) -> Int {
+  settled = if @current?.is_settled == true { @paid.size + 1 } else { @paid.size }
+  if player == @opener { settled / 2 } else { (settled + 1) / 2 }
+}
+
+pub fn Meal.new(flock: Flock, opener: Player) -> Meal {
+  Meal { flock, opener, seating: Seating(), coins: Coins() }
+}
+
+pub fn Meal.purse(self, player: Player) -> Int { @coins.at(:purse(player.figure)) }
+pub fn Meal.is_over(self) -> Bool { @paid.size == course_count }
+
+pub fn Meal.mover(self) -> Player {
+  if @paid.size % 2 == 0 { @opener } else { @opener.opponent() }
+}
+
+// Every course that has begun, including the one that's under way.
+pub fn Meal.courses(self) -> List<Course> {
+  if @current is some(course) { @paid + [course] } else { @paid }
+}
+
+// It's none until coffee has been paid for, and after a draw.
+pub fn Meal.winner(self) -> Player? {
+  claim every player: Player {
+    (result == player) == (@is_over() and @purse(player) > @purse(player.opponent()))
+  }
+
+  if not @is_over() or @purse(:robin) == @purse(:jay) { return none }
+  if @purse(:robin) > @purse(:jay) { Player.robin } else { Player.jay }
+}
+
+// Swaps two neighbors and starts the saucer on its way. Returns false if the move isn't allowed.
+pub fn Meal.send(edit self, move: Move) -> Bool {
+  claim result == old (not @is_over() and @current is none and @seating.last_swap != move.gap)
+  claim if result {
+    @seating == (old @seating).swapped(move.gap) and @current?.move == move
+  }
+
+  claim if not result { identical(self, old self) }
+  claim @flock == old @flock and @coins == old @coins
+
+  if @is_over() or @current is not none or not @seating.can_swap(move.gap) { return false }
+  course = Course { number: @paid.size, sender: @mover(), move }
+  @seating = @seating.swapped(move.gap)
+  @current = course
+  true
+}
+
+// It's none while the table waits for a move.
+pub fn Meal.next_step(self) -> Step? {
+  course = try @current
+  if course.visits.size < stop_count { return :visit(@next_visit(course)) }
+  if course.is_settled { Step.pay_waiter } else { Step.settle }
+}
+
+fn Meal.next_visit(self, course: Course) -> Visit {
+  stop = course.visits.size + 1
+  seat = seat_after(@seating.seat_of(course.sender.figure), stop, course.move.direction)
+  figure = @seating.figure_at(seat)
+  bird = @flock.get(figure) else return Visit { figure, gift: 0, side: none }
+  offer = Offer {
+    last: course.visits.last()?.gift else 0,
+    saucer: @coins.at(:saucer),
+    stop,
+    direction: course.move.direction,
+    is_beside_player: @is_beside_player(seat),
+  }
+
+  Visit { figure, gift: bird.gift(offer), side: bird.side_shown(offer) }
+}
+
+fn Meal.is_beside_player(self, seat: Seat) -> Bool {
+  @seating.figure_at(seat_after(seat, 1, :clockwise)) >= wild_count
+    or @seating.figure_at(seat_after(seat, 1, :counterclockwise)) >= wild_count
+}
+
+// The coins that the next step moves.
+pub fn Meal.next_transfer(self) -> Transfer? {
+  course = try @current
+  match try @next_step() {
+    :visit(visit) => into_saucer(visit.figure, visit.gift)
+    :settle => into_saucer(course.payer().figure, course.shortfall())
+    :pay_waiter => Transfer { from: :saucer, to: :till, count: course.price() }
+  }
+}
+
+fn into_saucer(figure: Figure, amount: Int) -> Transfer {
+  if amount < 0 {
+    return Transfer { from: :saucer, to: :purse(figure), count: -amount }
+  }
+
+  Transfer { from: :purse(figure), to: :saucer, count: amount }
+}
+
+// Takes the next step, if there is one.
+pub fn Meal.advance(edit self) {
+  claim @flock == old @flock and @seating == old @seating
+
+  // A player's purse changes only in settling a course that their opponent sent round.
+  claim every player: Player {
+    spec is_settling = old @next_step() == :settle and player != old @mover()
+    spec gain = if is_settling { old @coins.at(:saucer) - menu.price(old @paid.size) } else { 0 }
+    @purse(player) == (old self).purse(player) + gain
+  }
+
+  var course = @current else return
+  step = @next_step() else return
+  @coins.move(@next_transfer() else return)
+  match step {
+    :visit(visit) => course.visits.push(visit)
+    :settle => course.is_settled = true
+    :pay_waiter => @paid.push(course)
+  }
+
+  @current = if step == :pay_waiter { none } else { course }
+}
+
+pub fn Meal.finish_course(edit self) {
+  claim @current is none and @flock == old @flock
+
+  while @current is not none { @advance() }
+}
+
+pub proof fn turns_are_equal(meal: Meal) {
+  require meal.is_over()
+  claim meal.paid.count(course => course.sender == :robin) == 6
+  claim meal.paid.count(course => course.sender == :jay) == 6
+}

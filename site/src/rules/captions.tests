@@ -1,0 +1,44 @@
+import ./course { Move }
+import ./meal { play, sample_meal }
+
+// Jay's neighbor the Warbler is figure 1. These swaps leave her and the Mimic where they are.
+test "a line is inked at its third sighting, and the other line stays blank" {
+  var meal = sample_meal()
+  play(edit meal, 3, :counterclockwise)
+  play(edit meal, 4, :counterclockwise)
+  expect caption(meal, 1).lines[1] == Line { sightings: 2, text: none }
+
+  // She's the fifth stop, and nothing is written until the saucer gets there.
+  expect meal.send(Move { gap: 3, direction: :counterclockwise })
+  for _ in 0..4 { meal.advance() }
+  expect caption(meal, 1).lines[1].text is none
+  meal.advance()
+  expect caption(meal, 1).lines[1].text == "As a rule pays 1. She had salad."
+  expect caption(meal, 1).lines[0] == Line { sightings: 0, text: none }
+}
+
+test "a bird that shows only one side is named at its sixth sighting" {
+  var meal = sample_meal()
+  for gap in [3, 4, 3, 4, 3] { play(edit meal, gap, :counterclockwise) }
+  expect caption(meal, 1).name is none
+  play(edit meal, 4, :counterclockwise)
+  expect caption(meal, 1).name == Name { title: "Salad Warbler", latin: "Lactuca tantum" }
+}
+
+test "a bird that shows both sides is named at its fourth sighting" {
+  var meal = sample_meal()
+  play(edit meal, 4, :clockwise)
+  for gap in [3, 4] { play(edit meal, gap, :counterclockwise) }
+  expect caption(meal, 1).name is none
+  play(edit meal, 3, :counterclockwise)
+  expect caption(meal, 1).name?.title == "Salad Warbler"
+}
+
+test "after coffee even what nobody saw is written in" {
+  var meal = sample_meal()
+  for turn in 0..11 { play(edit meal, 3 + turn % 2, :counterclockwise) }
+  expect caption(meal, 1).lines[0].text is none
+  play(edit meal, 4, :counterclockwise)
+  expect caption(meal, 1).lines[0]
+    == Line { sightings: 0, text: "Pays 5 after a lavish 4 or more." }
+}

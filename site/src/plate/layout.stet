@@ -1,0 +1,35 @@
+// Where things are on the plate, in its own units, with y pointing down.
+import math { tau }
+import ../rules/seating { Seat, seat_count }
+
+pub const width = 1280.0
+pub const height = 750.0
+
+pub data Point { x: F64, y: F64 }
+pub Point is vector
+
+pub fn Point.new(x: F64, y: F64) -> Point { Point { x, y } }
+pub fn Point.toward(self, other: Point, share: F64) -> Point { self + (other - self) * share }
+
+pub const center = Point(640.0, 338.0)
+pub const table_radii = Point(268.0, 172.0)
+
+// Where each seat's bird has its feet. They're placed by eye, to leave room for the captions.
+const perches = [
+  Point(748.0, 164.0), Point(924.0, 272.0), Point(962.0, 420.0),
+  Point(868.0, 572.0), Point(640.0, 632.0), Point(412.0, 572.0),
+  Point(318.0, 420.0), Point(356.0, 272.0), Point(532.0, 164.0),
+]
+
+pub fn perch(seat: Seat) -> Point { perches[seat] }
+
+// A bird faces the table, so this is 1 for one that looks right, and -1 for one that looks left.
+pub fn facing(seat: Seat) -> F64 {
+  if perch(seat).x > center.x { -1.0 } else { 1.0 }
+}
+
+// A point on an oval round the table's center. A fraction of a seat is on the way to the next.
+pub fn round_table(seat: F64, radii: Point) -> Point {
+  angle = (seat + 0.5) / F64(seat_count) * tau
+  center + Point(angle.sin() * radii.x, -angle.cos() * radii.y)
+}

@@ -14,7 +14,7 @@
   color-scheme: light;
 }
 
-body {
+html, body {
   background: #e4d7ba;
   color: var(--ink);
 }

@@ -52,7 +52,7 @@ fn paint_heading(pen: Pen) {
     )
   }
 
-  write(pen, "FIELD GUIDE TO THE BILL", Point(center.x, 46.0), Lettering {
+  write(pen, "FIELD GUIDE TO THE BILL", Point(center.x, 43.0), Lettering {
     size: 20.0,
     spacing: 5.0,
   })

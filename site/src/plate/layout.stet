@@ -16,9 +16,9 @@ pub const table_radii = Point(268.0, 172.0)
 
 // Where each seat's bird has its feet. They're placed by eye, to leave room for the captions.
 const perches = [
-  Point(748.0, 164.0), Point(924.0, 272.0), Point(962.0, 420.0),
-  Point(868.0, 572.0), Point(640.0, 632.0), Point(412.0, 572.0),
-  Point(318.0, 420.0), Point(356.0, 272.0), Point(532.0, 164.0),
+  Point(748.0, 168.0), Point(924.0, 272.0), Point(962.0, 420.0),
+  Point(868.0, 572.0), Point(640.0, 620.0), Point(412.0, 572.0),
+  Point(318.0, 420.0), Point(356.0, 272.0), Point(532.0, 168.0),
 ]
 
 pub fn perch(seat: Seat) -> Point { perches[seat] }

@@ -3,6 +3,9 @@ import browser
 import ./backdrop
 import ./brush
 import ./layout { Point }
+import ./plumage { Plumage }
+import ./portrait
+import ../rules/seating { Seating, seat_count }
 
 pub view Plate() {
   <canvas
@@ -13,11 +16,17 @@ pub view Plate() {
 }
 
 // The slow paintings, which are made once for each size of canvas.
-data Prints { scale: F64, backdrop: HTMLCanvasElement }
+data Prints { scale: F64, backdrop: HTMLCanvasElement, portraits: List<HTMLCanvasElement> }
 
 fn Prints.new(scale: F64) -> Prints {
   size = Point(layout.width, layout.height)
-  Prints { scale, backdrop: brush.painted(size, scale, pen => backdrop.paint(pen)) }
+  Prints {
+    scale,
+    backdrop: brush.painted(size, scale, pen => backdrop.paint(pen)),
+    portraits: Plumage.all.map(
+      look => brush.painted(portrait.size, scale * 2.0, pen => portrait.paint(pen, look))
+    ),
+  }
 }
 
 // How many of the screen's pixels there are to a unit of the plate.
@@ -42,4 +51,17 @@ fn paint(pen: brush.Pen, prints: Prints) {
   pen.reset_transform()
   pen.draw_image(prints.backdrop, 0, 0)
   pen.scale(prints.scale, prints.scale)
+  for figure, look in plumage.deal(0) {
+    seat = Seating().seat_of(figure)
+    brush.placed(pen, layout.perch(seat), () => {
+      pen.scale(layout.facing(seat), 1)
+      pen.draw_image(
+        prints.portraits[Int(look)],
+        -portrait.feet.x,
+        -portrait.feet.y,
+        portrait.size.x,
+        portrait.size.y,
+      )
+    })
+  }
 }

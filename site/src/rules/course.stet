@@ -1,4 +1,5 @@
 // The record of one turn: the move that was made, and what each diner then did.
+import json { Json }
 import ./menu { CourseNumber }
 import ./players { Player }
 import ./seating { Direction, Figure, Gap, seat_count }
@@ -8,6 +9,7 @@ import ./species { Gift, Side }
 pub const stop_count = seat_count - 1
 
 pub data Move { gap: Gap, direction: Direction }
+pub Move is Json
 
 // `side` is none for a player, who has no habit to show.
 pub data Visit { figure: Figure, gift: Gift, side: Side? }

@@ -1,0 +1,46 @@
+// The least that has to be saved to bring a meal back. The meal is played again from its moves, so
+// a record that has been tampered with still can't break a rule.
+import json { Json }
+import ./course { Move }
+import ./deal
+import ./meal { Meal }
+import ./players { Player }
+
+// It's printed in Roman numerals, which go no higher.
+pub const plate_count = 3999
+
+// A plate's number is the seed that its birds are dealt from.
+pub type PlateNumber = Int where 1 <= it <= plate_count
+
+pub data Record { plate: PlateNumber, opener: Player, moves: List<Move> = [] }
+pub Record is Json
+
+pub fn Record.of(plate: PlateNumber, meal: Meal) -> Record {
+  Record { plate, opener: meal.opener, moves: meal.courses().map(course => course.move) }
+}
+
+// A course that was under way comes back finished, so that nobody can take back a move.
+pub fn Record.replay(self) -> Meal {
+  var meal = Meal(deal.flock(@plate), @opener)
+  for move in @moves {
+    if not meal.send(move) { break }
+    meal.finish_course()
+  }
+
+  meal
+}
+
+test "a meal comes back from its record" (plate: PlateNumber, opener: Player, moves: List<Move>) {
+  var meal = Meal(deal.flock(plate), opener)
+  for move in moves {
+    _ = meal.send(move)
+    saved = json.encode(Record.of(plate, meal))
+    meal.finish_course()
+    expect json.decode<Record>(saved).replay() == meal
+  }
+}
+
+test "a replay stops at a move that isn't allowed" {
+  moves = [4, 4, 5].map(gap => Move { gap, direction: :clockwise })
+  expect Record { plate: 1, opener: :robin, moves }.replay().paid.size == 1
+}

@@ -35,3 +35,6 @@ main {
   width: 100%;
   aspect-ratio: 1280 / 750;
 }
+
+.robin { --player: #a8401e }
+.jay { --player: #2f5899 }

@@ -1,8 +1,16 @@
+import widgets/tooltips
+import ./controls { SwapLetters, TurnBar }
+import ./game
 import ./plate/plate { Plate }
 
 view Page() {
   <main>
     <h1 class="sr-only">"Field Guide to the Bill"</h1>
-    <div class="plate"><Plate/></div>
+    <div class="plate">
+      <Plate/>
+      if game.is_choosing { <SwapLetters/> }
+    </div>
+    <TurnBar/>
+    <tooltips.Tooltips/>
   </main>
 }

@@ -1,6 +1,6 @@
 // Where things are on the plate, in its own units, with y pointing down.
 import math { tau }
-import ../rules/seating { Seat, seat_count }
+import ../rules/seating { Gap, Seat, seat_count }
 
 pub const width = 1280.0
 pub const height = 750.0
@@ -33,3 +33,5 @@ pub fn round_table(seat: F64, radii: Point) -> Point {
   angle = (seat + 0.5) / F64(seat_count) * tau
   center + Point(angle.sin() * radii.x, -angle.cos() * radii.y)
 }
+
+pub fn swap_mark(gap: Gap) -> Point { round_table(F64(gap) + 0.5, table_radii) }

@@ -5,7 +5,7 @@ import ./brush
 import ./layout { Point }
 import ./plumage { Plumage }
 import ./portrait
-import ../rules/seating { Seating, seat_count }
+import ../game
 
 pub view Plate() {
   <canvas
@@ -51,8 +51,8 @@ fn paint(pen: brush.Pen, prints: Prints) {
   pen.reset_transform()
   pen.draw_image(prints.backdrop, 0, 0)
   pen.scale(prints.scale, prints.scale)
-  for figure, look in plumage.deal(0) {
-    seat = Seating().seat_of(figure)
+  for figure, look in plumage.deal(game.plate) {
+    seat = game.shown_seating.seat_of(figure)
     brush.placed(pen, layout.perch(seat), () => {
       pen.scale(layout.facing(seat), 1)
       pen.draw_image(

@@ -1,0 +1,69 @@
+/* Each radio button is invisible and fills its label, which is what's seen. */
+label {
+  position: relative;
+  display: flex;
+  align-items: center;
+  justify-content: center;
+  gap: 0.4em;
+  border: 1px solid var(--player);
+  background: var(--paper);
+  color: var(--player);
+}
+
+label input {
+  position: absolute;
+  inset: 0;
+  width: 100%;
+  height: 100%;
+  margin: 0;
+  opacity: 0;
+  cursor: pointer;
+}
+
+label input:disabled { cursor: not-allowed }
+label:has(:enabled):hover { box-shadow: 0 0 0 1px var(--player) }
+label:has(:focus-visible) { outline: 2px solid var(--ink); outline-offset: 2px }
+label:has(:checked) { background: var(--player); color: var(--paper) }
+label:has(:disabled) { --player: #9a8a6e }
+
+.swaps label {
+  position: absolute;
+  width: 28px;
+  height: 28px;
+  border-radius: 50%;
+  translate: -50% -50%;
+  font-size: 17px;
+  font-style: italic;
+}
+
+.swaps label:has(:disabled) {
+  background: linear-gradient(135deg, #0000 47%, var(--player) 48% 52%, #0000 53%) var(--paper);
+}
+
+.turn-bar {
+  display: grid;
+  grid-template-columns: auto 1fr auto;
+  align-items: center;
+  gap: 8px 12px;
+  padding-block: 10px;
+}
+
+.turn { display: grid; gap: 8px; text-align: center }
+.turn p { font-size: 18px }
+.turn i { color: var(--faded-ink) }
+
+.buttons { display: flex; flex-wrap: wrap; justify-content: center; gap: 8px 14px }
+.directions { display: flex }
+.directions label { padding: 6px 12px }
+
+.purse {
+  display: grid;
+  padding: 6px 18px 4px;
+  border: 3px double transparent;
+  color: var(--player);
+  font-variant: small-caps;
+  text-align: center;
+}
+
+.purse.moving { border-color: var(--player); background: var(--paper) }
+.purse strong { font-size: 36px; font-weight: normal; line-height: 1.05 }

@@ -1,0 +1,89 @@
+// What the players press, and the purses that they're playing for.
+import icons { Icon }
+import ./game
+import ./plate/layout
+import ./rules/players { Player }
+import ./rules/seating { Direction, seat_count }
+import ./wording
+
+// These lie over the canvas, on the table's edge between each pair of neighbors.
+pub view SwapLetters() {
+  <div class="swaps {game.meal.mover().name}" role="radiogroup" aria-label="Neighbors to swap">
+    for gap in 0..seat_count {
+      at = layout.swap_mark(gap)
+      is_barred = not game.meal.seating.can_swap(gap)
+      <label
+        style.left="{at.x / layout.width * 100.0}%"
+        style.top="{at.y / layout.height * 100.0}%"
+        data-tip={if is_barred { "Nobody may reverse the last swap." } else { none }}
+      >
+        <input
+          type="radio"
+          name="swap"
+          id="swap-{gap}"
+          aria-label="Swap {wording.pair(game.meal, gap)}"
+          checked={game.gap == gap}
+          disabled={is_barred}
+          on.change={game.choose_gap(gap)}
+        />
+        {wording.letter(gap)}
+      </label>
+    }
+  </div>
+}
+
+pub view TurnBar() {
+  <section class="turn-bar {game.meal.mover().name}" aria-label="This turn">
+    <Purse player={:robin}/>
+    <div class="turn">
+      <p role="status">
+        if game.meal.paid.last() is some(course) and not game.is_traveling {
+          <i id="news">"{wording.outcome(course)} "</i>
+        }
+        <b id="headline">{wording.headline(game.meal, game.gap)}</b>
+      </p>
+      <div class="buttons"><SaucerButtons/></div>
+    </div>
+    <Purse player={:jay}/>
+  </section>
+}
+
+view Purse(player: Player) {
+  <p
+    class="purse {player.name}"
+    class.moving={not game.meal.is_over() and game.meal.mover() == player}
+  >
+    <span>"{player.title}'s purse "</span>
+    <strong>"{game.meal.purse(player)}"</strong>
+  </p>
+}
+
+view SaucerButtons() {
+  <div class="directions" role="radiogroup" aria-label="Which way round">
+    <DirectionChoice direction={:clockwise}>
+      <Icon name={icons.rotate_cw}/>"Clockwise"
+    </DirectionChoice>
+    <DirectionChoice direction={:counterclockwise}>
+      <Icon name={icons.rotate_ccw}/>"Counterclockwise"
+    </DirectionChoice>
+  </div>
+  <button class="primary" disabled={game.gap is none} on.click={game.send()}>
+    "Send the saucer"
+  </button>
+  <button class="ghost" disabled={not game.is_traveling} on.click={game.skip_ahead()}>
+    "Skip ahead"
+  </button>
+}
+
+view DirectionChoice(direction: Direction, children: view()) {
+  <label>
+    <input
+      type="radio"
+      name="direction"
+      checked={game.direction == direction}
+      disabled={not game.is_choosing}
+      on.change={game.choose_direction(direction)}
+    />
+    children()
+  </label>
+}

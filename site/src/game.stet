@@ -1,0 +1,71 @@
+// The page's state: the meal, and the move that's being chosen.
+import storage
+import ./rules/course { Move }
+import ./rules/players { Player }
+import ./rules/record { PlateNumber, Record, plate_count }
+import ./rules/seating { Direction, Gap }
+
+// Each tab has a meal of its own, which outlasts a reload.
+live saved = storage.slot("meal", Record { plate: 1, opener: :robin }, area: :tab)
+
+pub var plate: PlateNumber = @saved.found?.plate else random_plate()
+pub var meal = Record { ..@saved.value, plate: @plate }.replay()
+
+pub var gap: Gap? = none
+pub var direction = Direction.clockwise
+
+// How much of the meal's next step has been shown, from 0 to 1. The step is taken at 1.
+pub var progress = 0.0
+
+pub live is_traveling = @meal.current is not none
+pub live is_choosing = not @is_traveling and not @meal.is_over()
+
+// A chosen swap is shown at once, though it isn't made until the saucer is sent.
+pub live shown_seating = if @gap is some(gap) { @meal.seating.swapped(gap) } else { @meal.seating }
+
+fn random_plate() -> PlateNumber { 1 + Random.below(plate_count) }
+
+fn save() { @saved.set(Record.of(@plate, @meal)) }
+
+pub fn choose_gap(chosen: Gap) {
+  if @is_choosing and @meal.seating.can_swap(chosen) { @gap = chosen }
+}
+
+pub fn choose_direction(chosen: Direction) {
+  if @is_choosing { @direction = chosen }
+}
+
+pub fn send() {
+  chosen = @gap else return
+  @gap = none
+  if @meal.send(Move { gap: chosen, direction: @direction }) { save() }
+}
+
+pub fn skip_ahead() {
+  @meal.finish_course()
+  @progress = 0.0
+}
+
+fn step_seconds() -> F64 {
+  match @meal.next_step() {
+    some(:settle) => 2.2
+    some(:pay_waiter) => 1.4
+    else => 0.95
+  }
+}
+
+// This counts frames and not the clock, so the saucer waits while nobody is looking.
+task pass_saucer {
+  run while @is_traveling
+
+  var last_frame = await Window.next_frame()
+  loop {
+    now = await Window.next_frame()
+    @progress += min(now - last_frame, 250.0) / 1000.0 / step_seconds()
+    last_frame = now
+    if @progress >= 1.0 {
+      @meal.advance()
+      @progress = 0.0
+    }
+  }
+}

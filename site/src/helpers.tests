@@ -1,0 +1,21 @@
+import test_tabs { BrowserTab, css, open_blank_tab }
+
+// Opens plate 806, where they sit clockwise from the top right as 1 Mimic, 2 Warbler, Jay,
+// 3 Dipper, 4 One-upper, 5 Chat, Robin, 6 Lark and 7 Pipit.
+pub fn open_table() -> BrowserTab {
+  tab = open_blank_tab()
+  tab.store(:tab, "meal", `{"plate":806,"opener":"robin"}`)
+  tab.visit("/")
+  tab.set_frame_rate(5)
+  tab
+}
+
+pub fn purses(tab: BrowserTab) -> List<Text> { tab.texts(css(".purse strong")) }
+pub fn headline(tab: BrowserTab) -> Text { tab.texts(css("#headline")).join("") }
+
+pub fn take_turn(tab: BrowserTab, letter: Char, direction: Str) {
+  tab.click(css("#swap-{Int(letter) - 97}"))
+  tab.click(direction)
+  tab.click("Send the saucer")
+  tab.click("Skip ahead")
+}

@@ -1,0 +1,56 @@
+// The sentences that the page says about a meal.
+import ./rules/captions
+import ./rules/course { Course, Visit }
+import ./rules/meal { Meal }
+import ./rules/menu
+import ./rules/players { player_of }
+import ./rules/seating { Figure, Gap }
+
+pub fn letter(gap: Gap) -> Text { "{Char(u8(gap) + 'a')}" }
+
+// A bird goes by its number until its caption has named it.
+pub fn diner(meal: Meal, figure: Figure) -> Text {
+  if player_of(figure) is some(player) { return player.title }
+  captions.caption(meal, figure).name?.title else "No. {figure + 1}"
+}
+
+pub fn pair(meal: Meal, gap: Gap) -> Text {
+  (first, second) = meal.seating.pair_at(gap)
+  "{diner(meal, first)} and {diner(meal, second)}"
+}
+
+// What's happening now, or what's wanted next.
+pub fn headline(meal: Meal, chosen: Gap?) -> Text {
+  if meal.is_over() { return verdict(meal) }
+  if chosen is some(gap) {
+    return "{meal.mover().title} swaps {pair(meal, gap)}. Which way round?"
+  }
+
+  course = meal.current else return "{meal.mover().title}, pick a letter to swap two neighbors."
+  match meal.next_step() {
+    some(:visit(visit)) => "{deed(meal, visit)}."
+    some(:settle) => outcome(course)
+    else => "The waiter takes {course.price()}."
+  }
+}
+
+pub fn deed(meal: Meal, visit: Visit) -> Text {
+  name = diner(meal, visit.figure)
+  if visit.gift == 0 { return "{name} passes" }
+  if visit.gift > 0 { "{name} puts in {visit.gift}" } else { "{name} takes out {-visit.gift}" }
+}
+
+pub fn settlement(course: Course) -> Text {
+  (payer, shortfall) = (course.payer().title, course.shortfall())
+  if shortfall == 0 { return "{payer} owes nothing" }
+  if shortfall > 0 { "{payer} covers {shortfall}" } else { "{payer} pockets {-shortfall}" }
+}
+
+pub fn outcome(course: Course) -> Text {
+  "{menu.title(course.number)} raised {course.collected()} of {course.price()}: {settlement(course)}."
+}
+
+fn verdict(meal: Meal) -> Text {
+  winner = meal.winner() else return "It's a draw, at {meal.purse(:robin)} each."
+  "{winner.title} wins, {meal.purse(winner)} to {meal.purse(winner.opponent())}."
+}

@@ -1,4 +1,4 @@
-import test_tabs { BrowserTab, css, open_blank_tab }
+import test_tabs { BrowserTab, TestColor, css, open_blank_tab }
 
 // Opens plate 806, where they sit clockwise from the top right as 1 Mimic, 2 Warbler, Jay,
 // 3 Dipper, 4 One-upper, 5 Chat, Robin, 6 Lark and 7 Pipit.
@@ -18,4 +18,10 @@ pub fn take_turn(tab: BrowserTab, letter: Char, direction: Str) {
   tab.click(direction)
   tab.click("Send the saucer")
   tab.click("Skip ahead")
+}
+
+// The canvas's color at a point that's given in the plate's own units.
+pub fn color_on_plate(tab: BrowserTab, x: F64, y: F64) -> TestColor {
+  scale = tab.bounding_box(css("canvas")).width / 1280.0
+  tab.color_at(css("canvas"), x * scale, y * scale)
 }

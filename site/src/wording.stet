@@ -8,6 +8,10 @@ import ./rules/seating { Figure, Gap }
 
 pub fn letter(gap: Gap) -> Text { "{Char(u8(gap) + 'a')}" }
 
+pub fn signed(amount: Int) -> Text {
+  if amount > 0 { "+{amount}" } else if amount < 0 { "−{-amount}" } else { "0" }
+}
+
 // A bird goes by its number until its caption has named it.
 pub fn diner(meal: Meal, figure: Figure) -> Text {
   if player_of(figure) is some(player) { return player.title }

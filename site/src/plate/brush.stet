@@ -1,6 +1,7 @@
 // The few marks that the whole plate is made of.
 import browser
 import math { tau }
+import ../rules/players { Player }
 import ./layout { Point }
 
 pub type Pen = CanvasRenderingContext2D
@@ -9,6 +10,11 @@ pub const paper = "#f6eedb"
 pub const ink = "#382a1e"
 pub const faded_ink = "#77634b"
 pub const pencil = "#bba987"
+
+pub table player_ink(player: Player) -> Str {
+  :robin => "#a8401e"
+  :jay   => "#2f5899"
+}
 
 const typefaces = `"Iowan Old Style", "Palatino Linotype", Palatino, "Liberation Serif", serif`
 

@@ -13,6 +13,7 @@ pub fn Point.toward(self, other: Point, share: F64) -> Point { self + (other - s
 
 pub const center = Point(640.0, 338.0)
 pub const table_radii = Point(268.0, 172.0)
+pub const saucer_radii = Point(152.0, 86.0)
 
 // Where each seat's bird has its feet. They're placed by eye, to leave room for the captions.
 const perches = [

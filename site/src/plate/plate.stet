@@ -1,11 +1,14 @@
 // The canvas, and the loop that keeps it painted.
 import browser
-import ./backdrop
-import ./brush
-import ./layout { Point }
-import ./plumage { Plumage }
-import ./portrait
 import ../game
+import ./backdrop
+import ./brush { Pen, painted }
+import ./diners
+import ./layout { Point }
+import ./motion { Motion }
+import ./plumage
+import ./portrait
+import ./route
 
 pub view Plate() {
   <canvas
@@ -19,14 +22,12 @@ pub view Plate() {
 data Prints { scale: F64, backdrop: HTMLCanvasElement, portraits: List<HTMLCanvasElement> }
 
 fn Prints.new(scale: F64) -> Prints {
-  size = Point(layout.width, layout.height)
-  Prints {
-    scale,
-    backdrop: brush.painted(size, scale, pen => backdrop.paint(pen)),
-    portraits: Plumage.all.map(
-      look => brush.painted(portrait.size, scale * 2.0, pen => portrait.paint(pen, look))
-    ),
-  }
+  paper = painted(Point(layout.width, layout.height), scale, pen => backdrop.paint(pen))
+
+  // Portraits have twice the pixels, so that they stay sharp when they're tilted.
+  portraits = plumage.deal(game.plate)
+    .map(look => painted(portrait.size, scale * 2.0, pen => portrait.paint(pen, look)))
+  Prints { scale, backdrop: paper, portraits }
 }
 
 // How many of the screen's pixels there are to a unit of the plate.
@@ -36,32 +37,35 @@ fn scale_of(canvas: HTMLCanvasElement) -> F64 {
 
 fn keep_painted(canvas: HTMLCanvasElement) {
   pen = canvas.get_context("2d") else return
+  is_reduced = Window.matches_media("(prefers-reduced-motion: reduce)")
+  var moving = Motion(game.meal, game.shown_seating, is_reduced)
+  var prints = fit(canvas)
+  var last_frame = await Window.next_frame()
   loop {
-    prints = Prints(scale_of(canvas))
-    canvas.width = prints.backdrop.width
-    canvas.height = prints.backdrop.height
-    while scale_of(canvas) == prints.scale {
-      paint(pen, prints)
-      _ = await Window.next_frame()
-    }
+    if scale_of(canvas) != prints.scale { prints = fit(canvas) }
+    paint(pen, prints, moving)
+    now = await Window.next_frame()
+    moving.follow(game.meal, game.shown_seating, (now - last_frame) / 1000.0)
+    last_frame = now
   }
 }
 
-fn paint(pen: brush.Pen, prints: Prints) {
+// Gives the canvas a pixel for each of the screen's, and makes prints to match.
+fn fit(canvas: HTMLCanvasElement) -> Prints {
+  prints = Prints(scale_of(canvas))
+  canvas.width = prints.backdrop.width
+  canvas.height = prints.backdrop.height
+  prints
+}
+
+fn paint(pen: Pen, prints: Prints, moving: Motion) {
   pen.reset_transform()
   pen.draw_image(prints.backdrop, 0, 0)
   pen.scale(prints.scale, prints.scale)
-  for figure, look in plumage.deal(game.plate) {
-    seat = game.shown_seating.seat_of(figure)
-    brush.placed(pen, layout.perch(seat), () => {
-      pen.scale(layout.facing(seat), 1)
-      pen.draw_image(
-        prints.portraits[Int(look)],
-        -portrait.feet.x,
-        -portrait.feet.y,
-        portrait.size.x,
-        portrait.size.y,
-      )
-    })
+  match game.gap {
+    some(gap) => route.paint_plan(pen, game.meal, gap, game.direction)
+    none => route.paint_trail(pen, game.meal)
   }
+
+  diners.paint(pen, prints.portraits, game.meal, game.progress, moving)
 }

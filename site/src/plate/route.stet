@@ -1,0 +1,60 @@
+// The marks on the cloth: the move that's being chosen, or else what each diner has just done.
+import browser
+import ../rules/course { stop_count }
+import ../rules/meal { Meal }
+import ../rules/seating { Direction, Gap }
+import ../wording
+import ./brush { Lettering, Pen, placed, stroke, write }
+import ./layout { Point, round_table, saucer_radii, table_radii }
+
+pub fn paint_plan(pen: Pen, meal: Meal, gap: Gap, direction: Direction) {
+  color = brush.player_ink(meal.mover())
+  middle = F64(gap) + 0.5
+  paint_arrow(pen, table_radii, middle, middle + 0.32, color)
+  paint_arrow(pen, table_radii, middle, middle - 0.32, color)
+
+  start = F64(meal.seating.swapped(gap).seat_of(meal.mover().figure))
+  way = if direction == :clockwise { 1.0 } else { -1.0 }
+  for stop in 0..stop_count {
+    from = start + F64(stop) * way
+    paint_arrow(pen, saucer_radii, from + 0.25 * way, from + 0.85 * way, color)
+  }
+}
+
+// An arrow that follows an oval round the table, between two places that are counted in seats.
+fn paint_arrow(pen: Pen, radii: Point, from: F64, to: F64, color: Str) {
+  shaft = Path2D()
+  for tenth in 0..=10 {
+    point = round_table(from + (to - from) * F64(tenth) / 10.0, radii)
+    shaft.line_to(point.x, point.y)
+  }
+
+  stroke(pen, shaft, color, 1.5)
+  tip = round_table(to, radii)
+  heading = tip - round_table(to + (from - to) / 10.0, radii)
+  placed(pen, tip, () => {
+    pen.rotate(heading.y.atan2(heading.x))
+    brush.fill(pen, Path2D("M 3 0 L -8 -4.5 L -5 0 L -8 4.5 Z"), color)
+  })
+}
+
+pub fn paint_trail(pen: Pen, meal: Meal) {
+  courses = meal.courses()
+  latest = courses.last() else return
+  for visit in latest.visits {
+    at = round_table(F64(meal.seating.seat_of(visit.figure)), saucer_radii)
+    color = if visit.gift > 0 {
+      "#3f6238"
+    } else if visit.gift < 0 {
+      "#96283c"
+    } else {
+      brush.faded_ink
+    }
+
+    write(pen, wording.signed(visit.gift), at + Point(0.0, 7.0), Lettering {
+      size: 22.0,
+      style: "italic",
+      color,
+    })
+  }
+}

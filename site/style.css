@@ -19,6 +19,8 @@ html, body {
   color: var(--ink);
 }
 
+p { margin: 0 }
+
 /* The plate is as large as it can be while the controls still fit under it. */
 main {
   width: min(100%, max(960px, (100dvh - 104px) * 1280 / 750));
@@ -34,6 +36,15 @@ main {
   display: block;
   width: 100%;
   aspect-ratio: 1280 / 750;
+}
+
+.census {
+  position: absolute;
+  bottom: 3%;
+  left: 2.3%;
+  color: var(--faded-ink);
+  font-size: 13px;
+  font-style: italic;
 }
 
 .robin { --player: #a8401e }

@@ -2,6 +2,7 @@ import widgets/tooltips
 import ./controls { SwapLetters, TurnBar }
 import ./game
 import ./plate/plate { Plate }
+import ./wording
 
 view Page() {
   <main>
@@ -9,6 +10,7 @@ view Page() {
     <div class="plate">
       <Plate/>
       if game.is_choosing { <SwapLetters/> }
+      <p class="census">{wording.census(game.meal.coins)}</p>
     </div>
     <TurnBar/>
     <tooltips.Tooltips/>

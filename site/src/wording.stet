@@ -1,5 +1,6 @@
 // The sentences that the page says about a meal.
 import ./rules/captions
+import ./rules/coins { Coins, coin_count }
 import ./rules/course { Course, Visit }
 import ./rules/meal { Meal }
 import ./rules/menu
@@ -57,4 +58,9 @@ pub fn outcome(course: Course) -> Text {
 fn verdict(meal: Meal) -> Text {
   winner = meal.winner() else return "It's a draw, at {meal.purse(:robin)} each."
   "{winner.title} wins, {meal.purse(winner)} to {meal.purse(winner.opponent())}."
+}
+
+pub fn census(coins: Coins) -> Text {
+  "{coin_count} coins: {coins.in_purses()} in purses, {coins.at(:saucer)} in the saucer, "
+    + "{coins.at(:till)} with the waiter."
 }

@@ -14,6 +14,9 @@ pub fn Point.toward(self, other: Point, share: F64) -> Point { self + (other - s
 pub const center = Point(640.0, 338.0)
 pub const table_radii = Point(268.0, 172.0)
 pub const saucer_radii = Point(152.0, 86.0)
+pub const purse_radii = Point(222.0, 134.0)
+pub const bill = Point(602.0, 334.0)
+pub const till = Point(696.0, 336.0)
 
 // Where each seat's bird has its feet. They're placed by eye, to leave room for the captions.
 const perches = [
@@ -28,6 +31,9 @@ pub fn perch(seat: Seat) -> Point { perches[seat] }
 pub fn facing(seat: Seat) -> F64 {
   if perch(seat).x > center.x { -1.0 } else { 1.0 }
 }
+
+// Where a bird's beak is as it bows.
+pub fn beak(seat: Seat) -> Point { perch(seat) + Point(68.0 * facing(seat), -50.0) }
 
 // A point on an oval round the table's center. A fraction of a seat is on the way to the next.
 pub fn round_table(seat: F64, radii: Point) -> Point {

@@ -2,9 +2,11 @@
 import browser
 import ../game
 import ./backdrop
+import ./bill
 import ./brush { Pen, painted }
 import ./diners
 import ./layout { Point }
+import ./money
 import ./motion { Motion }
 import ./plumage
 import ./portrait
@@ -19,15 +21,24 @@ pub view Plate() {
 }
 
 // The slow paintings, which are made once for each size of canvas.
-data Prints { scale: F64, backdrop: HTMLCanvasElement, portraits: List<HTMLCanvasElement> }
+data Prints {
+  scale: F64,
+  backdrop: HTMLCanvasElement,
+  portraits: List<HTMLCanvasElement>,
+  stacks: List<HTMLCanvasElement>,
+}
 
 fn Prints.new(scale: F64) -> Prints {
   paper = painted(Point(layout.width, layout.height), scale, pen => backdrop.paint(pen))
 
-  // Portraits have twice the pixels, so that they stay sharp when they're tilted.
+  // Things that move have twice the pixels, so that they stay sharp wherever they're put.
   portraits = plumage.deal(game.plate)
     .map(look => painted(portrait.size, scale * 2.0, pen => portrait.paint(pen, look)))
-  Prints { scale, backdrop: paper, portraits }
+  stacks = List.filled_by(
+    money.coins_in_stack,
+    index => painted(money.stack_size, scale * 2.0, pen => money.paint_stack(pen, index + 1)),
+  )
+  Prints { scale, backdrop: paper, portraits, stacks }
 }
 
 // How many of the screen's pixels there are to a unit of the plate.
@@ -67,5 +78,7 @@ fn paint(pen: Pen, prints: Prints, moving: Motion) {
     none => route.paint_trail(pen, game.meal)
   }
 
+  bill.paint(pen, game.meal)
   diners.paint(pen, prints.portraits, game.meal, game.progress, moving)
+  money.paint(pen, prints.stacks, game.meal, game.progress, moving)
 }

@@ -1,5 +1,5 @@
-import test_tabs { BrowserTab, TestColor, wait }
-import ../helpers { color_on_plate, open_table }
+import test_tabs { BrowserTab, TestColor, becomes_true, css, wait }
+import ../helpers { color_on_plate, headline, open_table, take_turn }
 import ../rules/seating { Seat }
 
 with test_tabs
@@ -36,4 +36,41 @@ test "the arrows set out from the sender's new seat, the chosen way, and don't c
   tab.click("Counterclockwise")
   wait(1s)
   expect is_marked(tab, before) and not is_marked(tab, after)
+}
+
+fn is_gold(tab: BrowserTab, at: Point) -> Bool {
+  color = color_on_plate(tab, at.x, at.y)
+  color.r > color.g > color.b + 40
+}
+
+test "the coins are drawn where the census says that they are" {
+  tab = open_table()
+  wait(1s)
+  expect tab.is_visible("580 coins: 580 in purses, 0 in the saucer, 0 with the waiter.")
+  expect not is_gold(tab, layout.till + Point(-22.0, 7.0))
+  expect not is_gold(tab, layout.round_table(6.0, layout.saucer_radii))
+
+  tab.click("Swap No. 4 and No. 5")
+  tab.click("Send the saucer")
+  expect becomes_true(10s, () => headline(tab) == "Jay passes.")
+  wait(700ms)
+  expect tab.is_visible("580 coins: 572 in purses, 8 in the saucer, 0 with the waiter.")
+  expect is_gold(tab, layout.round_table(2.0, layout.saucer_radii))
+
+  // Eleven coins are a full stack, and a single coin beside it.
+  tab.click("Skip ahead")
+  wait(1s)
+  expect tab.is_visible("580 coins: 569 in purses, 0 in the saucer, 11 with the waiter.")
+  tops_and_feet = [Point(-22.0, -7.0), Point(-9.0, 7.0), Point(-9.0, 1.0), Point(4.0, 7.0)]
+  expect tops_and_feet.map(offset => is_gold(tab, layout.till + offset))
+    == [true, true, false, false]
+}
+
+test "an excess is added to the pile of the player who pockets it" {
+  tab = open_table()
+  take_turn(tab, 'h', "Clockwise")
+  wait(1s)
+  ninth_stack_top = Point(-22.0, -25.0)
+  expect is_gold(tab, layout.round_table(2.0, layout.purse_radii) + ninth_stack_top)
+  expect not is_gold(tab, layout.round_table(6.0, layout.purse_radii) + ninth_stack_top)
 }

@@ -1,0 +1,40 @@
+// The bill in the middle of the table. Only the course and its price can be read.
+import browser
+import random { Rng }
+import ../rules/meal { Meal }
+import ../rules/menu { course_count }
+import ./brush { Lettering, Pen, faded_ink, fill, placed, stroke, tint, write }
+import ./layout { Point }
+
+pub fn paint(pen: Pen, meal: Meal) {
+  course = min(meal.paid.size, course_count - 1)
+  small = Lettering { size: 12.0, style: "italic", color: faded_ink }
+  write(pen, "the waiter's", layout.till + Point(-2.0, 36.0), small)
+  placed(pen, layout.bill, () => {
+    pen.rotate(-0.05)
+    fill(pen, Path2D("M -42 -43 h 89 v 92 h -89"), "#382a1e1c")
+    tint(pen, Path2D("M -44 -46 h 88 v 90 {"l -4 3 l -4 -3 ".repeat(11)} Z"), "#f7efd6")
+    write(pen, "course {course + 1} of {course_count}", Point(0.0, -32.0), small)
+    write(pen, menu.title(course), Point(0.0, -14.0), Lettering { size: 17.0, style: "small-caps" })
+
+    var rng = random.new(course)
+    for y in [-3.0, 5.0, 13.0] { stroke(pen, scrawl(y, edit rng), "#4a4668b0", 0.6) }
+    total = if meal.is_over() { "paid" } else { "{menu.price(course)} due" }
+    write(pen, total, Point(0.0, 37.0), Lettering { size: 21.0 })
+  })
+}
+
+// A line of the waiter's handwriting.
+fn scrawl(y: F64, edit rng: Rng) -> Path2D {
+  loops = Path2D("M -36 {y}")
+  for x in -36..34 by 3 {
+    if rng.chance(0.14) {
+      loops.move_to(x + 3, y)
+    } else {
+      peak = y - 3.0 - rng.normal() * 2.6
+      loops.bezier_curve_to(x + 5, peak, x - 2, peak, x + 3, y)
+    }
+  }
+
+  loops
+}

@@ -1,6 +1,7 @@
 import widgets/tooltips
 import ./controls { SwapLetters, TurnBar }
 import ./game
+import ./guide { Guide }
 import ./plate/plate { Plate }
 import ./wording
 
@@ -13,6 +14,7 @@ view Page() {
       <p class="census">{wording.census(game.meal.coins)}</p>
     </div>
     <TurnBar/>
+    <Guide/>
     <tooltips.Tooltips/>
   </main>
 }

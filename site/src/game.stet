@@ -1,7 +1,8 @@
 // The page's state: the meal, and the move that's being chosen.
 import storage
+import ./rules/captions
 import ./rules/course { Move }
-import ./rules/players { Player }
+import ./rules/players { Player, wild_count }
 import ./rules/record { PlateNumber, Record, plate_count }
 import ./rules/seating { Direction, Gap }
 
@@ -19,6 +20,7 @@ pub var progress = 0.0
 
 pub live is_traveling = @meal.current is not none
 pub live is_choosing = not @is_traveling and not @meal.is_over()
+pub live written = List.filled_by(wild_count, figure => captions.caption(@meal, figure))
 
 // A chosen swap is shown at once, though it isn't made until the saucer is sent.
 pub live shown_seating = if @gap is some(gap) { @meal.seating.swapped(gap) } else { @meal.seating }

@@ -4,7 +4,7 @@ import ./rules/coins { Coins, coin_count }
 import ./rules/course { Course, Visit }
 import ./rules/meal { Meal }
 import ./rules/menu
-import ./rules/players { player_of }
+import ./rules/players { Player, player_of }
 import ./rules/seating { Figure, Gap }
 
 pub fn letter(gap: Gap) -> Text { "{Char(u8(gap) + 'a')}" }
@@ -64,3 +64,33 @@ pub fn census(coins: Coins) -> Text {
   "{coin_count} coins: {coins.in_purses()} in purses, {coins.at(:saucer)} in the saucer, "
     + "{coins.at(:till)} with the waiter."
 }
+
+pub fn sightings(meal: Meal, figure: Figure) -> Text {
+  visits = meal.courses().flat_map(course => course.visits.filter(visit => visit.figure == figure))
+  if visits.is_empty() { return "Not yet observed" }
+  "Seen: {visits.map(visit => signed(visit.gift)).join(", ")}"
+}
+
+// A player's part in what's going on, for their caption.
+pub fn part(meal: Meal, player: Player) -> Text {
+  if meal.winner() == player { return "Leaves with the fuller purse." }
+  if meal.is_over() { return "Proposes another dinner." }
+  if meal.mover() == player { "Sends the saucer round." } else { "Passes it on, then settles up." }
+}
+
+const numerals = [
+  (1000, "M"), (900, "CM"), (500, "D"), (400, "CD"), (100, "C"), (90, "XC"), (50, "L"), (40, "XL"),
+  (10, "X"), (9, "IX"), (5, "V"), (4, "IV"), (1, "I"),
+]
+
+pub fn roman(number: Int) -> Text {
+  var text = "", left = number
+  for (worth, letters) in numerals {
+    text += letters.repeat(left / worth)
+    left %= worth
+  }
+
+  text
+}
+
+expect [4, 806, 1994, 3999].map(roman) == ["IV", "DCCCVI", "MCMXCIV", "MMMCMXCIX"]

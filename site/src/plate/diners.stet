@@ -2,7 +2,7 @@
 import browser
 import math { pi }
 import ../rules/meal { Meal }
-import ./brush { Pen, placed }
+import ./brush { Lettering, Pen, placed, write }
 import ./layout { Point }
 import ./motion { Motion, nearest_seat }
 import ./portrait
@@ -19,6 +19,11 @@ pub fn paint(pen: Pen, portraits: [HTMLCanvasElement], meal: Meal, progress: F64
 
     breath = (moving.seconds * (1.1 + F64(figure) * 0.13) + F64(figure) * 2.0).sin()
     (feet, facing) = stance(moving.diners[figure])
+    write(pen, "{figure + 1}", feet + Point(-27.0 * facing, -74.0), Lettering {
+      size: 17.0,
+      style: "italic",
+    })
+
     placed(pen, feet, () => {
       pen.scale(facing, 1.0 + breath * 0.008)
       pen.rotate(bow * 0.42 + breath * 0.014)

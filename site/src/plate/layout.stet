@@ -13,7 +13,7 @@ pub fn Point.toward(self, other: Point, share: F64) -> Point { self + (other - s
 
 pub const center = Point(640.0, 338.0)
 pub const table_radii = Point(268.0, 172.0)
-pub const saucer_radii = Point(152.0, 86.0)
+pub const saucer_radii = Point(148.0, 80.0)
 pub const purse_radii = Point(222.0, 134.0)
 pub const bill = Point(602.0, 334.0)
 pub const till = Point(696.0, 336.0)
@@ -26,6 +26,17 @@ const perches = [
 ]
 
 pub fn perch(seat: Seat) -> Point { perches[seat] }
+
+pub const caption_width = 224.0
+
+// Where the first line of each seat's caption begins.
+const caption_starts = [
+  Point(846.0, 92.0), Point(1008.0, 192.0), Point(1032.0, 320.0),
+  Point(962.0, 492.0), Point(540.0, 664.0), Point(116.0, 492.0),
+  Point(40.0, 320.0), Point(56.0, 192.0), Point(220.0, 92.0),
+]
+
+pub fn caption(seat: Seat) -> Point { caption_starts[seat] }
 
 // A bird faces the table, so this is 1 for one that looks right, and -1 for one that looks left.
 pub fn facing(seat: Seat) -> F64 {

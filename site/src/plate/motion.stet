@@ -1,9 +1,22 @@
 // The meal changes in jumps, and this eases the picture after it.
+import ../rules/captions { Caption }
 import ../rules/meal { Meal }
+import ../rules/players { wild_count }
 import ../rules/seating { Figure, Seat, Seating, seat_count }
 
+const seconds_to_ink = 1.8
+
+// How much of each part of a caption has been written, from 0 to 1.
+pub data Inking { name: F64 = 0.0, lines: [F64; 2] = [0.0, 0.0] }
+
 // Places are counted in seats, and a fraction is on the way to the next one clockwise.
-pub data Motion { seconds: F64 = 0.0, diners: List<F64>, saucer: F64, is_reduced: Bool }
+pub data Motion {
+  seconds: F64 = 0.0,
+  diners: List<F64>,
+  saucer: F64,
+  inking: [Inking; wild_count] = [Inking {}; wild_count],
+  is_reduced: Bool,
+}
 
 pub fn Motion.new(meal: Meal, seating: Seating, is_reduced: Bool) -> Motion {
   diners = List.filled_by(seat_count, figure => F64(seating.seat_of(figure)))
@@ -22,6 +35,17 @@ pub fn Motion.follow(edit self, meal: Meal, seating: Seating, seconds: F64) {
   }
 
   @saucer = glide(@saucer, seating.seat_of(saucer_holder(meal)), seconds * 9.0)
+}
+
+pub fn Motion.write_captions(edit self, written: [Caption], seconds: F64) {
+  more = if @is_reduced { 1.0 } else { seconds / seconds_to_ink }
+  for figure, caption in written {
+    edit inking = @inking[figure]
+    if caption.name is not none { inking.name = min(inking.name + more, 1.0) }
+    for index, line in caption.lines {
+      if line.text is not none { inking.lines[index] = min(inking.lines[index] + more, 1.0) }
+    }
+  }
 }
 
 // Whoever settles a course sends the next, so the saucer stays with them in between.

@@ -5,6 +5,7 @@ import ./backdrop
 import ./bill
 import ./brush { Pen, painted }
 import ./diners
+import ./labels
 import ./layout { Point }
 import ./money
 import ./motion { Motion }
@@ -56,7 +57,9 @@ fn keep_painted(canvas: HTMLCanvasElement) {
     if scale_of(canvas) != prints.scale { prints = fit(canvas) }
     paint(pen, prints, moving)
     now = await Window.next_frame()
-    moving.follow(game.meal, game.shown_seating, (now - last_frame) / 1000.0)
+    seconds = (now - last_frame) / 1000.0
+    moving.follow(game.meal, game.shown_seating, seconds)
+    moving.write_captions(game.written, seconds)
     last_frame = now
   }
 }
@@ -78,6 +81,8 @@ fn paint(pen: Pen, prints: Prints, moving: Motion) {
     none => route.paint_trail(pen, game.meal)
   }
 
+  labels.paint_plate_number(pen, game.plate)
+  labels.paint(pen, game.meal, game.written, moving)
   bill.paint(pen, game.meal)
   diners.paint(pen, prints.portraits, game.meal, game.progress, moving)
   money.paint(pen, prints.stacks, game.meal, game.progress, moving)

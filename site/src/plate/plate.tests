@@ -74,3 +74,26 @@ test "an excess is added to the pile of the player who pockets it" {
   expect is_gold(tab, layout.round_table(2.0, layout.purse_radii) + ninth_stack_top)
   expect not is_gold(tab, layout.round_table(6.0, layout.purse_radii) + ninth_stack_top)
 }
+
+// Looks for dark ink along a short stretch of a caption's line, past its three drops.
+fn is_inked(tab: BrowserTab, seat: Seat, row: Int) -> Bool {
+  start = layout.caption(seat) + Point(40.0, F64(row) * 18.0 - 4.0)
+  for along in 0..20 {
+    if color_on_plate(tab, start.x + F64(along), start.y).r < 170 { return true }
+  }
+
+  false
+}
+
+test "ink appears only on the line that was witnessed, and goes with its bird" {
+  tab = open_table()
+  take_turn(tab, 'e', "Clockwise")
+  take_turn(tab, 'h', "Counterclockwise")
+  wait(2s)
+  expect not is_inked(tab, 8, 2)
+
+  // The Lark moves on to the first seat, and is early for the third time.
+  take_turn(tab, 'i', "Clockwise")
+  wait(2s)
+  expect is_inked(tab, 0, 2) and not is_inked(tab, 0, 3) and not is_inked(tab, 0, 0)
+}

@@ -6,9 +6,9 @@ pub const wild_count = 7
 
 pub type WildFigure = Int where 0 <= it < wild_count
 
-pub table Player | title: Str | figure: Figure {
-  robin          | "Robin"    | 7
-  jay            | "Jay"      | 8
+pub table Player | title: Str | figure: Figure | latin: Str {
+  robin          | "Robin"    | 7              | "Rubecula solvens"
+  jay            | "Jay"      | 8              | "Garrulus creditor"
 }
 
 pub table Player.opponent(self) -> Player {

@@ -1,0 +1,19 @@
+.guide {
+  display: grid;
+  grid-template-columns: repeat(auto-fill, minmax(160px, 1fr));
+  gap: 14px;
+  margin: 0;
+  padding: 14px;
+  background: var(--paper);
+  font-size: 15px;
+  line-height: 1.25;
+  list-style: none;
+}
+
+li { margin: 0 }
+h2 { margin: 0; font-size: 17px; font-variant: small-caps; font-weight: normal }
+i, .blank { color: var(--faded-ink) }
+
+@media (width >= 860px) {
+  .guide { position: absolute; width: 1px; height: 1px; padding: 0; overflow: hidden; clip-path: inset(50%) }
+}

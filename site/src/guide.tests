@@ -1,0 +1,26 @@
+import test_tabs { BrowserTab, css }
+import ./helpers { open_table, take_turn }
+
+with test_tabs
+
+fn caption_of(tab: BrowserTab, number: Int) -> List<Text> {
+  tab.texts(css("#caption-{number} > *"))
+}
+
+test "the Lark's caption fills in as she's watched, and the page doesn't name her before that" {
+  tab = open_table()
+  expect caption_of(tab, 6)
+    == ["6. Unidentified", "Not yet observed", "0 of 3 sightings.", "0 of 3 sightings."]
+
+  // She's the first stop for Robin's saucer, and the fourth for Jay's.
+  take_turn(tab, 'e', "Clockwise")
+  take_turn(tab, 'd', "Counterclockwise")
+  take_turn(tab, 'e', "Clockwise")
+  expect caption_of(tab, 6)
+    == ["6. Unidentified", "Seen: +5, +1, +5", "2 of 3 sightings.", "1 of 3 sightings."]
+  expect not tab.screen().contains("Lark")
+
+  take_turn(tab, 'h', "Counterclockwise")
+  expect caption_of(tab, 6)
+    == ["6. Early Lark", "Vermis primus", "Pays 5 in the first three stops.", "1 of 3 sightings."]
+}

@@ -1,0 +1,95 @@
+// The plate's number, and the caption beside each diner.
+import browser
+import ../rules/captions { Caption, Line, sightings_to_ink }
+import ../rules/meal { Meal }
+import ../rules/players { Player, player_of }
+import ../rules/seating { Figure }
+import ../wording
+import ./brush { Lettering, Pen, faded_ink, fill, line, oval, pencil, placed, stroke, write }
+import ./layout { Point, caption_width }
+import ./motion { Inking, Motion }
+
+const leading = 18.0
+
+pub fn paint_plate_number(pen: Pen, plate: Int) {
+  write(pen, "Plate {wording.roman(plate)}.", Point(30.0, 41.0), Lettering {
+    ..heading(faded_ink),
+    spacing: 1.5,
+  })
+}
+
+pub fn paint(pen: Pen, meal: Meal, written: [Caption], moving: Motion) {
+  for figure, place in moving.diners {
+    placed(pen, layout.caption(motion.nearest_seat(place)), () => {
+      // A caption fades as its bird leaves one seat, and comes back at the next.
+      pen.global_alpha = 1.0 - 2.0 * (place - place.round()).abs()
+      match player_of(figure) {
+        some(player) => paint_player(pen, meal, player)
+        none => paint_wild(pen, meal, figure, written[figure], moving.inking[figure])
+      }
+    })
+  }
+}
+
+fn heading(color: Str) -> Lettering {
+  Lettering { size: 18.0, style: "small-caps", color, align: :left }
+}
+
+fn aside() -> Lettering {
+  Lettering { size: 15.0, style: "italic", color: faded_ink, align: :left }
+}
+
+fn body() -> Lettering { Lettering { size: 15.5, align: :left } }
+fn row(number: Int) -> Point { Point(0.0, F64(number) * leading) }
+
+fn paint_player(pen: Pen, meal: Meal, player: Player) {
+  write(pen, "{player.figure + 1}. {player.title}", row(0), heading(brush.player_ink(player)))
+  write(pen, player.latin, row(1), aside())
+  write(pen, wording.part(meal, player), row(2), body())
+}
+
+fn paint_wild(pen: Pen, meal: Meal, figure: Figure, caption: Caption, inking: Inking) {
+  write(pen, "{figure + 1}.", row(0), heading(brush.ink))
+  title_start = Point(18.0, 0.0)
+  if caption.name is some(name) {
+    ink_in(pen, name.title, title_start, heading(brush.ink), inking.name)
+    ink_in(pen, name.latin, row(1), aside(), inking.name)
+  } else {
+    paint_blank(pen, title_start)
+    write(pen, wording.sightings(meal, figure), row(1), aside())
+  }
+
+  for index, entry in caption.lines { paint_line(pen, entry, row(index + 2), inking.lines[index]) }
+}
+
+fn paint_line(pen: Pen, entry: Line, at: Point, share: F64) {
+  if entry.text is some(text) { return ink_in(pen, text, at, body(), share) }
+  for sighting in 0..sightings_to_ink {
+    drop = oval(at + Point(4.0 + F64(sighting) * 10.0, -4.0), 3.2, 3.2)
+    stroke(pen, drop, faded_ink, 0.7)
+    if sighting < entry.sightings { fill(pen, drop, brush.ink) }
+  }
+
+  paint_blank(pen, at + Point(34.0, 0.0))
+}
+
+fn paint_blank(pen: Pen, from: Point) {
+  pen.set_line_dash([0.1, 3.9])
+  stroke(pen, line(from, Point(caption_width - 20.0, from.y)), pencil, 1.2)
+  pen.set_line_dash(List<F64>())
+}
+
+// Writes a share of the text, from the left, with a bead of wet ink where the nib has got to.
+fn ink_in(pen: Pen, text: Str, at: Point, lettering: Lettering, share: F64) {
+  brush.set_lettering(pen, lettering)
+  room = caption_width - at.x
+  nib = min(pen.measure_text(text).width, room) * share
+  placed(pen, at, () => {
+    if share < 1.0 {
+      fill(pen, oval(Point(nib, (nib * 0.7).sin() * 3.0 - 4.0), 1.8, 1.8), lettering.color)
+      pen.clip(Path2D("M 0 {-leading} H {nib} V {leading} H 0"))
+    }
+
+    pen.fill_text(text, 0, 0, max_width: room)
+  })
+}

@@ -29,6 +29,7 @@ main {
 
 .plate {
   position: relative;
+  container-type: inline-size;
   box-shadow: 0 1px 8px #5a431f40;
 }
 
@@ -38,14 +39,7 @@ main {
   aspect-ratio: 1280 / 750;
 }
 
-.census {
-  position: absolute;
-  bottom: 3%;
-  left: 2.3%;
-  color: var(--faded-ink);
-  font-size: 13px;
-  font-style: italic;
-}
-
 .robin { --player: #a8401e }
 .jay { --player: #2f5899 }
+
+.toasts { --toasts-inset: 4rem 1rem auto auto }

@@ -1,20 +1,23 @@
+import widgets/toasts
 import widgets/tooltips
 import ./controls { SwapLetters, TurnBar }
 import ./game
 import ./guide { Guide }
+import ./keys
+import ./margins { Margins }
 import ./plate/plate { Plate }
-import ./wording
 
 view Page() {
-  <main>
+  <main on.keydown={keys.press(event)}>
     <h1 class="sr-only">"Field Guide to the Bill"</h1>
     <div class="plate">
       <Plate/>
       if game.is_choosing { <SwapLetters/> }
-      <p class="census">{wording.census(game.meal.coins)}</p>
+      <Margins/>
     </div>
     <TurnBar/>
     <Guide/>
+    <toasts.ToastList/>
     <tooltips.Tooltips/>
   </main>
 }

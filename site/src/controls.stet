@@ -15,7 +15,7 @@ pub view SwapLetters() {
       <label
         style.left="{at.x / layout.width * 100.0}%"
         style.top="{at.y / layout.height * 100.0}%"
-        data-tip={if is_barred { "Nobody may reverse the last swap." } else { none }}
+        data-tip={if is_barred { wording.no_reversing } else { none }}
       >
         <input
           type="radio"

@@ -1,10 +1,12 @@
 // The page's state: the meal, and the move that's being chosen.
 import storage
+import widgets/toasts
 import ./rules/captions
 import ./rules/course { Move }
 import ./rules/players { Player, wild_count }
 import ./rules/record { PlateNumber, Record, plate_count }
-import ./rules/seating { Direction, Gap }
+import ./rules/seating { Direction, Gap, seat_after }
+import ./wording
 
 // Each tab has a meal of its own, which outlasts a reload.
 live saved = storage.slot("meal", Record { plate: 1, opener: :robin }, area: :tab)
@@ -30,7 +32,15 @@ fn random_plate() -> PlateNumber { 1 + Random.below(plate_count) }
 fn save() { @saved.set(Record.of(@plate, @meal)) }
 
 pub fn choose_gap(chosen: Gap) {
-  if @is_choosing and @meal.seating.can_swap(chosen) { @gap = chosen }
+  if not @is_choosing { return }
+  if @meal.seating.can_swap(chosen) { @gap = chosen } else { toasts.show(wording.no_reversing) }
+}
+
+// Tries the next swap that's allowed. The first to be tried is one beside the mover.
+pub fn step_gap(way: Direction) {
+  seat = @meal.seating.seat_of(@meal.mover().figure)
+  next = if @gap is none and way == :clockwise { seat } else { seat_after(@gap else seat, 1, way) }
+  choose_gap(if @meal.seating.can_swap(next) { next } else { seat_after(next, 1, way) })
 }
 
 pub fn choose_direction(chosen: Direction) {

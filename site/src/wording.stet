@@ -7,6 +7,8 @@ import ./rules/menu
 import ./rules/players { Player, player_of }
 import ./rules/seating { Figure, Gap }
 
+pub const no_reversing = "Nobody may reverse the last swap."
+
 pub fn letter(gap: Gap) -> Text { "{Char(u8(gap) + 'a')}" }
 
 pub fn signed(amount: Int) -> Text {
@@ -24,12 +26,21 @@ pub fn pair(meal: Meal, gap: Gap) -> Text {
   "{diner(meal, first)} and {diner(meal, second)}"
 }
 
+fn proposal(meal: Meal, gap: Gap) -> Text {
+  mover = meal.mover()
+  (first, second) = meal.seating.pair_at(gap)
+  if first != mover.figure and second != mover.figure {
+    return "{mover.title} swaps {pair(meal, gap)}"
+  }
+
+  neighbor = if first == mover.figure { second } else { first }
+  "{mover.title} changes places with {diner(meal, neighbor)}"
+}
+
 // What's happening now, or what's wanted next.
 pub fn headline(meal: Meal, chosen: Gap?) -> Text {
   if meal.is_over() { return verdict(meal) }
-  if chosen is some(gap) {
-    return "{meal.mover().title} swaps {pair(meal, gap)}. Which way round?"
-  }
+  if chosen is some(gap) { return "{proposal(meal, gap)}. Which way round?" }
 
   course = meal.current else return "{meal.mover().title}, pick a letter to swap two neighbors."
   match meal.next_step() {

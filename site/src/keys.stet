@@ -1,0 +1,33 @@
+// The keyboard, which both players share.
+import widgets/shortcuts { Command }
+import ./game
+import ./rules/seating { Direction, Gap, seat_count }
+import ./wording
+
+pub type Action = pick(Gap) | step(Direction) | turn_round | send | skip_ahead
+
+pub live listed: List<Command<Action>> = [
+  Command { id: :step(:clockwise), label: "Try the next pair", keys: "right" },
+  Command { id: :step(:counterclockwise), label: "Try the pair before", keys: "left" },
+  Command { id: :turn_round, label: "Change the direction", keys: "space" },
+  Command { id: :send, label: "Send the saucer", keys: "enter" },
+  Command { id: :skip_ahead, label: "Skip ahead", keys: "s" },
+]
+
+live letters = List.filled_by(seat_count, gap => Command {
+  id: Action.pick(gap),
+  label: "Try a pair",
+  keys: wording.letter(gap),
+})
+
+var listener = shortcuts.Listener()
+
+pub fn press(event: KeyEvent) {
+  match @listener.press(event, @listed + @letters) else return {
+    :pick(gap) => game.choose_gap(gap)
+    :step(way) => game.step_gap(way)
+    :turn_round => game.choose_direction(game.direction.reversed())
+    :send => game.send()
+    :skip_ahead => game.skip_ahead()
+  }
+}

@@ -1,0 +1,45 @@
+import test_tabs { css }
+import ./helpers { headline, open_table, purses }
+
+with test_tabs
+
+test "both players can take their turns from the keyboard" {
+  tab = open_table()
+  for key in ["e", "enter", "s"] { tab.press(key) }
+  expect purses(tab) == ["80", "75"]
+  for key in ["left", "left", "left", "space", "enter", "s"] { tab.press(key) }
+  expect purses(tab) == ["71", "75"]
+}
+
+test "no key reverses the last swap" {
+  tab = open_table()
+  for key in ["e", "enter", "s", "e", "enter"] { tab.press(key) }
+  expect headline(tab) == "Jay, pick a letter to swap two neighbors."
+  expect tab.is_visible("Nobody may reverse the last swap.")
+  for key in ["d", "right"] { tab.press(key) }
+  expect tab.is_checked(css("#swap-5"))
+  tab.press("left")
+  expect tab.is_checked(css("#swap-3"))
+}
+
+test "keys pressed while the saucer travels don't make the next player's move" {
+  tab = open_table()
+  for key in ["e", "enter", "enter", "a", "right", "space", "enter", "s", "enter"] {
+    tab.press(key)
+  }
+
+  expect headline(tab) == "Jay, pick a letter to swap two neighbors."
+  expect tab.is_checked("Clockwise") and purses(tab) == ["80", "75"]
+}
+
+test "the keys go on working between clicks" {
+  tab = open_table()
+  tab.click("Swap Robin and No. 6")
+  expect headline(tab) == "Robin changes places with No. 6. Which way round?"
+  tab.click("Counterclockwise")
+  for key in ["right", "space", "enter"] { tab.press(key) }
+  tab.click("Skip ahead")
+  expect purses(tab) == ["80", "91"]
+  for key in ["a", "enter"] { tab.press(key) }
+  expect headline(tab) == "No. 3 passes."
+}

@@ -25,6 +25,7 @@ p { margin: 0 }
 main {
   width: min(100%, max(960px, (100dvh - 104px) * 1280 / 750));
   margin-inline: auto;
+  outline: none;
 }
 
 .plate {
@@ -43,3 +44,4 @@ main {
 .jay { --player: #2f5899 }
 
 .toasts { --toasts-inset: 4rem 1rem auto auto }
+dialog { background: var(--paper); color: var(--ink) }

@@ -1,3 +1,4 @@
+import widgets/dialog
 import widgets/toasts
 import widgets/tooltips
 import ./controls { SwapLetters, TurnBar }
@@ -6,17 +7,20 @@ import ./guide { Guide }
 import ./keys
 import ./margins { Margins }
 import ./plate/plate { Plate }
+import ./toolbar { Toolbar }
 
 view Page() {
   <main on.keydown={keys.press(event)}>
     <h1 class="sr-only">"Field Guide to the Bill"</h1>
     <div class="plate">
-      <Plate/>
+      <Toolbar/>
+      <Plate key={game.plate}/>
       if game.is_choosing { <SwapLetters/> }
       <Margins/>
     </div>
     <TurnBar/>
     <Guide/>
+    <dialog.ConfirmDialog/>
     <toasts.ToastList/>
     <tooltips.Tooltips/>
   </main>

@@ -46,6 +46,7 @@ label:has(:disabled) { --player: #9a8a6e }
   align-items: center;
   gap: 8px 12px;
   padding-block: 10px;
+  outline: none;
 }
 
 .turn { display: grid; gap: 8px; text-align: center }

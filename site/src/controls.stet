@@ -5,6 +5,7 @@ import ./plate/layout
 import ./rules/players { Player }
 import ./rules/seating { Direction, seat_count }
 import ./wording
+import ./keys
 
 // These lie over the canvas, on the table's edge between each pair of neighbors.
 pub view SwapLetters() {
@@ -33,7 +34,7 @@ pub view SwapLetters() {
 }
 
 pub view TurnBar() {
-  <section class="turn-bar {game.meal.mover().name}" aria-label="This turn">
+  <section id="turn" tabindex="-1" class="turn-bar {game.meal.mover().name}" aria-label="This turn">
     <Purse player={:robin}/>
     <div class="turn">
       <p role="status">
@@ -67,11 +68,24 @@ view SaucerButtons() {
       <Icon name={icons.rotate_ccw}/>"Counterclockwise"
     </DirectionChoice>
   </div>
-  <button class="primary" disabled={game.gap is none} on.click={game.send()}>
+  <TurnButton class="primary" disabled={game.gap is none} on.press={game.send()}>
     "Send the saucer"
-  </button>
-  <button class="ghost" disabled={not game.is_traveling} on.click={game.skip_ahead()}>
+  </TurnButton>
+  <TurnButton class="ghost" disabled={not game.is_traveling} on.press={game.skip_ahead()}>
     "Skip ahead"
+  </TurnButton>
+}
+
+view TurnButton(on.press, children: view(), ...button) {
+  <button
+    on.keydown={keys.leave_to_button(event)}
+    on.click={
+      on.press()
+      keys.return_to_game()
+    }
+    ...
+  >
+    children()
   </button>
 }
 

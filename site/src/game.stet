@@ -31,6 +31,16 @@ fn random_plate() -> PlateNumber { 1 + Random.below(plate_count) }
 
 fn save() { @saved.set(Record.of(@plate, @meal)) }
 
+// Whoever moves second has seen one more course, so the players take turns to open.
+pub fn start_new_meal() {
+  last_plate = @plate
+  while @plate == last_plate { @plate = random_plate() }
+  @gap = none
+  @progress = 0.0
+  @meal = Record { plate: @plate, opener: @meal.opener.opponent() }.replay()
+  save()
+}
+
 pub fn choose_gap(chosen: Gap) {
   if not @is_choosing { return }
   if @meal.seating.can_swap(chosen) { @gap = chosen } else { toasts.show(wording.no_reversing) }

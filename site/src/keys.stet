@@ -30,4 +30,14 @@ pub fn press(event: KeyEvent) {
     :send => game.send()
     :skip_ahead => game.skip_ahead()
   }
+
+  if game.gap is some(gap) { Window.focus("swap-{gap}") }
 }
+
+// A button that has the focus keeps the two keys that press it.
+pub fn leave_to_button(event: KeyEvent) {
+  if event.key is "Enter" | " " { event.stop_propagation() }
+}
+
+// Takes the focus off a button whose work is done, so that Enter and Space are the game's again.
+pub fn return_to_game() { Window.focus("turn") }

@@ -1,0 +1,63 @@
+// The buttons in the plate's top corner, and the rules that one of them opens.
+import widgets/dialog
+import widgets/shortcuts
+import ./game
+import ./keys
+import ./rules/captions { sightings_to_ink }
+import ./rules/menu { course_count }
+
+pub view Toolbar() {
+  var shows_rules = false
+
+  <div class="toolbar" on.keydown={keys.leave_to_button(event)}>
+    <button class="ghost small" on.click={@shows_rules = true}>"How to play"</button>
+    <button class="ghost small" on.click={await leave_table()}>"New meal"</button>
+  </div>
+  if @shows_rules { <Rules on.close={@shows_rules = false}/> }
+}
+
+fn leave_table() {
+  if not game.meal.courses().is_empty() and not game.meal.is_over() {
+    is_sure = await dialog.confirm(
+      "Leave before coffee?",
+      detail: "This meal will be lost.",
+      accept: "Leave",
+      decline: "Stay",
+    )
+    if not is_sure { return }
+  }
+
+  game.start_new_meal()
+  keys.return_to_game()
+}
+
+view Rules(on.close) {
+  <dialog.Dialog aria-label="The rules" on.close={on.close()}>
+    <div class="stack">
+      <h2 tabindex="-1" autofocus>"Notes for the observer"</h2>
+      <p>
+        "You and a friend are Robin and Jay, in the hats. Nobody can read the bill, so the other "
+        "seven diners pay by instinct. There are {course_count} courses, and you take them in turn."
+      </p>
+      <p>
+        <b>"On your turn, "</b>
+        "swap any two neighbors, yourselves included, but not the pair that was just swapped. Then "
+        "send the empty saucer once round from your own seat, either way. Your opponent passes it "
+        "on, and afterward covers what the course lacks or pockets the excess."
+      </p>
+      <p>
+        <b>"Watch the birds. "</b>
+        "Each has one habit for the whole meal. It may depend on what the diner just before did, on "
+        "what's in the saucer, on how soon or which way it comes, or on who sits alongside. A "
+        "player's pass counts as a stop, and as putting in nothing."
+      </p>
+      <p>
+        <b>"Captions "</b>
+        "have a line for each side of a habit, which is inked in at {sightings_to_ink} sightings. "
+        "Work it out sooner if you can. Plumage is no guide, since they all molt between meals."
+      </p>
+      <shortcuts.Sheet commands={keys.listed}/>
+      <button class="primary" on.click={on.close()}>"Back to the table"</button>
+    </div>
+  </dialog.Dialog>
+}

@@ -1,0 +1,38 @@
+import test_tabs { role }
+import ./helpers { headline, open_table, purses, take_turn }
+
+with test_tabs
+
+test "the rules open from the keyboard, and no move is made behind them" {
+  tab = open_table()
+  tab.press("e")
+  tab.press_in("How to play", "enter")
+  expect tab.is_visible(role(:dialog))
+  for key in ["a", "enter", "escape"] { tab.press(key) }
+  expect not tab.is_visible(role(:dialog))
+  expect headline(tab) == "Robin swaps No. 4 and No. 5. Which way round?"
+
+  for key in ["h", "enter", "s"] { tab.press(key) }
+  expect purses(tab) == ["80", "91"]
+}
+
+test "a meal that has begun isn't given up without asking" {
+  tab = open_table()
+  take_turn(tab, 'e', "Clockwise")
+  tab.click("New meal")
+  tab.click("Stay")
+  expect purses(tab) == ["80", "75"]
+}
+
+test "leaving while the saucer travels clears the table, and the other player opens" {
+  tab = open_table()
+  take_turn(tab, 'e', "Clockwise")
+  for key in ["a", "enter"] { tab.press(key) }
+  tab.click("New meal")
+  tab.click("Leave")
+  for _ in 0..2 {
+    expect headline(tab) == "Jay, pick a letter to swap two neighbors."
+    expect tab.is_visible("580 coins: 580 in purses, 0 in the saucer, 0 with the waiter.")
+    tab.reload()
+  }
+}

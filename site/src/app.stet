@@ -6,6 +6,7 @@ import ./game
 import ./guide { Guide }
 import ./keys
 import ./margins { Margins }
+import ./notes { FieldNotes }
 import ./plate/plate { Plate }
 import ./toolbar { Toolbar }
 
@@ -20,6 +21,7 @@ view Page() {
     </div>
     <TurnBar/>
     <Guide/>
+    <FieldNotes/>
     <dialog.ConfirmDialog/>
     <toasts.ToastList/>
     <tooltips.Tooltips/>

@@ -1,0 +1,33 @@
+section {
+  --background: var(--paper);
+  --card: var(--paper);
+  --muted: #ece1c6;
+  --border: #d8c9a8;
+  margin-block: 14px 32px;
+  padding: 18px clamp(12px, 2.4%, 32px) 24px;
+  background: var(--paper);
+  box-shadow: 0 1px 8px #5a431f40;
+}
+
+h2 {
+  margin: 0 0 10px;
+  font-size: 18px;
+  font-weight: normal;
+  letter-spacing: 0.25em;
+  text-align: center;
+  text-transform: uppercase;
+}
+
+.trip { display: flex; flex-wrap: wrap; gap: 4px 0; margin: 0; padding: 0; list-style: none }
+.trip li { width: 58px; margin: 0; font-size: 16px; text-align: left; white-space: nowrap }
+
+.figure {
+  display: inline-grid;
+  width: 24px;
+  height: 24px;
+  border: 3px solid;
+  border-radius: 50%;
+  font-size: 13px;
+  font-style: italic;
+  place-content: center;
+}

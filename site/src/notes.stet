@@ -1,0 +1,63 @@
+// The field notes under the plate: every course so far, beak by beak, with the latest first.
+import fields
+import extra/data_table { column }
+import ./game
+import ./plate/plumage
+import ./rules/course { Course }
+import ./rules/menu
+import ./wording
+
+data Note { number: Int, course: Text, sent: Text, raised: Int, price: Int, settlement: Text }
+Note is fields.Fields
+
+fn Note.of(course: Course) -> Note {
+  Note {
+    number: course.number,
+    course: menu.title(course.number),
+    sent: "{course.sender.title}, {course.move.direction.name}",
+    raised: course.collected(),
+    price: course.price(),
+    settlement: wording.settlement(course),
+  }
+}
+
+pub view FieldNotes() {
+  live columns = [
+    column("course", "Course", sortable: false),
+    column("sent", "Sent by", sortable: false),
+    column("trip", "Beak by beak", sortable: false, has_data: false),
+    column("raised", "Raised", sortable: false, numeric: true),
+    column("price", "Price", sortable: false, numeric: true),
+    column("settlement", "Settled", sortable: false),
+  ]
+  live notes = game.meal.paid.reversed().map(Note.of)
+  live table = data_table.table(@notes, note => note.course, @columns)
+
+  <section aria-label="Field notes">
+    <h2>"Field notes"</h2>
+    <data_table.Table table={@table} label="Courses so far" empty="Nothing has been observed yet.">
+      view cell(note, field) {
+        if field != "trip" {
+          "{@table.cell_text(note, field)}"
+        } else if game.meal.paid.get(note.number) is some(course) {
+          <Trip course={course}/>
+        }
+      }
+    </data_table.Table>
+  </section>
+}
+
+view Trip(course: Course) {
+  live looks = plumage.deal(game.plate)
+
+  <ol class="trip">
+    for visit in course.visits key visit.figure {
+      <li data-tip={wording.deed(game.meal, visit)}>
+        <span class="figure" style.border-color={@looks[visit.figure].back}>
+          "{visit.figure + 1}"
+        </span>
+        " {wording.signed(visit.gift)}"
+      </li>
+    }
+  </ol>
+}

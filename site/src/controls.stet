@@ -43,7 +43,13 @@ pub view TurnBar() {
         }
         <b id="headline">{wording.headline(game.meal, game.gap)}</b>
       </p>
-      <div class="buttons"><SaucerButtons/></div>
+      <div class="buttons">
+        if game.meal.is_over() {
+          <TurnButton class="primary" on.press={game.start_new_meal()}>"Dine again"</TurnButton>
+        } else {
+          <SaucerButtons/>
+        }
+      </div>
     </div>
     <Purse player={:jay}/>
   </section>

@@ -66,7 +66,7 @@ pub fn outcome(course: Course) -> Text {
   "{menu.title(course.number)} raised {course.collected()} of {course.price()}: {settlement(course)}."
 }
 
-fn verdict(meal: Meal) -> Text {
+pub fn verdict(meal: Meal) -> Text {
   winner = meal.winner() else return "It's a draw, at {meal.purse(:robin)} each."
   "{winner.title} wins, {meal.purse(winner)} to {meal.purse(winner.opponent())}."
 }

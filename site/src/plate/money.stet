@@ -47,7 +47,10 @@ pub fn paint(pen: Pen, stacks: [HTMLCanvasElement], meal: Meal, progress: F64, m
   }
 
   paint_pile(pen, stacks, layout.till, resting(meal, flight, :till), brush.faded_ink)
-  paint_saucer(pen, spot(:saucer, moving), resting(meal, flight, :saucer))
+  if not meal.is_over() {
+    paint_saucer(pen, spot(:saucer, moving), resting(meal, flight, :saucer))
+  }
+
   if flight is some(flying) { paint_flight(pen, flying, moving) }
 }
 

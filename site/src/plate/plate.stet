@@ -5,6 +5,7 @@ import ./backdrop
 import ./bill
 import ./brush { Pen, painted }
 import ./diners
+import ./finale
 import ./labels
 import ./layout { Point }
 import ./money
@@ -78,6 +79,7 @@ fn paint(pen: Pen, prints: Prints, moving: Motion) {
   pen.scale(prints.scale, prints.scale)
   match game.gap {
     some(gap) => route.paint_plan(pen, game.meal, gap, game.direction)
+    none if game.meal.is_over() => finale.paint(pen, game.meal)
     none => route.paint_trail(pen, game.meal)
   }
 

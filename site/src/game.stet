@@ -68,7 +68,7 @@ pub fn skip_ahead() {
   @progress = 0.0
 }
 
-fn step_seconds() -> F64 {
+pub fn step_seconds() -> F64 {
   match @meal.next_step() {
     some(:settle) => 2.2
     some(:pay_waiter) => 1.4

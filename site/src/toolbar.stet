@@ -5,15 +5,24 @@ import ./game
 import ./keys
 import ./rules/captions { sightings_to_ink }
 import ./rules/menu { course_count }
+import ./sound
 
 pub view Toolbar() {
   var shows_rules = false
 
   <div class="toolbar" on.keydown={keys.leave_to_button(event)}>
+    <button class="ghost small" on.click={toggle_sound()}>
+      if sound.is_on { "Silence" } else { "Birdsong" }
+    </button>
     <button class="ghost small" on.click={@shows_rules = true}>"How to play"</button>
     <button class="ghost small" on.click={await leave_table()}>"New meal"</button>
   </div>
   if @shows_rules { <Rules on.close={@shows_rules = false}/> }
+}
+
+fn toggle_sound() {
+  sound.toggle()
+  keys.return_to_game()
 }
 
 fn leave_table() {

@@ -1,4 +1,4 @@
-import test_tabs { role }
+import test_tabs { role, wait }
 import ./helpers { headline, open_table, purses, take_turn }
 
 with test_tabs
@@ -35,4 +35,16 @@ test "leaving while the saucer travels clears the table, and the other player op
     expect tab.is_visible("580 coins: 580 in purses, 0 in the saucer, 0 with the waiter.")
     tab.reload()
   }
+}
+
+test "birdsong can be turned on halfway through choosing a move" {
+  tab = open_table()
+  tab.press("e")
+  tab.click("Birdsong")
+  tab.press("enter")
+  wait(2s)
+  tab.press("s")
+  expect purses(tab) == ["80", "75"]
+  tab.click("Silence")
+  expect tab.is_visible("Birdsong")
 }

@@ -7,14 +7,19 @@ const first_departure = 0.28
 const departures_span = 0.32
 const flying_time = 0.38
 
+fn departure(coin: Int, count: Int) -> F64 {
+  first_departure + departures_span * F64(coin) / F64(count)
+}
+
+pub fn landing(coin: Int, count: Int) -> F64 { departure(coin, count) + flying_time }
+
 pub type Flight { pub readonly transfer: Transfer, shares: List<F64> }
 
 pub fn Flight.new(transfer: Transfer, progress: F64) -> Flight {
-  shares = List.filled_by(transfer.count, coin => {
-    departure = first_departure + departures_span * F64(coin) / F64(transfer.count)
-    (progress - departure) / flying_time
-  })
-
+  shares = List.filled_by(
+    transfer.count,
+    coin => (progress - departure(coin, transfer.count)) / flying_time,
+  )
   Flight { transfer, shares }
 }
 

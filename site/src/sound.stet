@@ -1,0 +1,40 @@
+// Plays each step's song, if the players have asked for sound.
+import browser
+import ./game
+import ./song { Note }
+
+pub var is_on = false
+
+// A browser allows sound only after a click or a key press, so this is made when it's turned on.
+var audio: AudioContext? = none
+
+pub fn toggle() {
+  @is_on = not @is_on
+  if @audio is none and window.supports("AudioContext") { @audio = AudioContext() }
+}
+
+live step = game.meal.next_step()
+
+task sing {
+  run while @is_on
+  restart on @step
+
+  context = @audio else return
+  for note in song.of_next_step(game.meal, game.step_seconds()) { play(context, note) }
+}
+
+fn play(context: AudioContext, note: Note) {
+  start = context.current_time + note.start
+  end = start + note.length
+  tone = OscillatorNode(context)
+  tone.frequency.set_value_at_time(note.from_hertz, start)
+  tone.frequency.exponential_ramp_to_value_at_time(note.to_hertz, end)
+  volume = GainNode(context, gain: 0)
+  volume.gain.set_value_at_time(0, start)
+  volume.gain.linear_ramp_to_value_at_time(0.08, start + 0.005)
+  volume.gain.exponential_ramp_to_value_at_time(0.002, end)
+  tone.connect(volume)
+  volume.connect(context.destination)
+  tone.start(start)
+  tone.stop(end)
+}

@@ -23,7 +23,7 @@ p { margin: 0 }
 
 /* The plate is as large as it can be while the controls still fit under it. */
 main {
-  width: min(100%, max(960px, (100dvh - 104px) * 1280 / 750));
+  width: min(100%, max(900px, (100dvh - 104px) * 1280 / 750));
   margin-inline: auto;
   outline: none;
 }
@@ -34,7 +34,9 @@ main {
   box-shadow: 0 1px 8px #5a431f40;
 }
 
-.plate canvas {
+.picture { position: relative }
+
+.picture canvas {
   display: block;
   width: 100%;
   aspect-ratio: 1280 / 750;
@@ -45,3 +47,9 @@ main {
 
 .toasts { --toasts-inset: 4rem 1rem auto auto }
 dialog { background: var(--paper); color: var(--ink) }
+
+/* A narrow screen shows only the middle of the plate, and lists the captions below it. */
+@media (width < 860px) {
+  .plate { overflow: clip; background: var(--paper) }
+  .picture { margin: 0 -29% -11% }
+}

@@ -15,8 +15,10 @@ view Page() {
     <h1 class="sr-only">"Field Guide to the Bill"</h1>
     <div class="plate">
       <Toolbar/>
-      <Plate key={game.plate}/>
-      if game.is_choosing { <SwapLetters/> }
+      <div class="picture">
+        <Plate key={game.plate}/>
+        if game.is_choosing { <SwapLetters/> }
+      </div>
       <Margins/>
     </div>
     <TurnBar/>

@@ -45,12 +45,21 @@ label:has(:disabled) { --player: #9a8a6e }
   grid-template-columns: auto 1fr auto;
   align-items: center;
   gap: 8px 12px;
-  padding-block: 10px;
+  padding-block: 8px;
   outline: none;
+  container-type: inline-size;
 }
 
-.turn { display: grid; gap: 8px; text-align: center }
-.turn p { font-size: 18px }
+.turn { display: grid; gap: 5px; text-align: center }
+
+/* There's room for the longest sentence, so that the buttons stay still. */
+.turn p {
+  align-content: center;
+  min-height: 2lh;
+  font-size: clamp(15px, 1.5cqw, 18px);
+  line-height: 1.1;
+}
+
 .turn i { color: var(--faded-ink) }
 
 .buttons { display: flex; flex-wrap: wrap; justify-content: center; gap: 8px 14px }
@@ -68,3 +77,10 @@ label:has(:disabled) { --player: #9a8a6e }
 
 .purse.moving { border-color: var(--player); background: var(--paper) }
 .purse strong { font-size: 36px; font-weight: normal; line-height: 1.05 }
+
+@media (width < 860px) {
+  .swaps label { width: 24px; height: 24px; font-size: 15px }
+  .turn-bar { grid-template-columns: 1fr 1fr; padding-inline: 12px }
+  .turn { grid-area: 1 / 1 / 2 / 3 }
+  .turn p { display: grid; min-height: 3lh; line-height: 1.3 }
+}

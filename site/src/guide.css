@@ -10,10 +10,19 @@
   list-style: none;
 }
 
+.bill { padding: 6px 14px 12px; text-align: center }
+
 li { margin: 0 }
 h2 { margin: 0; font-size: 17px; font-variant: small-caps; font-weight: normal }
 i, .blank { color: var(--faded-ink) }
 
 @media (width >= 860px) {
-  .guide { position: absolute; width: 1px; height: 1px; padding: 0; overflow: hidden; clip-path: inset(50%) }
+  .bill, .guide {
+    position: absolute;
+    width: 1px;
+    height: 1px;
+    padding: 0;
+    overflow: hidden;
+    clip-path: inset(50%);
+  }
 }

@@ -1,9 +1,10 @@
-// The captions again as text, for a screen reader and for a screen too narrow for the whole plate.
+// The bill and the captions again as text, for a screen reader or a narrow screen.
 import ./game
 import ./rules/captions { sightings_to_ink }
 import ./wording
 
 pub view Guide() {
+  <p class="bill">{wording.bill(game.meal)}</p>
   <ul class="guide" aria-label="Captions">
     for figure, caption in game.written key figure {
       <li id="caption-{figure + 1}">

@@ -24,3 +24,13 @@ test "the Lark's caption fills in as she's watched, and the page doesn't name he
   expect caption_of(tab, 6)
     == ["6. Early Lark", "Vermis primus", "Pays 5 in the first three stops.", "1 of 3 sightings."]
 }
+
+test "on a phone nothing spills over, and the bill and the captions are listed" {
+  tab = open_table()
+  tab.resize(390, 800)
+  take_turn(tab, 'b', "Clockwise")
+  take_turn(tab, 'g', "Counterclockwise")
+  expect not tab.overflows_horizontally(css("html"))
+  expect tab.is_visible("Course 3 of 12: Soup, 13 due.")
+  expect tab.bounding_box(css(".guide")).width > 300.0
+}

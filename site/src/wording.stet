@@ -71,6 +71,12 @@ pub fn verdict(meal: Meal) -> Text {
   "{winner.title} wins, {meal.purse(winner)} to {meal.purse(winner.opponent())}."
 }
 
+pub fn bill(meal: Meal) -> Text {
+  if meal.is_over() { return "The bill is paid." }
+  course = meal.paid.size
+  "Course {course + 1} of {menu.course_count}: {menu.title(course)}, {menu.price(course)} due."
+}
+
 pub fn census(coins: Coins) -> Text {
   "{coin_count} coins: {coins.in_purses()} in purses, {coins.at(:saucer)} in the saucer, "
     + "{coins.at(:till)} with the waiter."

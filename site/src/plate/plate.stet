@@ -14,6 +14,9 @@ import ./plumage
 import ./portrait
 import ./route
 
+// At this width style.css crops the plate's sides, where the captions would be.
+const cropped = "(width < 860px)"
+
 pub view Plate() {
   <canvas
     role="img"
@@ -84,7 +87,7 @@ fn paint(pen: Pen, prints: Prints, moving: Motion) {
   }
 
   labels.paint_plate_number(pen, game.plate)
-  labels.paint(pen, game.meal, game.written, moving)
+  if not Window.matches_media(cropped) { labels.paint(pen, game.meal, game.written, moving) }
   bill.paint(pen, game.meal)
   diners.paint(pen, prints.portraits, game.meal, game.progress, moving)
   money.paint(pen, prints.stacks, game.meal, game.progress, moving)

@@ -7,6 +7,11 @@
   --ink: #382a1e;
   --faded-ink: #6b5841;
   --pencil: #bba987;
+  --background: var(--paper);
+  --card: var(--paper);
+  --popover: var(--paper);
+  --accent: #f1e7cf;
+  --border: #d8c9a8;
   --font-sans: "Iowan Old Style", "Palatino Linotype", Palatino, "Liberation Serif", serif;
   --font-heading: var(--font-sans);
   --font-size: 16px;

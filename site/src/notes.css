@@ -1,8 +1,4 @@
 section {
-  --background: var(--paper);
-  --card: var(--paper);
-  --muted: #ece1c6;
-  --border: #d8c9a8;
   margin-block: 14px 32px;
   padding: 18px clamp(12px, 2.4%, 32px) 24px;
   background: var(--paper);
@@ -27,6 +23,7 @@ h2 {
   height: 24px;
   border: 3px solid;
   border-radius: 50%;
+  box-shadow: 0 0 0 0.5px var(--faded-ink);
   font-size: 13px;
   font-style: italic;
   place-content: center;

@@ -41,7 +41,7 @@ fn leave_table() {
 }
 
 view Rules(on.close) {
-  <dialog.Dialog aria-label="The rules" on.close={on.close()}>
+  <dialog.Dialog class="rules" aria-label="The rules" on.close={on.close()}>
     <div class="stack">
       <h2 tabindex="-1" autofocus>"Notes for the observer"</h2>
       <p>

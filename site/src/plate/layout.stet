@@ -15,7 +15,7 @@ pub const center = Point(640.0, 338.0)
 pub const table_radii = Point(268.0, 172.0)
 pub const saucer_radii = Point(148.0, 80.0)
 pub const purse_radii = Point(222.0, 134.0)
-pub const bill = Point(602.0, 334.0)
+pub const bill = Point(602.0, 338.0)
 pub const till = Point(696.0, 336.0)
 
 // Where each seat's bird has its feet. They're placed by eye, to leave room for the captions.
@@ -31,9 +31,9 @@ pub const caption_width = 224.0
 
 // Where the first line of each seat's caption begins.
 const caption_starts = [
-  Point(846.0, 92.0), Point(1008.0, 192.0), Point(1032.0, 320.0),
+  Point(846.0, 92.0), Point(1008.0, 192.0), Point(1032.0, 306.0),
   Point(962.0, 492.0), Point(540.0, 664.0), Point(116.0, 492.0),
-  Point(40.0, 320.0), Point(56.0, 192.0), Point(220.0, 92.0),
+  Point(40.0, 306.0), Point(56.0, 192.0), Point(220.0, 92.0),
 ]
 
 pub fn caption(seat: Seat) -> Point { caption_starts[seat] }

@@ -93,7 +93,8 @@ fn paint_saucer(pen: Pen, at: Point, count: Int) {
     paint_coin(pen, at + Point(angle.cos(), angle.sin() * 0.58) * reach, 5.4, 3.2)
   }
 
-  placed(pen, at + Point(0.0, -25.0), () => {
+  // The count is on the rim that's away from the purses.
+  placed(pen, at.toward(layout.center, 0.28), () => {
     fill(pen, oval(Point(0.0, 0.0), 12.0, 10.0), brush.ink)
     write(pen, "{count}", Point(0.0, 5.0), Lettering { size: 15.0, color: brush.paper })
   })

@@ -7,19 +7,18 @@ pub type Tail = short | cocked | long | forked | fan
 pub type Headgear = bare | tuft | crown | plume | top_hat | boater
 pub type Marking = plain | mask | bib | speckles | cheek | bars
 
-pub table Plumage | title: Str | back: Literal | breast: Literal | cap: Literal | wing: Literal
-    | trim: Literal {
-  rose   | "Rose"   | "#c98a94" | "#efb0b0" | "#b9566f" | "#8a6470" | "#f6dcd6"
-  lemon  | "Lemon"  | "#c9b950" | "#f4dc62" | "#e9c53c" | "#777a52" | "#f8eeb4"
-  teal   | "Teal"   | "#3f9592" | "#eed9ac" | "#25747c" | "#2c6c7a" | "#9ed8cc"
-  fawn   | "Fawn"   | "#d0a070" | "#efcfa6" | "#dba066" | "#54463e" | "#f7efdf"
-  violet | "Violet" | "#8e78b0" | "#d6c4e2" | "#6a529a" | "#5c4e82" | "#e4cf8a"
-  moss   | "Moss"   | "#7d9c58" | "#d8e2a4" | "#5c8544" | "#4f7248" | "#e8b04c"
-  slate  | "Slate"  | "#7f8890" | "#dcdcd6" | "#3c4148" | "#4a525c" | "#eeeeea"
-  umber  | "Umber"  | "#8d6844" | "#ecdcb8" | "#71492c" | "#654630" | "#d9b77c"
-  ivory  | "Ivory"  | "#e9e1d2" | "#fffaf0" | "#fbf6ea" | "#8e8684" | "#e2b4a6"
-  robin  | "Robin"  | "#94805e" | "#dd5f35" | "#8a7452" | "#75603f" | "#c9b184"
-  jay    | "Jay"    | "#5b86c4" | "#e4e8f0" | "#4673b8" | "#35609f" | "#f2f5fa"
+pub table Plumage | back: Literal | breast: Literal | cap: Literal | wing: Literal | trim: Literal {
+  rose            | "#c98a94"     | "#efb0b0"       | "#b9566f"    | "#8a6470"     | "#f6dcd6"
+  lemon           | "#c9b950"     | "#f4dc62"       | "#e9c53c"    | "#777a52"     | "#f8eeb4"
+  teal            | "#3f9592"     | "#eed9ac"       | "#25747c"    | "#2c6c7a"     | "#9ed8cc"
+  fawn            | "#d0a070"     | "#efcfa6"       | "#dba066"    | "#54463e"     | "#f7efdf"
+  violet          | "#8e78b0"     | "#d6c4e2"       | "#6a529a"    | "#5c4e82"     | "#e4cf8a"
+  moss            | "#7d9c58"     | "#d8e2a4"       | "#5c8544"    | "#4f7248"     | "#e8b04c"
+  slate           | "#7f8890"     | "#dcdcd6"       | "#3c4148"    | "#4a525c"     | "#eeeeea"
+  umber           | "#8d6844"     | "#ecdcb8"       | "#71492c"    | "#654630"     | "#d9b77c"
+  ivory           | "#e9e1d2"     | "#fffaf0"       | "#fbf6ea"    | "#8e8684"     | "#e2b4a6"
+  robin           | "#94805e"     | "#dd5f35"       | "#8a7452"    | "#75603f"     | "#c9b184"
+  jay             | "#5b86c4"     | "#e4e8f0"       | "#4673b8"    | "#35609f"     | "#f2f5fa"
 }
 
 pub data Build { beak: Beak, tail: Tail, headgear: Headgear, marking: Marking, girth: F64 }

@@ -61,7 +61,7 @@ view Purse(player: Player) {
     class.moving={not game.meal.is_over() and game.meal.mover() == player}
   >
     <span>"{player.title}'s purse "</span>
-    <strong>"{game.meal.purse(player)}"</strong>
+    <strong>"{game.shown_coins.at(:purse(player.figure))}"</strong>
   </p>
 }
 

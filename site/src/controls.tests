@@ -20,6 +20,10 @@ test "the saucer travels beak by beak, and then the opponent covers the shortfal
     expect purses(tab) == ["80", "80"]
   }
 
+  // Jay's purse counts down as the coins land.
+  expect becomes_true(3s, () => purses(tab)[1] != "80")
+  expect purses(tab)[1] > "75" and headline(tab) == "Aperitif raised 6 of 11: Jay covers 5."
+
   expect becomes_true(3s, () => headline(tab) == "The waiter takes 11.")
   expect becomes_true(2s, () => headline(tab) == "Jay, pick a letter to swap two neighbors.")
   expect purses(tab) == ["80", "75"] and tab.count(css(".swaps")) == 1

@@ -1,6 +1,7 @@
 // The page's state: the meal, and the move that's being chosen.
 import storage
 import widgets/toasts
+import ./plate/flight { Flight }
 import ./rules/captions
 import ./rules/course { Move }
 import ./rules/players { Player, wild_count }
@@ -23,6 +24,12 @@ pub var progress = 0.0
 pub live is_traveling = @meal.current is not none
 pub live is_choosing = not @is_traveling and not @meal.is_over()
 pub live written = List.filled_by(wild_count, figure => captions.caption(@meal, figure))
+
+// The figures beside the plate keep up with the coins on it, without waiting for a step to end.
+pub live shown_coins = match @meal.next_transfer() {
+  some(transfer) => Flight(transfer, @progress).as_landed(@meal.coins)
+  none => @meal.coins
+}
 
 // A chosen swap is shown at once, though it isn't made until the saucer is sent.
 pub live shown_seating = if @gap is some(gap) { @meal.seating.swapped(gap) } else { @meal.seating }

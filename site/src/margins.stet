@@ -16,6 +16,6 @@ pub view Margins() {
       <kbd>"a"</kbd>" to "<kbd>"i"</kbd>" or "<kbd>"←"</kbd>" "<kbd>"→"</kbd>" try a swap"<br/>
       <kbd>"Space"</kbd>" changes direction, "<kbd>"Enter"</kbd>" sends, "<kbd>"s"</kbd>" skips"
     </p>
-    <p><i>{wording.census(game.meal.coins)}</i></p>
+    <p><i>{wording.census(game.shown_coins)}</i></p>
   </div>
 }

@@ -32,6 +32,17 @@ pub fn Flight.resting(self, coins: Coins, pile: Pile) -> Int {
   coins.at(pile) - departed + landed
 }
 
+// The coins with just those moved that have landed, for figures that have no place for the air.
+pub fn Flight.as_landed(self, take coins: Coins) -> Coins {
+  landed = Transfer { ..@transfer, count: @shares.count(share => share >= 1.0) }
+  if landed.from == landed.to or landed.count > coins.at(landed.from) {
+    panic("the transfer doesn't fit these coins")
+  }
+
+  coins.move(landed)
+  coins
+}
+
 test "every coin is shown once at every moment, and all have landed by the end" {
   count = each(0..=30)
   transfer = Transfer { from: :purse(0), to: :saucer, count }

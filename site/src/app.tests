@@ -42,3 +42,8 @@ test "equal purses are a draw" {
   wait(1s)
   expect headline(tab) == "It's a draw, at 60 each."
 }
+
+test "pressing things at random breaks nothing" {
+  set_time_limit(120s)
+  open_table().run_random_steps(30)
+}

@@ -97,3 +97,14 @@ test "ink appears only on the line that was witnessed, and goes with its bird" {
   wait(2s)
   expect is_inked(tab, 0, 2) and not is_inked(tab, 0, 3) and not is_inked(tab, 0, 0)
 }
+
+test "with reduced motion, a bird is in its new seat at the next frame" {
+  tab = open_table()
+  tab.set_reduced_motion(true)
+  tab.reload()
+  tab.set_frame_rate(60)
+  wait(50ms)
+  tab.press("f")
+  wait(34ms)
+  expect has_red_breast(tab, 5)
+}

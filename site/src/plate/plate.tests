@@ -108,3 +108,42 @@ test "with reduced motion, a bird is in its new seat at the next frame" {
   wait(34ms)
   expect has_red_breast(tab, 5)
 }
+
+test "a blank line has a full drop for each sighting" {
+  tab = open_table()
+  take_turn(tab, 'e', "Clockwise")
+  wait(2s)
+  drops =
+    [Point(4.0, 32.0), Point(14.0, 32.0), Point(4.0, 50.0)].map(drop => layout.caption(7) + drop)
+  expect drops.map(drop => color_on_plate(tab, drop.x, drop.y).r < 100) == [true, false, false]
+}
+
+// The darkest color across the figure that's written on the cloth in front of a seat.
+fn trail_color(tab: BrowserTab, seat: Seat) -> TestColor {
+  at = layout.round_table(F64(seat), layout.saucer_radii)
+  colors = List.filled_by(10, along => color_on_plate(tab, at.x + F64(along), at.y))
+  colors.min_by(color => color.g) else cloth
+}
+
+test "the saucer leaves each gift at its giver's seat, and ends up with the payer" {
+  tab = open_table()
+  for key in ["e", "enter"] { tab.press(key) }
+  expect becomes_true(20s, () => headline(tab) == "The waiter takes 11.")
+  expect is_gold(tab, layout.round_table(2.0, layout.saucer_radii))
+  (dipper, lark) = (trail_color(tab, 3), trail_color(tab, 7))
+  expect dipper.r > dipper.g + 40 and lark.g > lark.r + 15
+  expect trail_color(tab, 6) == cloth
+}
+
+test "a new meal is painted in new plumage" {
+  tab = open_table()
+  tab.set_reduced_motion(true)
+  tab.reload()
+  wait(400ms)
+  breast = layout.perch(4) + Point(27.0, -44.0)
+  before = color_on_plate(tab, breast.x, breast.y)
+  tab.click("New meal")
+  wait(400ms)
+  after = color_on_plate(tab, breast.x, breast.y)
+  expect before.a == 255 and after.a == 255 and after != before
+}

@@ -8,9 +8,10 @@
   --faded-ink: #6b5841;
   --pencil: #bba987;
   --background: var(--paper);
+  --foreground: var(--ink);
   --card: var(--paper);
   --popover: var(--paper);
-  --accent: #f1e7cf;
+  --muted-foreground: var(--faded-ink);
   --border: #d8c9a8;
   --font-sans: "Iowan Old Style", "Palatino Linotype", Palatino, "Liberation Serif", serif;
   --font-heading: var(--font-sans);
@@ -58,3 +59,4 @@ dialog { background: var(--paper); color: var(--ink) }
   .plate { overflow: clip; background: var(--paper) }
   .picture { margin: 0 -29% -11% }
 }
+button.ghost:enabled:hover { background: #8a6a3a1c }

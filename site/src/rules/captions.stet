@@ -20,6 +20,16 @@ pub fn caption(meal: Meal, figure: WildFigure) -> Caption {
     result.name is none and result.lines.all(line => line.text is none)
   }
 
+  // Each side of the habit is told, and told truly, just when it has been seen three times.
+  claim every side: Side {
+    spec text = result.lines[Int(side)].text
+    if meal.is_over() or times_seen(meal, figure, side) >= 3 {
+      text is some(told) and told == meal.flock[figure].describe(side)
+    } else {
+      text is none
+    }
+  }
+
   lines = [line_about(meal, figure, :cued), line_about(meal, figure, :otherwise)]
   is_varied = lines.all(line => line.sightings > 0)
   needed = if is_varied { varied_sightings_to_name } else { sightings_to_name }
@@ -32,9 +42,6 @@ pub fn caption(meal: Meal, figure: WildFigure) -> Caption {
 }
 
 fn line_about(meal: Meal, figure: WildFigure, side: Side) -> Line {
-  claim (result.text is not none) == (meal.is_over() or times_seen(meal, figure, side) >= 3)
-  claim if result.text is some(text) { text == meal.flock[figure].describe(side) }
-
   sightings = times_seen(meal, figure, side)
   if sightings < sightings_to_ink and not meal.is_over() { return Line { sightings, text: none } }
   Line { sightings, text: meal.flock[figure].describe(side) }

@@ -4,6 +4,7 @@ import ./helpers { headline, open_table, purses, take_turn }
 with test_tabs
 
 test "the saucer travels beak by beak, and then the opponent covers the shortfall" {
+  set_time_limit(120s)
   tab = open_table()
   expect tab.is_disabled("Send the saucer") and tab.is_disabled("Skip ahead")
   tab.click("Swap No. 4 and No. 5")

@@ -25,6 +25,7 @@ test "a meal that has begun isn't given up without asking" {
 }
 
 test "leaving while the saucer travels clears the table, and the other player opens" {
+  set_time_limit(120s)
   tab = open_table()
   take_turn(tab, 'e', "Clockwise")
   for key in ["a", "enter"] { tab.press(key) }

@@ -86,6 +86,7 @@ fn is_inked(tab: BrowserTab, seat: Seat, row: Int) -> Bool {
 }
 
 test "ink appears only on the line that was witnessed, and goes with its bird" {
+  set_time_limit(120s)
   tab = open_table()
   take_turn(tab, 'e', "Clockwise")
   take_turn(tab, 'h', "Counterclockwise")

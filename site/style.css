@@ -51,7 +51,7 @@ main {
 .robin { --player: #a8401e }
 .jay { --player: #2f5899 }
 
-.toasts { --toasts-inset: 4rem 1rem auto auto }
+.toasts { --toasts-inset: auto 1rem 9.5rem auto }
 dialog { background: var(--paper); color: var(--ink) }
 
 /* A narrow screen shows only the middle of the plate, and lists the captions below it. */

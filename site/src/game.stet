@@ -15,6 +15,9 @@ live saved = storage.slot("meal", Record { plate: 1, opener: :robin }, area: :ta
 pub var plate: PlateNumber = @saved.found?.plate else random_plate()
 pub var meal = Record { ..@saved.value, plate: @plate }.replay()
 
+// Whatever has just happened, a reload would bring back this plate and these moves.
+tested claim if @saved.found is some(found) { found == Record.of(@plate, @meal) }
+
 pub var gap: Gap? = none
 pub var direction = Direction.clockwise
 
@@ -37,6 +40,9 @@ pub live shown_seating = if @gap is some(gap) { @meal.seating.swapped(gap) } els
 fn random_plate() -> PlateNumber { 1 + Random.below(plate_count) }
 
 fn save() { @saved.set(Record.of(@plate, @meal)) }
+
+// A plate that has just been dealt has to outlast a reload too, before any move is made.
+task save_first_deal { save() }
 
 // Whoever moves second has seen one more course, so the players take turns to open.
 pub fn start_new_meal() {

@@ -6,6 +6,7 @@ import ./menu { course_count }
 import ./players { Player, wild_count }
 import ./seating { Figure, Seat, Seating, seat_after, steps_between }
 import ./species { Offer, Species, most_given }
+import ./trip
 
 // The species of each wild bird, by its figure.
 pub type Flock = [Species; wild_count]
@@ -31,6 +32,10 @@ pub type Meal {
       and course.visits.size <= stop_count
       and (if course.is_settled { course.visits.size == stop_count })
   }
+  // The saucer goes round in order, and each bird keeps to its habit.
+  claim if @current is some(course) { trip.goes_in_order(course, @seating) }
+  claim if @current is some(course) { trip.keeps_habits(course, @seating, @flock) }
+  claim every course in @paid { trip.reaches_the_others_once(course) }
   // The saucer holds just what was seen to go in, and the till just the prices so far.
   claim @coins.at(:saucer) == @due_in_saucer()
   claim @coins.at(:till) == @paid.sum(course => course.price())

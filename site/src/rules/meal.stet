@@ -65,7 +65,16 @@ spec fn Meal.courses_covered(self, player: Player) -> Int {
   if player == @opener { settled / 2 } else { (settled + 1) / 2 }
 }
 
+spec fn Meal.steps_left(self) -> Int {
+  course = @current else return 0
+  if course.is_settled { 1 } else { 8 - course.visits.size + 2 }
+}
+
 pub fn Meal.new(flock: Flock, opener: Player) -> Meal {
+  claim result.flock == flock and result.mover() == opener
+  claim result.paid.is_empty() and result.current is none and result.seating.last_swap is none
+  claim result.purse(:robin) == result.purse(:jay)
+
   Meal { flock, opener, seating: Seating(), coins: Coins() }
 }
 
@@ -95,11 +104,16 @@ pub fn Meal.winner(self) -> Player? {
 pub fn Meal.send(edit self, move: Move) -> Bool {
   claim result == old (not @is_over() and @current is none and @seating.last_swap != move.gap)
   claim if result {
-    @seating == (old @seating).swapped(move.gap) and @current?.move == move
+    @seating == (old @seating).swapped(move.gap)
+      and @current is some(course)
+      and course.move == move
+      and course.visits.is_empty()
   }
 
   claim if not result { identical(self, old self) }
-  claim @flock == old @flock and @coins == old @coins
+  claim @flock == old @flock and @coins == old @coins and @paid == old @paid
+  claim @opener == old @opener
+  claim never panics
 
   if @is_over() or @current is not none or not @seating.can_swap(move.gap) { return false }
   course = Course { number: @paid.size, sender: @mover(), move }
@@ -110,6 +124,14 @@ pub fn Meal.send(edit self, move: Move) -> Bool {
 
 // It's none while the table waits for a move.
 pub fn Meal.next_step(self) -> Step? {
+  // A course has eight visits, and is then settled once, before the waiter is paid.
+  claim match result {
+    some(:visit(_)) => @steps_left() > 2
+    some(:settle) => @steps_left() == 2
+    some(:pay_waiter) => @steps_left() == 1
+    none => @steps_left() == 0
+  }
+
   course = try @current
   if course.visits.size < stop_count { return :visit(@next_visit(course)) }
   if course.is_settled { Step.pay_waiter } else { Step.settle }
@@ -154,9 +176,34 @@ fn into_saucer(figure: Figure, amount: Int) -> Transfer {
   Transfer { from: :purse(figure), to: :saucer, count: amount }
 }
 
+spec fn Meal.is_step_after(self, before: Meal) -> Bool {
+  was = before.current else return identical(self, before)
+  now = @current else return before.next_step() == :pay_waiter and @paid == before.paid + [was]
+  @paid == before.paid and now.move == was.move and match before.next_step() {
+    some(:visit(visit)) => now.visits == was.visits + [visit] and not now.is_settled
+    some(:settle) => now.visits == was.visits and now.is_settled
+    else => false
+  }
+}
+
 // Takes the next step, if there is one.
 pub fn Meal.advance(edit self) {
-  claim @flock == old @flock and @seating == old @seating
+  claim @flock == old @flock and @seating == old @seating and @opener == old @opener
+  claim never panics
+
+  // The step that was announced is the one that's recorded, and nothing earlier is rewritten.
+  claim @is_step_after(old self)
+
+  // A bird's purse changes only at its own visit, and by just its gift.
+  claim every figure in 0..wild_count {
+    spec given = if old @next_step() is some(:visit(visit)) and visit.figure == figure {
+      visit.gift
+    } else {
+      0
+    }
+
+    @coins.at(:purse(figure)) == (old @coins).at(:purse(figure)) - given
+  }
 
   // A player's purse changes only in settling a course that their opponent sent round.
   claim every player: Player {
@@ -178,9 +225,14 @@ pub fn Meal.advance(edit self) {
 }
 
 pub fn Meal.finish_course(edit self) {
-  claim @current is none and @flock == old @flock
+  claim @current is none and @flock == old @flock and @seating == old @seating
+  claim terminates
 
-  while @current is not none { @advance() }
+  while @current is not none {
+    decreases @steps_left()
+
+    @advance()
+  }
 }
 
 pub proof fn turns_are_equal(meal: Meal) {

@@ -17,3 +17,7 @@ pub fn price(course: CourseNumber) -> Int { pair_prices[course / 2] }
 
 // The most that a player can still be asked for, after covering this many courses.
 pub spec fn most_still_owed(covered: Int) -> Int { pair_prices[covered..].sum() }
+
+pub proof fn both_players_face_the_same_prices() {
+  claim every round in 0..6 { price(2 * round) == price(2 * round + 1) }
+}

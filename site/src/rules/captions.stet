@@ -1,6 +1,7 @@
 // What the guide has written about each bird. It's the only way that the page learns a species.
-import ./meal { Meal }
-import ./players { WildFigure }
+import ./course { Course, Move }
+import ./meal { Flock, Meal }
+import ./players { Player, WildFigure }
 import ./species { Side }
 
 // A side of a habit is written down once it has been seen this often.
@@ -30,6 +31,21 @@ pub fn caption(meal: Meal, figure: WildFigure) -> Caption {
     }
   }
 
+  claim every side: Side {
+    result.lines[Int(side)].sightings == times_seen(meal, figure, side)
+  }
+
+  // It's given its true name at its fourth sighting if it has shown both sides, or else its sixth.
+  spec cued = times_seen(meal, figure, :cued)
+  spec otherwise = times_seen(meal, figure, :otherwise)
+  claim (result.name is not none)
+    == (meal.is_over()
+      or cued + otherwise >= 6
+      or (cued + otherwise >= 4 and cued > 0 and otherwise > 0))
+  claim if result.name is some(name) {
+    name.title == meal.flock[figure].title and name.latin == meal.flock[figure].latin
+  }
+
   lines = [line_about(meal, figure, :cued), line_about(meal, figure, :otherwise)]
   is_varied = lines.all(line => line.sightings > 0)
   needed = if is_varied { varied_sightings_to_name } else { sightings_to_name }
@@ -48,6 +64,41 @@ fn line_about(meal: Meal, figure: WildFigure, side: Side) -> Line {
 }
 
 fn times_seen(meal: Meal, figure: WildFigure, side: Side) -> Int {
-  meal.courses()
-    .count(course => course.visits.any(visit => visit.figure == figure and visit.side == side))
+  earlier = meal.paid.count(course => shows(course, figure, side))
+  if meal.current is some(course) and shows(course, figure, side) { earlier + 1 } else { earlier }
+}
+
+fn shows(course: Course, figure: WildFigure, side: Side) -> Bool {
+  course.visits.any(visit => visit.figure == figure and visit.side == side)
+}
+
+// The claims above rest on `times_seen`, so these say what it counts.
+pub proof fn nothing_is_seen_at_first(
+  flock: Flock,
+  opener: Player,
+  figure: WildFigure,
+  side: Side,
+) {
+  claim times_seen(Meal(flock, opener), figure, side) == 0
+}
+
+pub proof fn a_move_is_no_sighting(meal: Meal, move: Move, figure: WildFigure, side: Side) {
+  claim times_seen(after_move(meal, move), figure, side) == times_seen(meal, figure, side)
+}
+
+pub proof fn each_visit_is_one_sighting(meal: Meal, figure: WildFigure, side: Side) {
+  spec is_shown =
+    meal.next_step() is some(:visit(visit)) and visit.figure == figure and visit.side == side
+  claim times_seen(after_step(meal), figure, side)
+    == times_seen(meal, figure, side) + (if is_shown { 1 } else { 0 })
+}
+
+fn after_move(take meal: Meal, move: Move) -> Meal {
+  _ = meal.send(move)
+  meal
+}
+
+fn after_step(take meal: Meal) -> Meal {
+  meal.advance()
+  meal
 }

@@ -190,6 +190,7 @@ spec fn Meal.is_step_after(self, before: Meal) -> Bool {
 pub fn Meal.advance(edit self) {
   claim @flock == old @flock and @seating == old @seating and @opener == old @opener
   claim never panics
+  claim terminates
 
   // The step that was announced is the one that's recorded, and nothing earlier is rewritten.
   claim @is_step_after(old self)

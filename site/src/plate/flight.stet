@@ -1,6 +1,6 @@
 // A transfer that's partway through. Its coins leave one after another, and each is shown just
 // once: in the pile that it comes from, in the air, or in the pile that it goes to.
-import ../rules/coins { Coins, Pile, Transfer }
+import ../rules/coins { Coins, Pile, Transfer, every_coin_is_somewhere }
 
 // These are shares of a step. The first coin waits for the saucer to arrive.
 const first_departure = 0.28
@@ -14,6 +14,7 @@ fn departure(coin: Int, count: Int) -> F64 {
 pub fn landing(coin: Int, count: Int) -> F64 { departure(coin, count) + flying_time }
 
 pub type Flight { pub readonly transfer: Transfer, shares: List<F64> }
+  claim @shares.size == @transfer.count
 
 pub fn Flight.new(transfer: Transfer, progress: F64) -> Flight {
   shares = List.filled_by(
@@ -32,8 +33,56 @@ pub fn Flight.resting(self, coins: Coins, pile: Pile) -> Int {
   coins.at(pile) - departed + landed
 }
 
+// The coins in the air are just those that have left one pile and not yet reached the other.
+pub proof fn each_coin_is_counted_once(flight: Flight, coins: Coins) {
+  spec from = flight.transfer.from
+  spec to = flight.transfer.to
+
+  require from != to
+
+  claim flight.resting(coins, from) + flight.airborne().size + flight.resting(coins, to)
+    == coins.at(from) + coins.at(to)
+  claim coins.at(from) - flight.transfer.count <= flight.resting(coins, from) <= coins.at(from)
+  claim flight.resting(coins, to) >= coins.at(to)
+  claim every pile: Pile {
+    pile == from or pile == to or flight.resting(coins, pile) == coins.at(pile)
+  }
+
+  claim range_list(0, 9).sum(figure => flight.resting(coins, :purse(figure)))
+      + flight.resting(coins, :saucer)
+      + flight.resting(coins, :till)
+      + flight.airborne().size
+    == 580
+
+  every_coin_is_somewhere(coins)
+  purses_add_up(flight, coins, 9)
+}
+
+// The first `size` purses differ from the meal's only by what the transfer has done to them.
+proof fn purses_add_up(flight: Flight, coins: Coins, size: Int) {
+  require 0 <= size <= 9 and flight.transfer.from != flight.transfer.to
+  claim range_list(0, size).sum(figure => flight.resting(coins, :purse(figure)))
+    == range_list(0, size).sum(figure => Int(coins.at(:purse(figure))))
+      + gain_below(flight, coins, flight.transfer.from, size)
+      + gain_below(flight, coins, flight.transfer.to, size)
+
+  if size > 0 { purses_add_up(flight, coins, size - 1) }
+}
+
+spec fn gain_below(flight: Flight, coins: Coins, pile: Pile, size: Int) -> Int {
+  if pile is :purse(figure) and figure < size {
+    flight.resting(coins, pile) - coins.at(pile)
+  } else {
+    0
+  }
+}
+
 // The coins with just those moved that have landed, for figures that have no place for the air.
 pub fn Flight.as_landed(self, take coins: Coins) -> Coins {
+  claim every pile: Pile {
+    pile == @transfer.from or result.at(pile) == @resting(old coins, pile)
+  }
+
   landed = Transfer { ..@transfer, count: @shares.count(share => share >= 1.0) }
   if landed.from == landed.to or landed.count > coins.at(landed.from) {
     panic("the transfer doesn't fit these coins")

@@ -1,10 +1,11 @@
 // All 580 coins: stacked in tens on the cloth, lying in the saucer, or on the wing.
 import browser
-import ../rules/coins { Pile, Transfer }
+import ../rules/coins { Pile, Transfer, every_coin_is_somewhere }
 import ../rules/meal { Meal }
 import ../rules/players { player_of }
+import ../rules/seating { Figure, seat_count }
 import ./brush { Lettering, Pen, fill, oval, placed, stroke, tint, write }
-import ./flight { Flight }
+import ./flight { Flight, each_coin_is_counted_once }
 import ./layout { Point, round_table }
 import ./motion { Motion }
 
@@ -16,7 +17,9 @@ const china_blue = "#5878a8"
 pub const stack_size = Point(16.0, 26.0)
 const stack_foot = Point(8.0, 20.0)
 
-pub fn paint_stack(pen: Pen, height: Int) {
+pub fn paint_stack(pen: Pen, height: Size) {
+  claim paint_coin.calls.size == height
+
   for level in 0..height {
     paint_coin(pen, stack_foot - Point(0.0, F64(level) * 1.6), 6.2, 3.0)
   }
@@ -34,24 +37,57 @@ fn paint_coin(pen: Pen, at: Point, radius_x: F64, radius_y: F64) {
 
 // `stacks` has a print of each height of stack, from one coin up.
 pub fn paint(pen: Pen, stacks: [HTMLCanvasElement], meal: Meal, progress: F64, moving: Motion) {
-  flight = meal.next_transfer().map(transfer => Flight(transfer, progress))
-  for figure in 0..moving.diners.size {
-    pile = Pile.purse(figure)
-    color = if player_of(figure) is some(player) {
-      brush.player_ink(player)
-    } else {
-      brush.faded_ink
+  // The nine purses and the till are each painted once, with the coins that are lying there.
+  claim paint_pile.calls.size == 10
+  claim before paint_pile(_, _, pile, count, _) {
+    count == lying_in(meal, progress, pile) and match pile {
+      :purse(figure) => paint_pile.calls.size == figure
+      :till => paint_pile.calls.size == 9
+      :saucer => false
     }
-
-    paint_pile(pen, stacks, spot(pile, moving), resting(meal, flight, pile), color)
   }
 
-  paint_pile(pen, stacks, layout.till, resting(meal, flight, :till), brush.faded_ink)
+  // So is the saucer, until it's cleared away, and so are the coins in the air.
+  claim paint_saucer.calls.size == (if meal.is_over() { 0 } else { 1 })
+  claim before paint_saucer(_, _, count) { count == lying_in(meal, progress, :saucer) }
+  claim paint_flying_coin.calls.size == in_the_air(meal, progress)
+
+  flight = meal.next_transfer().map(transfer => Flight(transfer, progress))
+  for figure in 0..seat_count {
+    paint_pile(pen, stacks, :purse(figure), resting(meal, flight, :purse(figure)), moving)
+  }
+
+  paint_pile(pen, stacks, :till, resting(meal, flight, :till), moving)
   if not meal.is_over() {
     paint_saucer(pen, spot(:saucer, moving), resting(meal, flight, :saucer))
   }
 
   if flight is some(flying) { paint_flight(pen, flying, moving) }
+}
+
+spec fn lying_in(meal: Meal, progress: F64, pile: Pile) -> Int {
+  transfer = meal.next_transfer() else return meal.coins.at(pile)
+  Flight(transfer, progress).resting(meal.coins, pile)
+}
+
+spec fn in_the_air(meal: Meal, progress: F64) -> Int {
+  transfer = meal.next_transfer() else return 0
+  Flight(transfer, progress).airborne().size
+}
+
+// What `paint` is claimed to paint comes to all the coins, at every moment of every step.
+pub proof fn every_coin_is_painted(meal: Meal, progress: F64) {
+  spec in_saucer = if meal.is_over() { 0 } else { lying_in(meal, progress, :saucer) }
+  claim range_list(0, 9).sum(figure => lying_in(meal, progress, :purse(figure)))
+      + lying_in(meal, progress, :till)
+      + in_saucer
+      + in_the_air(meal, progress)
+    == 580
+
+  every_coin_is_somewhere(meal.coins)
+  if meal.next_transfer() is some(transfer) {
+    each_coin_is_counted_once(Flight(transfer, progress), meal.coins)
+  }
 }
 
 fn resting(meal: Meal, flight: Flight?, pile: Pile) -> Int {
@@ -66,19 +102,48 @@ fn spot(pile: Pile, moving: Motion) -> Point {
   }
 }
 
-fn paint_pile(pen: Pen, stacks: [HTMLCanvasElement], at: Point, count: Int, color: Str) {
-  // The pile grows away from its label, so the back row is painted first.
-  for index in reverse 0..count.ceil_div(coins_in_stack) {
-    (row, column) = (index / stacks_in_row, index % stacks_in_row)
-    corner = at + Point(F64(column * 13 + row % 2 * 6 - 22), F64(7 - row * 9)) - stack_foot
-    height = min(coins_in_stack, count - index * coins_in_stack)
-    pen.draw_image(stacks[height - 1], corner.x, corner.y, stack_size.x, stack_size.y)
+fn paint_pile(pen: Pen, stacks: [HTMLCanvasElement], pile: Pile, count: Size, moving: Motion) {
+  // The first stack has what's left over from the others, which have ten each.
+  spec stack_count = (count + 9) / 10
+  claim place_stack.calls.size == stack_count
+  claim before place_stack(_, _, _, height) {
+    height == (if place_stack.calls.size == 0 { count - 10 * (stack_count - 1) } else { 10 })
   }
 
-  write(pen, "{count}", at + Point(-2.0, 24.0), Lettering { size: 14.0, color })
+  claim write.calls.size == 1
+  claim before write(_, text, _, _) { text == "{count}" }
+
+  // The pile grows away from its label, so the back row is painted first.
+  at = spot(pile, moving)
+  for index in reverse 0..count.ceil_div(coins_in_stack) {
+    invariant place_stack.calls.size == stack_count - index
+
+    (row, column) = (index / stacks_in_row, index % stacks_in_row)
+    foot = at + Point(F64(column * 13 + row % 2 * 6 - 22), F64(7 - row * 9))
+    place_stack(pen, stacks, foot, min(coins_in_stack, count - index * coins_in_stack))
+  }
+
+  write(pen, "{count}", at + Point(-2.0, 24.0), Lettering { size: 14.0, color: label_ink(pile) })
 }
 
-fn paint_saucer(pen: Pen, at: Point, count: Int) {
+fn place_stack(pen: Pen, stacks: [HTMLCanvasElement], foot: Point, height: Int) {
+  corner = foot - stack_foot
+  pen.draw_image(stacks[height - 1], corner.x, corner.y, stack_size.x, stack_size.y)
+}
+
+fn label_ink(pile: Pile) -> Text {
+  if pile is :purse(figure) and player_of(figure) is some(player) {
+    return brush.player_ink(player)
+  }
+
+  brush.faded_ink
+}
+
+fn paint_saucer(pen: Pen, at: Point, count: Size) {
+  claim paint_coin.calls.size == count
+  claim write.calls.size == 1
+  claim before write(_, text, _, _) { text == "{count}" }
+
   fill(pen, oval(at + Point(2.0, 5.0), 37.0, 22.0), "#382a1e22")
   tint(pen, oval(at, 38.0, 23.0), "#ffffff")
   stroke(pen, oval(at, 36.0, 21.4), china_blue, 1.2)
@@ -105,8 +170,15 @@ fn paint_flight(pen: Pen, flight: Flight, moving: Motion) {
   bend = bend_of(flight.transfer, moving)
   for share in flight.airborne() {
     at = from.toward(bend, share).toward(bend.toward(to, share), share)
-    paint_coin(pen, at, 7.0, 2.0 + 5.0 * (share * 7.0).sin().abs())
+    paint_flying_coin(pen, at, share)
   }
+}
+
+// A coin spins as it flies.
+fn paint_flying_coin(pen: Pen, at: Point, share: F64) {
+  claim paint_coin.calls.size == 1
+
+  paint_coin(pen, at, 7.0, 2.0 + 5.0 * (share * 7.0).sin().abs())
 }
 
 // A diner's coins swing out toward its beak, and the waiter's are simply tossed.

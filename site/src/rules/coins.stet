@@ -45,6 +45,7 @@ pub fn Coins.move(edit self, transfer: Transfer) {
 
 pub proof fn every_coin_is_somewhere(coins: Coins) {
   claim coins.in_purses() + coins.at(:saucer) + coins.at(:till) == 580
+  claim coins.in_purses() == range_list(0, 9).sum(figure => Int(coins.at(:purse(figure))))
 }
 
 test "a transfer moves coins between two piles, and leaves the others" {

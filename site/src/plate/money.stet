@@ -103,24 +103,34 @@ fn spot(pile: Pile, moving: Motion) -> Point {
 }
 
 fn paint_pile(pen: Pen, stacks: [HTMLCanvasElement], pile: Pile, count: Size, moving: Motion) {
-  // The first stack has what's left over from the others, which have ten each.
+  // The stacks have ten each, but for one in the front row, which has what's left over.
   spec stack_count = (count + 9) / 10
   claim place_stack.calls.size == stack_count
   claim before place_stack(_, _, _, height) {
-    height == (if place_stack.calls.size == 0 { count - 10 * (stack_count - 1) } else { 10 })
+    height
+      == (if place_stack.calls.size == max(0, stack_count - 4) {
+        count - 10 * (stack_count - 1)
+      } else {
+        10
+      })
   }
 
   claim write.calls.size == 1
   claim before write(_, text, _, _) { text == "{count}" }
 
+  // The short stack ends the front row, since behind a full one it couldn't be seen.
+  needed = count.ceil_div(coins_in_stack)
+  short_stack = min(needed, stacks_in_row) - 1
+  left_over = count - (needed - 1) * coins_in_stack
+
   // The pile grows away from its label, so the back row is painted first.
   at = spot(pile, moving)
-  for index in reverse 0..count.ceil_div(coins_in_stack) {
-    invariant place_stack.calls.size == stack_count - index
+  for index in reverse 0..needed {
+    invariant place_stack.calls.size == needed - index
 
     (row, column) = (index / stacks_in_row, index % stacks_in_row)
     foot = at + Point(F64(column * 13 + row % 2 * 6 - 22), F64(7 - row * 9))
-    place_stack(pen, stacks, foot, min(coins_in_stack, count - index * coins_in_stack))
+    place_stack(pen, stacks, foot, if index == short_stack { left_over } else { coins_in_stack })
   }
 
   write(pen, "{count}", at + Point(-2.0, 24.0), Lettering { size: 14.0, color: label_ink(pile) })

@@ -1,0 +1,60 @@
+// The claims stop at the brush. These count the coins that can really be seen on the canvas.
+import test_tabs { BrowserTab, becomes_true, wait }
+import ../helpers { color_on_plate, open_table, take_turn }
+
+with test_tabs
+
+// Birds and the saucer are put straight in their places, and a coin is a few pixels thick.
+fn open_close_up() -> BrowserTab {
+  tab = open_table()
+  tab.resize(1280, 800, pixel_ratio: 2.0)
+  tab.set_reduced_motion(true)
+  tab.reload()
+  tab
+}
+
+// Adds up the height of each stack whose top shows. A stack that's lower than the one in front of
+// it can't be seen, so behind the first row only full stacks count.
+fn seen_in_pile(tab: BrowserTab, at: Point) -> Int {
+  var seen = 0
+  for row in 0..3 {
+    for column in 0..4 {
+      foot = at + Point(F64(column * 13 + row % 2 * 6 - 22), F64(7 - row * 9))
+      lowest = if row == 0 { 1 } else { 10 }
+      for height in lowest..=10 {
+        if is_coin_face(tab, foot - Point(0.0, F64(height - 1) * 1.6)) {
+          seen += height
+          break
+        }
+      }
+    }
+  }
+
+  seen
+}
+
+// Whether this is the very middle of a coin's face, inside its ring. The samples are less than a
+// pixel apart, so that they can't miss the ring.
+fn is_coin_face(tab: BrowserTab, at: Point) -> Bool {
+  for rise in [-0.8, -0.4, 0.0, 0.4, 0.8] {
+    color = color_on_plate(tab, at.x, at.y + rise)
+    if (color.g - 0xd0).abs() > 8 or (color.b - 0x78).abs() > 10 { return false }
+  }
+
+  true
+}
+
+fn purse_at(seat: Int) -> Point { round_table(F64(seat), layout.purse_radii) }
+
+test "every coin in every pile can be seen, in front of its owner" {
+  set_time_limit(120s)
+  tab = open_close_up()
+
+  // The Pipit pays 4, the Lark, Mimic and Warbler 5 each, the Dipper takes 3, the One-upper pays 1
+  // and the Chat 5. That's 22, so Jay pockets 11.
+  take_turn(tab, 'h', "Clockwise")
+  wait(400ms)
+  expect List.filled_by(9, seat => seen_in_pile(tab, purse_at(seat)))
+    == [55, 55, 91, 63, 59, 55, 80, 56, 55]
+  expect seen_in_pile(tab, layout.till) == 11
+}

@@ -1,4 +1,5 @@
 import test_tabs { BrowserTab, TestColor, css, open_blank_tab }
+import ./plate/layout { Point }
 
 // Opens plate 806, where they sit clockwise from the top right as 1 Mimic, 2 Warbler, Jay,
 // 3 Dipper, 4 One-upper, 5 Chat, Robin, 6 Lark and 7 Pipit.
@@ -24,4 +25,9 @@ pub fn take_turn(tab: BrowserTab, letter: Char, direction: Str) {
 pub fn color_on_plate(tab: BrowserTab, x: F64, y: F64) -> TestColor {
   scale = tab.bounding_box(css("canvas")).width / 1280.0
   tab.color_at(css("canvas"), x * scale, y * scale)
+}
+
+pub fn is_gold(tab: BrowserTab, at: Point) -> Bool {
+  color = color_on_plate(tab, at.x, at.y)
+  color.r > color.g > color.b + 40
 }

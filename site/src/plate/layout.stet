@@ -46,9 +46,12 @@ pub fn facing(seat: Seat) -> F64 {
 // Where a bird's beak is as it bows.
 pub fn beak(seat: Seat) -> Point { perch(seat) + Point(68.0 * facing(seat), -50.0) }
 
+// How far round the table a seat is, in radians clockwise from the top.
+pub fn bearing(seat: F64) -> F64 { (seat + 0.5) / F64(seat_count) * tau }
+
 // A point on an oval round the table's center. A fraction of a seat is on the way to the next.
 pub fn round_table(seat: F64, radii: Point) -> Point {
-  angle = (seat + 0.5) / F64(seat_count) * tau
+  angle = bearing(seat)
   center + Point(angle.sin() * radii.x, -angle.cos() * radii.y)
 }
 

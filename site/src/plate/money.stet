@@ -12,6 +12,7 @@ import ./motion { Motion }
 pub const coins_in_stack = 10
 const stacks_in_row = 4
 const china_blue = "#5878a8"
+const badge_radii = Point(12.0, 10.0)
 
 // A stack is painted on a sheet of this size, with its lowest coin at `stack_foot`.
 pub const stack_size = Point(16.0, 26.0)
@@ -59,7 +60,7 @@ pub fn paint(pen: Pen, stacks: [HTMLCanvasElement], meal: Meal, progress: F64, m
 
   paint_pile(pen, stacks, :till, resting(meal, flight, :till), moving)
   if not meal.is_over() {
-    paint_saucer(pen, spot(:saucer, moving), resting(meal, flight, :saucer))
+    paint_saucer(pen, moving.saucer, resting(meal, flight, :saucer))
   }
 
   if flight is some(flying) { paint_flight(pen, flying, moving) }
@@ -77,10 +78,10 @@ spec fn in_the_air(meal: Meal, progress: F64) -> Int {
 
 // What `paint` is claimed to paint comes to all the coins, at every moment of every step.
 pub proof fn every_coin_is_painted(meal: Meal, progress: F64) {
-  spec in_saucer = if meal.is_over() { 0 } else { lying_in(meal, progress, :saucer) }
+  spec on_saucer = if meal.is_over() { 0 } else { lying_in(meal, progress, :saucer) }
   claim range_list(0, 9).sum(figure => lying_in(meal, progress, :purse(figure)))
       + lying_in(meal, progress, :till)
-      + in_saucer
+      + on_saucer
       + in_the_air(meal, progress)
     == 580
 
@@ -149,11 +150,12 @@ fn label_ink(pile: Pile) -> Text {
   brush.faded_ink
 }
 
-fn paint_saucer(pen: Pen, at: Point, count: Size) {
+fn paint_saucer(pen: Pen, place: F64, count: Size) {
   claim paint_coin.calls.size == count
   claim write.calls.size == 1
   claim before write(_, text, _, _) { text == "{count}" }
 
+  at = round_table(place, layout.saucer_radii)
   fill(pen, oval(at + Point(2.0, 5.0), 37.0, 22.0), "#382a1e22")
   tint(pen, oval(at, 38.0, 23.0), "#ffffff")
   stroke(pen, oval(at, 36.0, 21.4), china_blue, 1.2)
@@ -162,17 +164,34 @@ fn paint_saucer(pen: Pen, at: Point, count: Size) {
   pen.set_line_dash(List<F64>())
   fill(pen, oval(at, 28.0, 15.6), "#e6edf3")
 
-  // The coins lie like a sunflower's seeds, so that each one shows.
-  for coin in 0..count {
-    (angle, reach) = (F64(coin) * 2.4, F64(coin).sqrt() * 6.4)
-    paint_coin(pen, at + Point(angle.cos(), angle.sin() * 0.58) * reach, 5.4, 3.2)
-  }
+  for coin in 0..count { paint_coin(pen, in_saucer(place, coin), 5.4, 3.2) }
 
-  // The count is on the rim that's away from the purses.
-  placed(pen, at.toward(layout.center, 0.28), () => {
-    fill(pen, oval(Point(0.0, 0.0), 12.0, 10.0), brush.ink)
+  placed(pen, badge(place), () => {
+    fill(pen, oval(Point(0.0, 0.0), badge_radii.x, badge_radii.y), brush.ink)
     write(pen, "{count}", Point(0.0, 5.0), Lettering { size: 15.0, color: brush.paper })
   })
+}
+
+// The saucer's count is on the rim that's away from the purses.
+fn badge(place: F64) -> Point {
+  round_table(place, layout.saucer_radii).toward(layout.center, 0.28)
+}
+
+// Seen from above, the coins lie like a sunflower's seeds, so that each one shows. They leave a
+// notch at the bottom for the badge.
+const seeds = List
+  .filled_by(52, seed => {
+    angle = F64(seed) * 2.4
+    Point(angle.cos(), angle.sin()) * (F64(seed).sqrt() * 6.4)
+  })
+  .filter(seed => seed.y < 18.0 or seed.x.abs() > 19.0)
+
+// The saucer turns as it goes round, which keeps the notch under the badge.
+fn in_saucer(place: F64, coin: Int) -> Point {
+  (seed, turn) = (seeds[coin], layout.bearing(place))
+  across = seed.x * turn.cos() - seed.y * turn.sin()
+  down = seed.x * turn.sin() + seed.y * turn.cos()
+  round_table(place, layout.saucer_radii) + Point(across, down * 0.58)
 }
 
 fn paint_flight(pen: Pen, flight: Flight, moving: Motion) {

@@ -1,6 +1,6 @@
 // The claims stop at the brush. These count the coins that can really be seen on the canvas.
 import test_tabs { BrowserTab, becomes_true, wait }
-import ../helpers { color_on_plate, open_table, take_turn }
+import ../helpers { color_on_plate, headline, is_gold, open_table, take_turn }
 
 with test_tabs
 
@@ -57,4 +57,64 @@ test "every coin in every pile can be seen, in front of its owner" {
   expect List.filled_by(9, seat => seen_in_pile(tab, purse_at(seat)))
     == [55, 55, 91, 63, 59, 55, 80, 56, 55]
   expect seen_in_pile(tab, layout.till) == 11
+}
+
+fn is_within(point: Point, center: Point, radii: Point) -> Bool {
+  ((point.x - center.x) / radii.x).hypot((point.y - center.y) / radii.y) < 1.0
+}
+
+// Seven birds can't put in more than 35.
+test "in the fullest saucer, no coin's middle is under the badge or under another coin" {
+  place = F64(each(0..36)) / 4.0
+  for coin in 0..35 {
+    at = in_saucer(place, coin)
+    expect not is_within(at, badge(place), badge_radii)
+    for later in coin + 1..35 {
+      expect not is_within(at, in_saucer(place, later), Point(5.4, 3.2))
+    }
+  }
+}
+
+fn seen_in_saucer(tab: BrowserTab, seat: Int) -> Int {
+  List.filled_by(26, coin => is_gold(tab, in_saucer(F64(seat), coin))).count(is_seen => is_seen)
+}
+
+test "the saucer shows each coin that has gone in, however full it gets" {
+  set_time_limit(120s)
+  tab = open_close_up()
+  for key in ["h", "enter"] { tab.press(key) }
+
+  // Each diner is caught after the saucer has come, and before any coin has flown.
+  for (said, seat, count) in [
+    ("No. 6 puts in 5.", 8, 4),
+    ("Jay passes.", 2, 19),
+    ("No. 4 puts in 1.", 4, 16),
+    ("Aperitif raised 22 of 11: Jay pockets 11.", 2, 22),
+  ] {
+    expect becomes_true(10s, () => headline(tab) == said)
+    wait(200ms)
+    expect seen_in_saucer(tab, seat) == count
+  }
+}
+
+test "a coin that has left its purse is seen in the air, and then in the saucer" {
+  set_time_limit(120s)
+  tab = open_close_up()
+  for key in ["e", "enter"] { tab.press(key) }
+  expect becomes_true(10s, () => headline(tab) == "No. 7 puts in 1.")
+  tab.set_frame_rate(20)
+
+  // The Pipit's one coin rises to just under her beak.
+  top_of_arc = Point(605.0, 136.0)
+  expect not is_gold(tab, top_of_arc) and seen_in_pile(tab, purse_at(8)) == 60
+
+  // It's there for only a frame, which `becomes_true` could pass over.
+  for _ in 0..14 {
+    if not is_gold(tab, top_of_arc) { wait(50ms) }
+  }
+
+  expect is_gold(tab, top_of_arc)
+  expect (seen_in_pile(tab, purse_at(8)), seen_in_saucer(tab, 8)) == (59, 5)
+  wait(300ms)
+  expect not is_gold(tab, top_of_arc) and seen_in_saucer(tab, 8) == 6
 }

@@ -1,5 +1,5 @@
 import test_tabs { BrowserTab, TestColor, becomes_true, css, wait }
-import ../helpers { color_on_plate, headline, open_table, take_turn }
+import ../helpers { color_on_plate, headline, is_gold, open_table, take_turn }
 import ../rules/seating { Seat }
 
 with test_tabs
@@ -36,11 +36,6 @@ test "the arrows set out from the sender's new seat, the chosen way, and don't c
   tab.click("Counterclockwise")
   wait(1s)
   expect is_marked(tab, before) and not is_marked(tab, after)
-}
-
-fn is_gold(tab: BrowserTab, at: Point) -> Bool {
-  color = color_on_plate(tab, at.x, at.y)
-  color.r > color.g > color.b + 40
 }
 
 test "the coins are drawn where the census says that they are" {

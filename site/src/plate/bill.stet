@@ -7,6 +7,22 @@ import ./brush { Lettering, Pen, faded_ink, fill, placed, stroke, tint, write }
 import ./layout { Point }
 
 pub fn paint(pen: Pen, meal: Meal) {
+  // The bill has four lines, and they're about the first course that hasn't been paid for.
+  spec number = if meal.is_over() { 12 } else { meal.paid.size + 1 }
+  claim write.calls.size == 4
+  claim before write(_, text, _, _) {
+    match write.calls.size {
+      0 => text == "the waiter's"
+      1 => text == "course {number} of 12"
+      2 => text == menu.title(number - 1)
+      else => if meal.is_over() {
+        text == "paid"
+      } else {
+        text == "{menu.price(meal.paid.size)} due"
+      }
+    }
+  }
+
   course = min(meal.paid.size, course_count - 1)
   small = Lettering { size: 12.0, style: "italic", color: faded_ink }
   write(pen, "the waiter's", layout.till + Point(-2.0, 36.0), small)

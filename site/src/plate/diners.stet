@@ -9,6 +9,9 @@ import ./portrait
 
 // `portraits` has one for each figure.
 pub fn paint(pen: Pen, portraits: [HTMLCanvasElement], meal: Meal, progress: F64, moving: Motion) {
+  claim write.calls.size == portraits.size
+  claim before write(_, text, _, _) { text == "{write.calls.size + 1}" }
+
   is_paying = meal.next_step() is some(:visit(_) | :settle) and meal.next_transfer()?.count != 0
   for figure, picture in portraits {
     bow = if is_paying and figure == motion.saucer_holder(meal) {

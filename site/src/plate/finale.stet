@@ -8,6 +8,9 @@ import ./layout { Point }
 const wreath_radius = 57.0
 
 pub fn paint(pen: Pen, meal: Meal) {
+  claim write.calls.size == 1
+  claim before write(_, text, _, _) { text == wording.verdict(meal) }
+
   paint_ribbon(
     pen,
     wording.verdict(meal),

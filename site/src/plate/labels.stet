@@ -19,6 +19,9 @@ pub fn paint_plate_number(pen: Pen, plate: Int) {
 }
 
 pub fn paint(pen: Pen, meal: Meal, written: [Caption], moving: Motion) {
+  // A bird is given no caption but its own.
+  claim before paint_wild(_, _, figure, caption, _) { written.get(figure) == caption }
+
   for figure, place in moving.diners {
     placed(pen, layout.caption(motion.nearest_seat(place)), () => {
       // A caption fades as its bird leaves one seat, and comes back at the next.
@@ -49,6 +52,23 @@ fn paint_player(pen: Pen, meal: Meal, player: Player) {
 }
 
 fn paint_wild(pen: Pen, meal: Meal, figure: Figure, caption: Caption, inking: Inking) {
+  claim any write(_, text, _, _) returned _ { text == "{figure + 1}." }
+  claim if caption.name is some(name) {
+    any ink_in(_, text, _, _, _) returned _ { text == name.title }
+  } else {
+    any write(_, text, _, _) returned _ { text == wording.sightings(meal, figure) }
+  }
+
+  claim paint_line.calls.size == 2
+  claim before paint_line(_, entry, _, _) { caption.lines.get(paint_line.calls.size) == entry }
+
+  // Nothing is inked that the caption doesn't have yet.
+  claim before ink_in(_, text, _, _, _) {
+    caption.name?.title == text
+      or caption.name?.latin == text
+      or caption.lines.any(entry => entry.text == text)
+  }
+
   write(pen, "{figure + 1}.", row(0), heading(brush.ink))
   title_start = Point(18.0, 0.0)
   if caption.name is some(name) {
@@ -63,6 +83,9 @@ fn paint_wild(pen: Pen, meal: Meal, figure: Figure, caption: Caption, inking: In
 }
 
 fn paint_line(pen: Pen, entry: Line, at: Point, share: F64) {
+  claim ink_in.calls.size == (if entry.text is none { 0 } else { 1 })
+  claim before ink_in(_, text, _, _, _) { entry.text == text }
+
   if entry.text is some(text) { return ink_in(pen, text, at, body(), share) }
   for sighting in 0..sightings_to_ink {
     drop = oval(at + Point(4.0 + F64(sighting) * 10.0, -4.0), 3.2, 3.2)

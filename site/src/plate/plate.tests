@@ -143,3 +143,29 @@ test "a new meal is painted in new plumage" {
   after = color_on_plate(tab, breast.x, breast.y)
   expect before.a == 255 and after.a == 255 and after != before
 }
+
+// Where a line through some writing crosses ink. It tells words apart, whatever the typeface.
+fn strokes_across(tab: BrowserTab, middle: Point, reach: Int) -> List<Int> {
+  List
+    .filled_by(2 * reach, along => along - reach)
+    .filter(along => color_on_plate(tab, middle.x + F64(along), middle.y).r < 190)
+}
+
+test "the price on the bill and the count under a pile are in ink, and change when they should" {
+  set_time_limit(120s)
+  tab = open_table()
+  var prices = List<List<Int>>(), counts = List<List<Int>>()
+  for letter in ['e', 'i', 'a'] {
+    wait(400ms)
+    prices.push(strokes_across(tab, layout.bill + Point(-14.0, 31.0), 16))
+    counts.push(
+      strokes_across(tab, layout.round_table(2.0, layout.purse_radii) + Point(-2.0, 20.0), 9)
+    )
+    take_turn(tab, letter, "Clockwise")
+  }
+
+  // The prices are 11, 11 and 13, and Jay has 80, 75 and 75.
+  expect (prices + counts).all(strokes => not strokes.is_empty())
+  expect prices[0] == prices[1] and prices[1] != prices[2]
+  expect counts[0] != counts[1] and counts[1] == counts[2]
+}

@@ -1,6 +1,6 @@
 // The marks on the cloth: the move that's being chosen, or else what each diner has just done.
 import browser
-import ../rules/course { stop_count }
+import ../rules/course { Visit, stop_count }
 import ../rules/meal { Meal }
 import ../rules/seating { Direction, Gap }
 import ../wording
@@ -38,7 +38,18 @@ fn paint_arrow(pen: Pen, radii: Point, from: F64, to: F64, color: Str) {
   })
 }
 
+spec fn latest_visits(meal: Meal) -> [Visit] {
+  if meal.current is some(course) { return course.visits }
+  if meal.paid.last() is some(course) { course.visits } else { [] }
+}
+
 pub fn paint_trail(pen: Pen, meal: Meal) {
+  // Each gift of the latest course is written once.
+  claim write.calls.size == latest_visits(meal).size
+  claim before write(_, text, _, _) {
+    latest_visits(meal).get(write.calls.size) is some(visit) and text == wording.signed(visit.gift)
+  }
+
   courses = meal.courses()
   latest = courses.last() else return
   for visit in latest.visits {

@@ -1,0 +1,57 @@
+// The plate's claims take these sentences as given, so they're read here.
+import ./rules/course { Move }
+import ./rules/meal { Flock, play, sample_meal }
+import ./rules/record { Record }
+import ./rules/species { Species }
+
+expect [-3, -1, 0, 1, 5].map(signed) == ["−3", "−1", "0", "+1", "+5"]
+
+test "each bill asks for what the waiter then takes" {
+  var meal = sample_meal()
+  for turn, (title, price) in [
+    ("Aperitif", 11), ("Olives", 11), ("Soup", 13), ("Oysters", 13), ("Fish", 15), ("Sorbet", 15),
+    ("Roast", 16), ("Salad", 16), ("Cheese", 13), ("Pudding", 13), ("Fruit", 12), ("Coffee", 12),
+  ] {
+    expect bill(meal) == "Course {turn + 1} of 12: {title}, {price} due."
+    taken = meal.coins.at(:till)
+    play(edit meal, turn % 9, :clockwise)
+    expect meal.coins.at(:till) == taken + price
+  }
+
+  expect bill(meal) == "The bill is paid."
+}
+
+test "a course that raises its exact price leaves nothing owing" {
+  var meal = sample_meal()
+  play(edit meal, 4, :clockwise)
+  expect outcome(meal.paid[0]) == "Aperitif raised 11 of 11: Jay owes nothing."
+  expect part(meal, :jay) == "Sends the saucer round."
+  expect part(meal, :robin) == "Passes it on, then settles up."
+}
+
+test "whichever player has the fuller purse is the one who's said to win" {
+  moves = List.filled_by(12, turn => Move { gap: turn % 9, direction: :clockwise })
+  meals = List.filled_by(20, index => Record { plate: index + 1, opener: :robin, moves }.replay())
+  (winner, loser, name) =
+    each((Player.robin, Player.jay, "Robin"), (Player.jay, Player.robin, "Jay"))
+  meal = meals.first_where(played => played.purse(winner) > played.purse(loser))
+    else panic("{name} never won")
+  expect verdict(meal) == "{name} wins, {meal.purse(winner)} to {meal.purse(loser)}."
+  expect part(meal, winner) == "Leaves with the fuller purse."
+  expect part(meal, loser) == "Proposes another dinner."
+}
+
+test "no sentence names a species in the first three courses" (flock: Flock, moves: [Move; 3]) {
+  var meal = Meal(flock, :robin), said = ""
+  for move in moves {
+    said += headline(meal, move.gap) + pair(meal, move.gap)
+    _ = meal.send(move)
+    while meal.current is not none {
+      said += headline(meal, none)
+      meal.advance()
+    }
+  }
+
+  for figure in 0..7 { said += sightings(meal, figure) }
+  expect not Species.all.any(bird => said.contains(bird.title) or said.contains(bird.latin))
+}

@@ -4,6 +4,7 @@ import widgets/toasts
 import ./plate/flight { Flight }
 import ./rules/captions
 import ./rules/course { Move }
+import ./rules/deal
 import ./rules/players { Player, wild_count }
 import ./rules/record { PlateNumber, Record, plate_count }
 import ./rules/seating { Direction, Gap, seat_after }
@@ -15,8 +16,9 @@ live saved = storage.slot("meal", Record { plate: 1, opener: :robin }, area: :ta
 pub var plate: PlateNumber = @saved.found?.plate else random_plate()
 pub var meal = Record { ..@saved.value, plate: @plate }.replay()
 
-// Whatever has just happened, a reload would bring back this plate and these moves.
+// Whatever has just happened, a reload would bring back these moves and these birds.
 tested claim if @saved.found is some(found) { found == Record.of(@plate, @meal) }
+tested claim @meal.flock == deal.flock(@plate)
 
 pub var gap: Gap? = none
 pub var direction = Direction.clockwise

@@ -24,6 +24,13 @@ test "every table has seven different species, among them the three regulars" (s
   expect birds.has(:mimic) and birds.has(:warbler) and birds.has(:dipper)
 }
 
+test "each of the 3,999 plates has seven species, and the three regulars" {
+  for plate in 1..=3999 {
+    birds = Set.of(flock(plate))
+    expect birds.size == 7 and birds.has(:mimic) and birds.has(:warbler) and birds.has(:dipper)
+  }
+}
+
 test "a figure's number doesn't give its species away" {
   figure = each(0..wild_count)
   expect Set.of(List.filled_by(200, seed => flock(seed)[figure])).size == 12

@@ -90,6 +90,11 @@ pub fn Meal.courses(self) -> List<Course> {
   if @current is some(course) { @paid + [course] } else { @paid }
 }
 
+pub spec fn Meal.moves(self) -> [Move] {
+  earlier = @paid.map(course => course.move)
+  if @current is some(course) { earlier + [course.move] } else { earlier }
+}
+
 // It's none until coffee has been paid for, and after a draw.
 pub fn Meal.winner(self) -> Player? {
   claim every player: Player {
@@ -227,9 +232,11 @@ pub fn Meal.advance(edit self) {
 
 pub fn Meal.finish_course(edit self) {
   claim @current is none and @flock == old @flock and @seating == old @seating
+  claim @opener == old @opener and @moves() == old @moves()
   claim terminates
 
   while @current is not none {
+    invariant @moves() == old @moves()
     decreases @steps_left()
 
     @advance()

@@ -16,13 +16,26 @@ pub data Record { plate: PlateNumber, opener: Player, moves: List<Move> = [] }
 pub Record is Json
 
 pub fn Record.of(plate: PlateNumber, meal: Meal) -> Record {
+  claim result.plate == plate and result.opener == meal.opener and result.moves == meal.moves()
+
   Record { plate, opener: meal.opener, moves: meal.courses().map(course => course.move) }
 }
 
 // A course that was under way comes back finished, so that nobody can take back a move.
 pub fn Record.replay(self) -> Meal {
+  claim result.flock == deal.flock(@plate) and result.opener == @opener and result.current is none
+
+  // The moves are made again in order, as far as the first that isn't allowed.
+  spec made = result.paid.size
+  claim made <= @moves.size and result.moves() == @moves[..made]
+  claim if @moves.get(made) is some(next) {
+    result.is_over() or result.seating.last_swap == next.gap
+  }
+
   var meal = Meal(deal.flock(@plate), @opener)
-  for move in @moves {
+  for index, move in @moves {
+    invariant meal.current is none and meal.paid.size == index and meal.moves() == @moves[..index]
+
     if not meal.send(move) { break }
     meal.finish_course()
   }

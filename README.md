@@ -26,34 +26,51 @@ It's written in Stet, whose pages are experimental. It needs Node 22.15 or later
 - Players can be swapped like anyone else. The saucer starts empty at the sender's seat, after the swap, and visits all eight others. The opponent passes, which the next bird sees as putting in nothing. The first bird sees the same.
 - The Mimic, the Warbler and the Dipper come to every meal, with four of nine other species. Plumage is dealt afresh each time, so an old hand still has to watch.
 - A habit has two sides, and each is inked at its third sighting. A bird is named at its fourth sighting if it has shown both sides, and by its sixth in any case. Everything is revealed after coffee.
+- A line holds except where the bird's other line does. So "Takes 3 coins out of the saucer." is about a saucer of 3 or more, and a Dipper who finds it empty counts toward "Empties a saucer of under 3." The Mimic copies a theft only as far as the saucer goes.
 - Equal purses are a draw. Whoever moves second has seen one more course, so the opener changes with each new meal.
-- Each tab has its own meal, which outlasts a reload. A saucer that was on its way has arrived by then.
+- Each tab has its own meal, which outlasts a reload, even before the first move. A saucer that was on its way has arrived by then.
 
 ## What's proved
 
+### The game
+
 These hold for any seven species and any moves, after every beak and not only between turns. The claims are in site/src/rules.
 
-- **Every coin is accounted for.** The purses, the saucer and the waiter always have 580 between them. The saucer holds just what was seen to go in, and the waiter has just the prices so far.
-- **A habit never changes.** No move or step changes a bird's species, and no purse runs too low for what its owner has to pay. No bird takes a coin that isn't there.
-- **The Mimic, the Warbler and the Dipper do as the brief says,** given what the last diner did and what's in the saucer. Telling each bird those facts correctly is only tested.
-- **Turns are equal.** A finished meal has six for each player.
+- **Every coin is accounted for.** The purses, the saucer and the waiter always have 580 between them. The saucer holds just what was seen to go in, and the waiter has just the prices so far. A bird's purse changes only at its own visit, and by just its gift.
+- **A habit never changes.** No move or step changes a bird's species. At every visit it does what its habit gives for the true facts at its seat: what the last diner did, what's in the saucer, which stop it is, which way round, and who sits alongside. No purse runs too low for that, and no bird takes a coin that isn't there.
+- **The Mimic, the Warbler and the Dipper do as the brief says.**
+- **A trip reaches each of the other eight diners once,** from neighbor to neighbor, the way that it was sent. The opponent passes. The course is then settled once, the waiter is paid, and it ends.
+- **No caption lies.** All twelve species do what their lines say, and a sighting counts only toward the line that describes it. What each sentence means is written out by hand, in promises.stet, and the proof trusts that list. Rewording a line fails the proof until the list has it too.
+- **Birds start unlabeled.** Each visit is one sighting, and nothing else is. A line appears exactly at its third sighting, and the name exactly when the rule above says, or else after coffee. Both are those of that bird's species.
+- **Turns are equal.** A finished meal has six for each player. They start with equal purses, and face the same prices.
 - **Nobody reverses the last swap.** A swap moves two neighbors and nobody else, and no allowed swap puts them straight back. Every other swap is accepted, unless the saucer is traveling or the meal is over.
 - **The opponent settles.** A player's purse changes only in settling the other's course, and by exactly the difference between the saucer and the price.
 - **The fuller purse wins,** and only after coffee.
-- **Birds start unlabeled.** A caption's line appears exactly when that side has been recorded three times or the meal is over, and it's the line for that bird's species.
+- **A meal's record has all its moves.** A replay deals that plate's birds and makes the moves again in order, stopping only at one that isn't allowed.
+
+### The plate
+
+These claims are in site/src/plate. They stop at the brush: they say which coins and words it's told to paint, and not where those land or whether they can be seen.
+
+- **All 580 coins are painted, once each,** at every moment of every step: in a stack, in the saucer or in the air. The number by each pile and on the saucer is the number of coins painted there.
+- **The bill has the number, name and price of the course that's due,** and says "paid" after coffee.
+- **A bird's caption is painted from its own entry in the guide,** with each line that has been inked, and no line or name that hasn't.
+- **The cloth has a figure for each gift of the latest course, and the ribbon has the verdict.** Putting those into words is only tested.
 
 ## What's only tested
 
-- The saucer's route, what each bird is told, and that a trip ends. Generated meals are compared with a plain model.
-- The other nine habits, against answers worked out from their captions. Also the deal, and when a bird is named.
-- That a saved meal comes back the same.
-- That a coin in flight is counted just once.
-- The page. Tests play by pointer and keyboard, read back the purses, captions and notes, and try double clicks, reloads and leaving in the middle of a trip.
-- The canvas, by sampling pixels of birds, arrows, coins and ink. The words and numerals on it were checked only by eye. The sound is tested for its notes and for not failing, but nobody has listened to it.
+- What shows on the canvas, and that the page hands the painters the right meal, captions and moment. On one plate, tests count the coins of every pile and of the saucer from the pixels, watch a coin fly, and sample birds, arrows and ink. They see that a price and a count are in ink and change when they should, but no test reads the letters.
+- That a reload brings back the same meal, from a fresh tab, a saved meal or an unreadable one. After every event of every page test, two `tested claim`s in game.stet compare the meal with what's saved and with its plate.
+- The deal, for all 3,999 plates.
+- That a step's coins have all landed when it ends.
+- The page and its sentences. Tests play by pointer and keyboard, read back the purses, bills, captions and notes, look for a species named too soon, and try double clicks and leaving in the middle of a trip.
+- The sound, for its notes and for not failing. Nobody has listened to it.
+
+Generated meals are also compared with a plain model. One thing is checked as the page runs: the figures beside the plate refuse a transfer that doesn't fit the coins.
 
 ## The code
 
-- site/src/rules has the game, with no vars or views. Start at meal.stet.
+- site/src/rules has the game, with no vars or views. Start at meal.stet. trip.stet and promises.stet are for the proofs alone, and repeat the rules on purpose.
 - site/src/game.stet has the page's state, and the files beside it have its views, words, keys and sound.
 - site/src/plate paints the canvas. There are no picture files.
 

@@ -63,6 +63,7 @@ fn paint_wild(pen: Pen, meal: Meal, figure: Figure, caption: Caption, inking: In
   claim before paint_line(_, entry, _, _) { caption.lines.get(paint_line.calls.size) == entry }
 
   // Nothing is inked that the caption doesn't have yet.
+  claim write.calls.size == (if caption.name is none { 2 } else { 1 })
   claim before ink_in(_, text, _, _, _) {
     caption.name?.title == text
       or caption.name?.latin == text

@@ -1,4 +1,4 @@
-import test_tabs { css }
+import test_tabs { becomes_true, css }
 import ./helpers { headline, open_table, purses }
 
 with test_tabs
@@ -42,4 +42,13 @@ test "the keys go on working between clicks" {
   expect purses(tab) == ["80", "91"]
   for key in ["a", "enter"] { tab.press(key) }
   expect headline(tab) == "No. 3 passes."
+}
+
+test "Enter on a notice's Dismiss button dismisses it, and doesn't make the move" {
+  tab = open_table()
+  for key in ["e", "enter", "s", "d", "e"] { tab.press(key) }
+  expect tab.is_visible("Nobody may reverse the last swap.")
+  tab.press_in("Dismiss", "enter")
+  expect headline(tab) == "Jay swaps No. 3 and No. 5. Which way round?"
+  expect becomes_true(1s, () => not tab.is_visible("Nobody may reverse the last swap."))
 }

@@ -31,3 +31,24 @@ pub fn is_gold(tab: BrowserTab, at: Point) -> Bool {
   color = color_on_plate(tab, at.x, at.y)
   color.r > color.g > color.b + 40
 }
+
+// A table with as many buttons as it can have. Jay is trying a swap, and a notice is showing.
+pub fn open_busy_table() -> BrowserTab {
+  tab = open_table()
+  for key in ["e", "enter", "s", "d", "e"] { tab.press(key) }
+  tab
+}
+
+// Finds the buttons by tabbing round the page, so that one that's added later is tested too.
+pub fn button_names(tab: BrowserTab) -> List<Text> {
+  var names = List<Text>()
+  for _ in 0..40 {
+    tab.press("tab")
+    if tab.count(css("button:focus")) == 0 { continue }
+    name = tab.name_of(css("button:focus"))
+    if names.has(name) { return names }
+    names.push(name)
+  }
+
+  panic("Tab never came back to a button")
+}

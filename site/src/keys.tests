@@ -1,5 +1,5 @@
-import test_tabs { becomes_true, css }
-import ./helpers { headline, open_table, purses }
+import test_tabs { BrowserTab, becomes_true, css }
+import ./helpers { button_names, headline, open_busy_table, open_table, purses }
 
 with test_tabs
 
@@ -51,4 +51,24 @@ test "Enter on a notice's Dismiss button dismisses it, and doesn't make the move
   tab.press_in("Dismiss", "enter")
   expect headline(tab) == "Jay swaps No. 3 and No. 5. Which way round?"
   expect becomes_true(1s, () => not tab.is_visible("Nobody may reverse the last swap."))
+}
+
+fn screen_after(step: fn(BrowserTab)) -> Text {
+  tab = open_busy_table()
+  step(tab)
+  screen = tab.screen()
+  tab.close()
+  screen
+}
+
+test "on any button, Enter and Space do just what a click does" {
+  set_time_limit(240s)
+  names = button_names(open_busy_table())
+  expect names.has("Send the saucer") and names.has("Dismiss")
+  for name in names {
+    clicked = screen_after(tab => tab.click(name))
+    for key in ["enter", "space"] {
+      expect (name, key, screen_after(tab => tab.press_in(name, key))) == (name, key, clicked)
+    }
+  }
 }

@@ -84,7 +84,6 @@ view SaucerButtons() {
 
 view TurnButton(on.press, children: view(), ...button) {
   <button
-    on.keydown={keys.leave_to_button(event)}
     on.click={
       on.press()
       keys.return_to_game()

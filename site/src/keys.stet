@@ -1,4 +1,5 @@
 // The keyboard, which both players share.
+import browser
 import widgets/shortcuts { Command }
 import ./game
 import ./rules/seating { Direction, Gap, seat_count }
@@ -23,6 +24,9 @@ live letters = List.filled_by(seat_count, gap => Command {
 var listener = shortcuts.Listener()
 
 pub fn press(event: KeyEvent) {
+  // A button that has the focus keeps the two keys that press it.
+  if event.key is "Enter" | " " and document.query_selector("button:focus") is not none { return }
+
   match @listener.press(event, @listed + @letters) else return {
     :pick(gap) => game.choose_gap(gap)
     :step(way) => game.step_gap(way)
@@ -32,11 +36,6 @@ pub fn press(event: KeyEvent) {
   }
 
   if game.gap is some(gap) { Window.focus("swap-{gap}") }
-}
-
-// A button that has the focus keeps the two keys that press it.
-pub fn leave_to_button(event: KeyEvent) {
-  if event.key is "Enter" | " " { event.stop_propagation() }
 }
 
 // Takes the focus off a button whose work is done, so that Enter and Space are the game's again.

@@ -10,7 +10,7 @@ import ./sound
 pub view Toolbar() {
   var shows_rules = false
 
-  <div class="toolbar" on.keydown={keys.leave_to_button(event)}>
+  <div class="toolbar">
     <button class="ghost small" on.click={toggle_sound()}>
       if sound.is_on { "Silence" } else { "Birdsong" }
     </button>

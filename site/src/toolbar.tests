@@ -49,3 +49,13 @@ test "birdsong can be turned on halfway through choosing a move" {
   tab.click("Silence")
   expect tab.is_visible("Birdsong")
 }
+
+test "after a look at the rules, Enter sends the saucer" {
+  tab = open_table()
+  tab.press("e")
+  tab.click("How to play")
+  tab.click("Back to the table")
+  tab.press("enter")
+  expect not tab.is_visible(role(:dialog))
+  expect headline(tab) == "No. 6 puts in 5."
+}

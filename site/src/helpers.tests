@@ -1,5 +1,8 @@
+import json
 import test_tabs { BrowserTab, TestColor, css, open_blank_tab }
 import ./plate/layout { Point }
+import ./rules/course { Move }
+import ./rules/record { Record }
 
 // Opens plate 806, where they sit clockwise from the top right as 1 Mimic, 2 Warbler, Jay,
 // 3 Dipper, 4 One-upper, 5 Chat, Robin, 6 Lark and 7 Pipit.
@@ -9,6 +12,13 @@ pub fn open_table() -> BrowserTab {
   tab.visit("/")
   tab.set_frame_rate(5)
   tab
+}
+
+// Reloads that plate with these moves already made.
+pub fn load_meal(tab: BrowserTab, moves: [Move]) {
+  record = Record { plate: 806, opener: :robin, moves: copy moves }
+  tab.store(:tab, "meal", json.encode(record), is_heard: false)
+  tab.reload()
 }
 
 pub fn purses(tab: BrowserTab) -> List<Text> { tab.texts(css(".purse strong")) }
@@ -30,25 +40,4 @@ pub fn color_on_plate(tab: BrowserTab, x: F64, y: F64) -> TestColor {
 pub fn is_gold(tab: BrowserTab, at: Point) -> Bool {
   color = color_on_plate(tab, at.x, at.y)
   color.r > color.g > color.b + 40
-}
-
-// A table with as many buttons as it can have. Jay is trying a swap, and a notice is showing.
-pub fn open_busy_table() -> BrowserTab {
-  tab = open_table()
-  for key in ["e", "enter", "s", "d", "e"] { tab.press(key) }
-  tab
-}
-
-// Finds the buttons by tabbing round the page, so that one that's added later is tested too.
-pub fn button_names(tab: BrowserTab) -> List<Text> {
-  var names = List<Text>()
-  for _ in 0..40 {
-    tab.press("tab")
-    if tab.count(css("button:focus")) == 0 { continue }
-    name = tab.name_of(css("button:focus"))
-    if names.has(name) { return names }
-    names.push(name)
-  }
-
-  panic("Tab never came back to a button")
 }

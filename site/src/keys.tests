@@ -1,5 +1,6 @@
-import test_tabs { BrowserTab, becomes_true, css }
-import ./helpers { button_names, headline, open_busy_table, open_table, purses }
+import test_tabs { BrowserTab, becomes_true, css, role }
+import ./helpers { headline, load_meal, open_table, purses }
+import ./rules/course { Move }
 
 with test_tabs
 
@@ -53,22 +54,65 @@ test "Enter on a notice's Dismiss button dismisses it, and doesn't make the move
   expect becomes_true(1s, () => not tab.is_visible("Nobody may reverse the last swap."))
 }
 
-fn screen_after(step: fn(BrowserTab)) -> Text {
-  tab = open_busy_table()
-  step(tab)
-  screen = tab.screen()
-  tab.close()
-  screen
+// Starts again with as many buttons as there can be. Jay is trying a swap, and a notice is showing.
+fn set_busy_table(tab: BrowserTab) {
+  load_meal(tab, [Move { gap: 4, direction: :clockwise }])
+  for key in ["d", "e"] { tab.press(key) }
 }
+
+// These are read from the page, so that a button that's added later is tested too.
+fn button_labels(tab: BrowserTab) -> List<Text> {
+  set_busy_table(tab)
+  labels = tab.texts(css("button:enabled"))
+  expect labels.size >= 5
+  labels
+}
+
+fn button(label: Str) -> Text { css("button", text: label) }
 
 test "on any button, Enter and Space do just what a click does" {
   set_time_limit(240s)
-  names = button_names(open_busy_table())
-  expect names.has("Send the saucer") and names.has("Dismiss")
-  for name in names {
-    clicked = screen_after(tab => tab.click(name))
+  tab = open_table()
+  for label in button_labels(tab) {
+    set_busy_table(tab)
+    tab.click(button(label))
+    clicked = tab.screen()
     for key in ["enter", "space"] {
-      expect (name, key, screen_after(tab => tab.press_in(name, key))) == (name, key, clicked)
+      set_busy_table(tab)
+      tab.press_in(button(label), key)
+      expect tab.screen() == clicked
     }
   }
+}
+
+test "once any button has done its work, Space and Enter are the game's again" {
+  set_time_limit(240s)
+  tab = open_table()
+  var keeping_the_keys = List<Text>()
+  for label in button_labels(tab) {
+    for way_out in ways_out_of(tab, label) {
+      set_busy_table(tab)
+      tab.click(button(label))
+      if way_out == "escape" { tab.press("escape") } else { tab.click(way_out) }
+      if not answers_to_keys(tab) { keeping_the_keys.push("{label}, then {way_out}") }
+    }
+  }
+
+  expect keeping_the_keys == []
+}
+
+// Escape, and the buttons of any dialog that this button opens.
+fn ways_out_of(tab: BrowserTab, label: Str) -> List<Text> {
+  set_busy_table(tab)
+  tab.click(button(label))
+  var ways: List<Text> = ["escape"]
+  if tab.is_visible(role(:dialog)) { ways += tab.texts(css("dialog button:not(.toasts *)")) }
+  ways
+}
+
+// No letter is pressed, since that would move the focus.
+fn answers_to_keys(tab: BrowserTab) -> Bool {
+  if tab.is_enabled("Skip ahead") { tab.press("s") }
+  tab.press("space")
+  tab.is_checked("Counterclockwise") and tab.count(css("button:focus")) == 0
 }

@@ -10,6 +10,11 @@ import ./sound
 pub view Toolbar() {
   var shows_rules = false
 
+  fn close_rules() {
+    @shows_rules = false
+    keys.return_to_game()
+  }
+
   <div class="toolbar">
     <button class="ghost small" on.click={toggle_sound()}>
       if sound.is_on { "Silence" } else { "Birdsong" }
@@ -17,7 +22,7 @@ pub view Toolbar() {
     <button class="ghost small" on.click={@shows_rules = true}>"How to play"</button>
     <button class="ghost small" on.click={await leave_table()}>"New meal"</button>
   </div>
-  if @shows_rules { <Rules on.close={@shows_rules = false}/> }
+  if @shows_rules { <Rules on.close={close_rules()}/> }
 }
 
 fn toggle_sound() {
@@ -26,18 +31,18 @@ fn toggle_sound() {
 }
 
 fn leave_table() {
-  if not game.meal.courses().is_empty() and not game.meal.is_over() {
-    is_sure = await dialog.confirm(
-      "Leave before coffee?",
-      detail: "This meal will be lost.",
-      accept: "Leave",
-      decline: "Stay",
-    )
-    if not is_sure { return }
-  }
-
-  game.start_new_meal()
+  if await may_leave() { game.start_new_meal() }
   keys.return_to_game()
+}
+
+fn may_leave() -> Bool {
+  if game.meal.courses().is_empty() or game.meal.is_over() { return true }
+  await dialog.confirm(
+    "Leave before coffee?",
+    detail: "This meal will be lost.",
+    accept: "Leave",
+    decline: "Stay",
+  )
 }
 
 view Rules(on.close) {

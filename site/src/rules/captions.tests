@@ -42,3 +42,18 @@ test "after coffee even what nobody saw is written in" {
   expect caption(meal, 1).lines[0]
     == Line { sightings: 0, text: "Pays 5 after a lavish 4 or more." }
 }
+
+// She's Jay's first stop, and takes a full 3 from each of Robin's saucers.
+test "a Dipper who found the saucer empty three times isn't said to have emptied it" {
+  var meal = sample_meal()
+  for gap in [7, 0, 7, 0, 7, 0] { play(edit meal, gap, :clockwise) }
+  expect caption(meal, 2).lines[1] == Line { sightings: 3, text: "Passes an empty saucer." }
+}
+
+// The first swap puts the Mimic just after Jay.
+test "a Mimic who has only copied passes isn't said to copy thefts" {
+  var meal = sample_meal()
+  for gap in [0, 4, 7] { play(edit meal, gap, :counterclockwise) }
+  expect caption(meal, 0).lines.filter_map(line => line.text)
+    == ["Puts in whatever the last bird did."]
+}

@@ -46,3 +46,10 @@ pub proof fn no_caption_lies(bird: Species, side: Side, offer: Offer) {
 pub proof fn sightings_count_toward_what_was_seen(bird: Species, side: Side, offer: Offer) {
   claim (bird.side_shown(offer) == side) == reading(bird.describe(side), offer).0
 }
+
+// Whatever the lines say, one that a theft counts toward is inked by thefts alone. So no bird's
+// caption tells of its stealing before it has been seen to steal.
+pub proof fn only_thefts_ink_a_theft(bird: Species, robbed: Offer, other: Offer) {
+  require bird.gift(robbed) < 0
+  claim (bird.side_shown(other) == bird.side_shown(robbed)) == (bird.gift(other) < 0)
+}

@@ -26,7 +26,7 @@ It's written in Stet, whose pages are experimental. It needs Node 22.15 or later
 - Players can be swapped like anyone else. The saucer starts empty at the sender's seat, after the swap, and visits all eight others. The opponent passes, which the next bird sees as putting in nothing. The first bird sees the same.
 - The Mimic, the Warbler and the Dipper come to every meal, with four of nine other species. Plumage is dealt afresh each time, so an old hand still has to watch.
 - A habit has two sides, and each is inked at its third sighting. A bird is named at its fourth sighting if it has shown both sides, and by its sixth in any case. Everything is revealed after coffee.
-- A line holds except where the bird's other line does. So "Takes 3 coins out of the saucer." is about a saucer of 3 or more, and a Dipper who finds it empty counts toward "Empties a saucer of under 3." The Mimic copies a theft only as far as the saucer goes.
+- The Dipper takes 3, and the Mimic copies a theft, only as far as the saucer goes. If it's empty they pass, which doesn't count toward the line about stealing.
 - Equal purses are a draw. Whoever moves second has seen one more course, so the opener changes with each new meal.
 - Each tab has its own meal, which outlasts a reload, even before the first move. A saucer that was on its way has arrived by then.
 
@@ -41,7 +41,7 @@ These hold for any seven species and any moves, after every beak and not only be
 - **The Mimic, the Warbler and the Dipper do as the brief says.**
 - **A trip reaches each of the other eight diners once,** from neighbor to neighbor, the way that it was sent. The opponent passes. The course is then settled once, the waiter is paid, and it ends.
 - **No caption lies.** All twelve species do what their lines say, and a sighting counts only toward the line that describes it. What each sentence means is written out by hand, in promises.stet, and the proof trusts that list. Rewording a line fails the proof until the list has it too.
-- **Birds start unlabeled.** Each visit is one sighting, and nothing else is. A line appears exactly at its third sighting, and the name exactly when the rule above says, or else after coffee. Both are those of that bird's species.
+- **Birds start unlabeled.** Each visit is one sighting, and nothing else is. A line appears exactly at its third sighting, and the name exactly when the rule above says, or else after coffee. Both are those of that bird's species. Only thefts count toward a line about stealing.
 - **Turns are equal.** A finished meal has six for each player. They start with equal purses, and face the same prices.
 - **Nobody reverses the last swap.** A swap moves two neighbors and nobody else, and no allowed swap puts them straight back. Every other swap is accepted, unless the saucer is traveling or the meal is over.
 - **The opponent settles.** A player's purse changes only in settling the other's course, and by exactly the difference between the saucer and the price.

@@ -7,13 +7,13 @@ import ./species { Offer, Side, Species }
 spec fn reading(line: Str, offer: Offer) -> (Bool, Int) {
   (last, saucer) = (Int(offer.last), Int(offer.saucer))
   match line {
-    "Puts in whatever the last bird did." => (last > 0, last)
-    // A theft is copied only as far as the saucer goes.
-    "Copies a pass, and even a theft." => (last <= 0, max(last, -saucer))
+    // A thief put nothing in, so this also speaks of a theft that has left nothing to take.
+    "Puts in whatever the last bird did." => (last >= 0 or saucer == 0, max(last, 0))
+    "Copies a theft, while coins last." => (last < 0 and saucer > 0, max(last, -saucer))
     "Pays 5 after a lavish 4 or more." => (last >= 4, 5)
     "As a rule pays 1. She had salad." => (last < 4, 1)
-    "Takes 3 coins out of the saucer." => (saucer >= 3, -3)
-    "Empties a saucer of under 3." => (saucer < 3, -saucer)
+    "Takes 3 coins, or the last 1 or 2." => (saucer >= 1, if saucer <= 2 { -saucer } else { -3 })
+    "Passes an empty saucer." => (saucer == 0, 0)
     "Pays 4 after a pass or a theft." => (last <= 0, 4)
     "Pays 1 after any bird who paid." => (last > 0, 1)
     "Tops the last bird by 1, up to 5." => (last > 0, min(last + 1, 5))

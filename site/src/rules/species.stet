@@ -38,10 +38,11 @@ pub type Side = cued | otherwise
 
 pub fn Species.side_shown(self, offer: Offer) -> Side {
   is_cued = match self {
-    :mimic | :one_upper => offer.last > 0
+    :mimic => offer.last >= 0 or offer.saucer == 0
     :warbler => offer.last >= lavish
-    :dipper => offer.saucer >= most_taken
+    :dipper => offer.saucer > 0
     :pipit => offer.last <= 0
+    :one_upper => offer.last > 0
     :lark => offer.stop <= 3
     :wagtail => offer.direction == :counterclockwise
     :chat => offer.is_beside_player
@@ -75,7 +76,7 @@ pub fn Species.gift(self, offer: Offer) -> Gift {
 fn Species.urges(self, offer: Offer) -> (Int, Int) {
   match self {
     :mimic => (offer.last, offer.last)
-    :dipper => (-most_taken, -most_taken)
+    :dipper => (-most_taken, 0)
     :warbler | :lark | :babbler => (5, 1)
     :pipit | :wagtail => (4, 1)
     :one_upper => (min(offer.last + 1, most_given), 1)
@@ -89,11 +90,11 @@ fn Species.urges(self, offer: Offer) -> (Int, Int) {
 // Either side may be inked in first, so each sentence has to make sense alone.
 pub table Species.describe(self, side: Side) -> Str {
   :mimic     | :cued      => "Puts in whatever the last bird did."
-  :mimic     | :otherwise => "Copies a pass, and even a theft."
+  :mimic     | :otherwise => "Copies a theft, while coins last."
   :warbler   | :cued      => "Pays 5 after a lavish 4 or more."
   :warbler   | :otherwise => "As a rule pays 1. She had salad."
-  :dipper    | :cued      => "Takes 3 coins out of the saucer."
-  :dipper    | :otherwise => "Empties a saucer of under 3."
+  :dipper    | :cued      => "Takes 3 coins, or the last 1 or 2."
+  :dipper    | :otherwise => "Passes an empty saucer."
   :pipit     | :cued      => "Pays 4 after a pass or a theft."
   :pipit     | :otherwise => "Pays 1 after any bird who paid."
   :one_upper | :cued      => "Tops the last bird by 1, up to 5."

@@ -59,6 +59,15 @@ test "every coin in every pile can be seen, in front of its owner" {
   expect seen_in_pile(tab, layout.till) == 11
 }
 
+test "the saucer hides none of the purse that it waits beside" {
+  set_time_limit(120s)
+  tab = open_close_up()
+  take_turn(tab, 'h', "Clockwise")
+  tab.click("Swap Jay and No. 3")
+  wait(400ms)
+  expect seen_in_pile(tab, purse_at(3)) == 91
+}
+
 fn is_within(point: Point, center: Point, radii: Point) -> Bool {
   ((point.x - center.x) / radii.x).hypot((point.y - center.y) / radii.y) < 1.0
 }

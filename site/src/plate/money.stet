@@ -12,6 +12,7 @@ import ./motion { Motion }
 pub const coins_in_stack = 10
 const stacks_in_row = 4
 const china_blue = "#5878a8"
+const china_radii = Point(38.0, 23.0)
 const badge_radii = Point(12.0, 10.0)
 
 // A stack is painted on a sheet of this size, with its lowest coin at `stack_foot`.
@@ -125,16 +126,21 @@ fn paint_pile(pen: Pen, stacks: [HTMLCanvasElement], pile: Pile, count: Size, mo
   left_over = count - (needed - 1) * coins_in_stack
 
   // The pile grows away from its label, so the back row is painted first.
-  at = spot(pile, moving)
   for index in reverse 0..needed {
     invariant place_stack.calls.size == needed - index
 
-    (row, column) = (index / stacks_in_row, index % stacks_in_row)
-    foot = at + Point(F64(column * 13 + row % 2 * 6 - 22), F64(7 - row * 9))
+    foot = foot_of(pile, index, moving)
     place_stack(pen, stacks, foot, if index == short_stack { left_over } else { coins_in_stack })
   }
 
-  write(pen, "{count}", at + Point(-2.0, 24.0), Lettering { size: 14.0, color: label_ink(pile) })
+  label = spot(pile, moving) + Point(-2.0, 24.0)
+  write(pen, "{count}", label, Lettering { size: 14.0, color: label_ink(pile) })
+}
+
+// Where one of a pile's stacks stands. They're counted from the front left.
+fn foot_of(pile: Pile, index: Int, moving: Motion) -> Point {
+  (row, column) = (index / stacks_in_row, index % stacks_in_row)
+  spot(pile, moving) + Point(F64(column * 13 + row % 2 * 6 - 22), F64(7 - row * 9))
 }
 
 fn place_stack(pen: Pen, stacks: [HTMLCanvasElement], foot: Point, height: Int) {
@@ -157,7 +163,7 @@ fn paint_saucer(pen: Pen, place: F64, count: Size) {
 
   at = round_table(place, layout.saucer_radii)
   fill(pen, oval(at + Point(2.0, 5.0), 37.0, 22.0), "#382a1e22")
-  tint(pen, oval(at, 38.0, 23.0), "#ffffff")
+  tint(pen, oval(at, china_radii.x, china_radii.y), "#ffffff")
   stroke(pen, oval(at, 36.0, 21.4), china_blue, 1.2)
   pen.set_line_dash([0.1, 4.4])
   stroke(pen, oval(at, 32.4, 18.8), china_blue, 2.2)

@@ -84,6 +84,53 @@ test "in the fullest saucer, no coin's middle is under the badge or under anothe
   }
 }
 
+// The letters keep their size as the plate shrinks. This is one on a phone that's 360 pixels wide.
+const letter_radii = Point(27.0, 27.0)
+
+// Whether the saucer, with as many coins as it can have, or a swap's letter lies over this point.
+fn is_covered(point: Point, saucer: F64) -> Bool {
+  is_within(point, round_table(saucer, layout.saucer_radii), china_radii)
+    or is_within(point, badge(saucer), badge_radii)
+    or List
+      .filled_by(35, coin => in_saucer(saucer, coin))
+      .any(coin => is_within(point, coin, Point(5.4, 3.2)))
+    or List
+      .filled_by(9, gap => layout.swap_mark(gap))
+      .any(letter => is_within(point, letter, letter_radii))
+}
+
+fn is_in_plain_sight(pile: Pile, count: Size, seat: Int, saucer_seat: Int) -> Bool {
+  moving = Motion { diners: List.filled(9, F64(seat)), saucer: F64(saucer_seat), is_reduced: true }
+  for index in 0..count.ceil_div(10) {
+    foot = foot_of(pile, index, moving)
+    if not is_within(foot, layout.center, layout.table_radii) { return false }
+    for across in [-4.0, 0.0, 4.0] {
+      if is_covered(foot + Point(across, -9.0 * 1.6), moving.saucer) { return false }
+    }
+  }
+
+  true
+}
+
+// The Dipper never pays, so a player's six saucers bring at most 180, and their 80 go on the
+// prices.
+test "every stack stands on the cloth with its top showing, at any seat and any size of pile" {
+  (pile, most) = each((Pile.purse(0), 180), (Pile.till, 160))
+  var hidden = List<Text>()
+  for seat in 0..9 {
+    for saucer_seat in 0..9 {
+      for count in 1..=most {
+        if not is_in_plain_sight(pile, count, seat, saucer_seat) {
+          hidden.push("{count} at seat {seat}, saucer at {saucer_seat}")
+          break
+        }
+      }
+    }
+  }
+
+  expect hidden == []
+}
+
 fn seen_in_saucer(tab: BrowserTab, seat: Int) -> Int {
   List.filled_by(26, coin => is_gold(tab, in_saucer(F64(seat), coin))).count(is_seen => is_seen)
 }

@@ -59,7 +59,7 @@ These claims are in site/src/plate. They stop at the brush: they say which coins
 
 ## What's only tested
 
-- What shows on the canvas, and that the page hands the painters the right meal, captions and moment. On one plate, tests count the coins of every pile and of the saucer from the pixels, watch a coin fly, and sample birds, arrows and ink. They see that a price and a count are in ink and change when they should, but no test reads the letters.
+- What shows on the canvas, and that the page hands the painters the right meal, captions and moment. A test of the layout finds each stack's top clear of the saucer and the letters, at every seat and size of pile. That's while they're at rest, on a screen of 360 pixels or more. On one plate, tests count the coins of every pile and of the saucer from the pixels, watch a coin fly, and sample birds, arrows and ink. They see that a price and a count are in ink and change when they should, but no test reads the letters.
 - That a reload brings back the same meal, from a fresh tab, a saved meal or an unreadable one. After every event of every page test, two `tested claim`s in game.stet compare the meal with what's saved and with its plate.
 - The deal, for all 3,999 plates.
 - That a step's coins have all landed when it ends.

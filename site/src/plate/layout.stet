@@ -14,7 +14,7 @@ pub fn Point.toward(self, other: Point, share: F64) -> Point { self + (other - s
 pub const center = Point(640.0, 338.0)
 pub const table_radii = Point(268.0, 172.0)
 pub const saucer_radii = Point(148.0, 80.0)
-pub const purse_radii = Point(222.0, 134.0)
+pub const purse_radii = Point(227.0, 140.0)
 pub const bill = Point(602.0, 338.0)
 pub const till = Point(696.0, 336.0)
 

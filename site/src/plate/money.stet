@@ -10,7 +10,8 @@ import ./layout { Point, round_table }
 import ./motion { Motion }
 
 pub const coins_in_stack = 10
-const stacks_in_row = 4
+const usual_row_length = 4
+const most_purse_rows = 3
 const china_blue = "#5878a8"
 const china_radii = Point(38.0, 23.0)
 const badge_radii = Point(12.0, 10.0)
@@ -53,6 +54,11 @@ pub fn paint(pen: Pen, stacks: [HTMLCanvasElement], meal: Meal, progress: F64, m
   claim paint_saucer.calls.size == (if meal.is_over() { 0 } else { 1 })
   claim before paint_saucer(_, _, count) { count == lying_in(meal, progress, :saucer) }
   claim paint_flying_coin.calls.size == in_the_air(meal, progress)
+
+  // The saucer's shadow is on the cloth, so it goes under the piles.
+  if not meal.is_over() {
+    fill(pen, oval(spot(:saucer, moving) + Point(2.0, 5.0), 37.0, 22.0), "#382a1e22")
+  }
 
   flight = meal.next_transfer().map(transfer => Flight(transfer, progress))
   for figure in 0..seat_count {
@@ -110,7 +116,7 @@ fn paint_pile(pen: Pen, stacks: [HTMLCanvasElement], pile: Pile, count: Size, mo
   claim place_stack.calls.size == stack_count
   claim before place_stack(_, _, _, height) {
     height
-      == (if place_stack.calls.size == max(0, stack_count - 4) {
+      == (if place_stack.calls.size == max(0, stack_count - row_length(pile, count)) {
         count - 10 * (stack_count - 1)
       } else {
         10
@@ -122,14 +128,14 @@ fn paint_pile(pen: Pen, stacks: [HTMLCanvasElement], pile: Pile, count: Size, mo
 
   // The short stack ends the front row, since behind a full one it couldn't be seen.
   needed = count.ceil_div(coins_in_stack)
-  short_stack = min(needed, stacks_in_row) - 1
+  short_stack = min(needed, row_length(pile, count)) - 1
   left_over = count - (needed - 1) * coins_in_stack
 
   // The pile grows away from its label, so the back row is painted first.
   for index in reverse 0..needed {
     invariant place_stack.calls.size == needed - index
 
-    foot = foot_of(pile, index, moving)
+    foot = foot_of(pile, count, index, moving)
     place_stack(pen, stacks, foot, if index == short_stack { left_over } else { coins_in_stack })
   }
 
@@ -137,10 +143,26 @@ fn paint_pile(pen: Pen, stacks: [HTMLCanvasElement], pile: Pile, count: Size, mo
   write(pen, "{count}", label, Lettering { size: 14.0, color: label_ink(pile) })
 }
 
+// A rich purse has longer rows, since another row would reach under the saucer or a letter.
+fn row_length(pile: Pile, count: Size) -> Int {
+  if pile == :till { return usual_row_length }
+  max(usual_row_length, count.ceil_div(coins_in_stack * most_purse_rows))
+}
+
 // Where one of a pile's stacks stands. They're counted from the front left.
-fn foot_of(pile: Pile, index: Int, moving: Motion) -> Point {
-  (row, column) = (index / stacks_in_row, index % stacks_in_row)
-  spot(pile, moving) + Point(F64(column * 13 + row % 2 * 6 - 22), F64(7 - row * 9))
+fn foot_of(pile: Pile, count: Size, index: Int, moving: Motion) -> Point {
+  length = row_length(pile, count)
+  (row, column) = (index / length, index % length)
+  columns_to_left = F64(length - usual_row_length) * leftward_share(pile, moving)
+  across = (F64(column) - columns_to_left) * 13.0 + F64(row % 2 * 6 - 22)
+  spot(pile, moving) + Point(across, F64(7 - row * 9))
+}
+
+// How much of a longer row's growth is to the left, from 0 to 1. A purse spreads away from the
+// saucer on the near side of the table, and away from the edge on the far side.
+fn leftward_share(pile: Pile, moving: Motion) -> F64 {
+  :purse(figure) = pile else return 0.0
+  (1.0 + (2.0 * layout.bearing(moving.diners[figure])).sin()) / 2.0
 }
 
 fn place_stack(pen: Pen, stacks: [HTMLCanvasElement], foot: Point, height: Int) {
@@ -162,7 +184,6 @@ fn paint_saucer(pen: Pen, place: F64, count: Size) {
   claim before write(_, text, _, _) { text == "{count}" }
 
   at = round_table(place, layout.saucer_radii)
-  fill(pen, oval(at + Point(2.0, 5.0), 37.0, 22.0), "#382a1e22")
   tint(pen, oval(at, china_radii.x, china_radii.y), "#ffffff")
   stroke(pen, oval(at, 36.0, 21.4), china_blue, 1.2)
   pen.set_line_dash([0.1, 4.4])

@@ -1,6 +1,7 @@
 // The claims stop at the brush. These count the coins that can really be seen on the canvas.
 import test_tabs { BrowserTab, becomes_true, wait }
-import ../helpers { color_on_plate, headline, is_gold, open_table, take_turn }
+import ../helpers { color_on_plate, headline, is_gold, load_meal, open_table, take_turn }
+import ../rules/course { Move }
 
 with test_tabs
 
@@ -15,10 +16,10 @@ fn open_close_up() -> BrowserTab {
 
 // Adds up the height of each stack whose top shows. A stack that's lower than the one in front of
 // it can't be seen, so behind the first row only full stacks count.
-fn seen_in_pile(tab: BrowserTab, at: Point) -> Int {
+fn seen_in_pile(tab: BrowserTab, at: Point, columns: Int = 4) -> Int {
   var seen = 0
   for row in 0..3 {
-    for column in 0..4 {
+    for column in 0..columns {
       foot = at + Point(F64(column * 13 + row % 2 * 6 - 22), F64(7 - row * 9))
       lowest = if row == 0 { 1 } else { 10 }
       for height in lowest..=10 {
@@ -68,6 +69,18 @@ test "the saucer hides none of the purse that it waits beside" {
   expect seen_in_pile(tab, purse_at(3)) == 91
 }
 
+test "all of a purse that has outgrown three rows of four can be seen" {
+  set_time_limit(120s)
+  tab = open_close_up()
+  var moves = [7, 3, 2, 8, 1, 3, 8, 4, 0, 1, 0].map(gap => Move { gap, direction: :clockwise })
+  moves[1].direction = :counterclockwise
+  load_meal(tab, moves)
+  wait(400ms)
+
+  // Jay's rows have grown by two stacks to the left, away from the saucer.
+  expect seen_in_pile(tab, purse_at(5) - Point(26.0, 0.0), columns: 6) == 151
+}
+
 fn is_within(point: Point, center: Point, radii: Point) -> Bool {
   ((point.x - center.x) / radii.x).hypot((point.y - center.y) / radii.y) < 1.0
 }
@@ -102,7 +115,7 @@ fn is_covered(point: Point, saucer: F64) -> Bool {
 fn is_in_plain_sight(pile: Pile, count: Size, seat: Int, saucer_seat: Int) -> Bool {
   moving = Motion { diners: List.filled(9, F64(seat)), saucer: F64(saucer_seat), is_reduced: true }
   for index in 0..count.ceil_div(10) {
-    foot = foot_of(pile, index, moving)
+    foot = foot_of(pile, count, index, moving)
     if not is_within(foot, layout.center, layout.table_radii) { return false }
     for across in [-4.0, 0.0, 4.0] {
       if is_covered(foot + Point(across, -9.0 * 1.6), moving.saucer) { return false }

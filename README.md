@@ -36,10 +36,10 @@ It's written in Stet, whose pages are experimental. It needs Node 22.15 or later
 
 These hold for any seven species and any moves, after every beak and not only between turns. The claims are in site/src/rules.
 
-- **Every coin is accounted for.** The purses, the saucer and the waiter always have 580 between them. The saucer holds just what was seen to go in, and the waiter has just the prices so far. A bird's purse changes only at its own visit, and by just its gift.
+- **Every coin is accounted for.** The purses, the saucer and the waiter always have 580 between them. The saucer holds just what was seen to go in, and the waiter has just the prices so far. Each purse holds what it began with, less what its owner was seen to pay. A bird's changes only at its own visit, and by just its gift.
 - **A habit never changes.** No move or step changes a bird's species. At every visit it does what its habit gives for the true facts at its seat: what the last diner did, what's in the saucer, which stop it is, which way round, and who sits alongside. No purse runs too low for that, and no bird takes a coin that isn't there.
 - **The Mimic, the Warbler and the Dipper do as the brief says.**
-- **A trip reaches each of the other eight diners once,** from neighbor to neighbor, the way that it was sent. The opponent passes. The course is then settled once, the waiter is paid, and it ends.
+- **A trip reaches each of the other eight diners once,** from neighbor to neighbor, the way that it was sent. The opponent passes. The course is then settled once, the waiter is paid, and it ends. That and the habits hold too for a trip that's skipped or replayed.
 - **No caption lies.** All twelve species do what their lines say, and a sighting counts only toward the line that describes it. What each sentence means is written out by hand, in promises.stet, and the proof trusts that list. Rewording a line fails the proof until the list has it too.
 - **Birds start unlabeled.** Each visit is one sighting, and nothing else is. A line appears exactly at its third sighting, and the name exactly when the rule above says, or else after coffee. Both are those of that bird's species. Only thefts count toward a line about stealing.
 - **Turns are equal.** A finished meal has six for each player. They start with equal purses, and face the same prices.

@@ -39,6 +39,9 @@ pub type Meal {
   // The saucer holds just what was seen to go in, and the till just the prices so far.
   claim @coins.at(:saucer) == @due_in_saucer()
   claim @coins.at(:till) == @paid.sum(course => course.price())
+  // Each purse holds what it began with, less what its owner was seen to pay.
+  claim every figure in 0..wild_count { @coins.at(:purse(figure)) == 60 - @given_by(figure) }
+  claim every player: Player { @purse(player) == 80 - @covered_by(player) }
   // No purse runs dry, so no bird has to break its habit, and no shortfall goes uncovered.
   claim every figure in 0..wild_count {
     @coins.at(:purse(figure)) >= most_given * @visits_left(figure)
@@ -50,6 +53,16 @@ pub type Meal {
 spec fn Meal.due_in_saucer(self) -> Int {
   course = @current else return 0
   if course.is_settled { course.price() } else { course.collected() }
+}
+
+spec fn Meal.given_by(self, figure: Figure) -> Int {
+  earlier = @paid.sum(course => trip.given_by(course, figure))
+  if @current is some(course) { earlier + trip.given_by(course, figure) } else { earlier }
+}
+
+spec fn Meal.covered_by(self, player: Player) -> Int {
+  earlier = @paid.sum(course => trip.covered_by(course, player))
+  if @current is some(course) { earlier + trip.covered_by(course, player) } else { earlier }
 }
 
 spec fn Meal.visits_left(self, figure: Figure) -> Int {
@@ -165,6 +178,10 @@ fn Meal.is_beside_player(self, seat: Seat) -> Bool {
 
 // The coins that the next step moves.
 pub fn Meal.next_transfer(self) -> Transfer? {
+  claim if result is some(transfer) {
+    transfer.from != transfer.to and transfer.count <= @coins.at(transfer.from)
+  }
+
   course = try @current
   match try @next_step() {
     :visit(visit) => into_saucer(visit.figure, visit.gift)
@@ -220,6 +237,12 @@ pub fn Meal.advance(edit self) {
 
   var course = @current else return
   step = @next_step() else return
+
+  // Settling takes this course's price off the most that its payer can still owe.
+  spec round = course.number / 2
+  prove menu.most_still_owed(round) == course.price() + menu.most_still_owed(round + 1)
+  prove course.is_settled or @courses_covered(course.payer()) == round
+
   @coins.move(@next_transfer() else return)
   match step {
     :visit(visit) => course.visits.push(visit)
@@ -230,13 +253,40 @@ pub fn Meal.advance(edit self) {
   @current = if step == :pay_waiter { none } else { course }
 }
 
+spec fn Meal.has_completed(self, begun: Course, earlier: [Course]) -> Bool {
+  course = @paid.last() else return false
+  @paid == earlier + [course]
+    and course.sender == begun.sender
+    and course.number == begun.number
+    and course.is_settled
+    and trip.goes_in_order(course, @seating)
+    and trip.keeps_habits(course, @seating, @flock)
+}
+
 pub fn Meal.finish_course(edit self) {
   claim @current is none and @flock == old @flock and @seating == old @seating
   claim @opener == old @opener and @moves() == old @moves()
   claim terminates
 
+  // A course that's skipped, or replayed, keeps the same rules as one that's watched.
+  claim if old @current is some(begun) {
+    @has_completed(begun, old @paid)
+  } else {
+    identical(self, old self)
+  }
+
   while @current is not none {
     invariant @moves() == old @moves()
+    invariant if old @current is some(begun) {
+      if @current is some(now) {
+        @paid == old @paid and now.sender == begun.sender
+      } else {
+        @has_completed(begun, old @paid)
+      }
+    } else {
+      identical(self, old self)
+    }
+
     decreases @steps_left()
 
     @advance()

@@ -2,6 +2,7 @@
 // where and what was seen to happen, and shares no helper with the code that makes the trip.
 import ./course { Course, Visit }
 import ./meal { Flock }
+import ./menu
 import ./players { Player }
 import ./seating { Direction, Figure, Seating }
 import ./species { Offer }
@@ -30,6 +31,17 @@ pub spec fn reaches_the_others_once(course: Course) -> Bool {
     visit.figure != course.sender.figure
       and every earlier in 0..later { course.visits[earlier].figure != visit.figure }
   }
+}
+
+// What a diner has put in, less what it has taken out.
+pub spec fn given_by(course: Course, figure: Figure) -> Int {
+  course.visits.sum(visit => if visit.figure == figure { Int(visit.gift) } else { 0 })
+}
+
+// What the course has cost a player. It's negative for an excess that they've pocketed.
+pub spec fn covered_by(course: Course, player: Player) -> Int {
+  if player == course.sender or not course.is_settled { return 0 }
+  menu.price(course.number) - course.visits.sum(visit => Int(visit.gift))
 }
 
 // The player has passed, and each bird has done what its habit gives for the facts at its seat.

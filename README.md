@@ -52,9 +52,9 @@ These hold for any seven species and any moves, after every beak and not only be
 
 These claims are in site/src/plate. They stop at the brush: they say which coins and words it's told to paint, and not where those land or whether they can be seen.
 
-- **All 580 coins are painted, once each,** at every moment of every step: in a stack, in the saucer or in the air. The number by each pile and on the saucer is the number of coins painted there.
+- **All 580 coins are painted, once each,** at every moment of every step: in a stack, in the saucer or in the air. The number by each pile and on the saucer is the number of coins painted there. A stack is copied from a print, and that the print has the right height is only tested.
 - **The bill has the number, name and price of the course that's due,** and says "paid" after coffee.
-- **A bird's caption is painted from its own entry in the guide,** with each line that has been inked, and no line or name that hasn't.
+- **Each bird that's painted has its caption, from its own entry in the guide,** with each line and name that has been inked, and none that hasn't. A narrow screen lists them below the plate instead, which is only tested.
 - **The cloth has a figure for each gift of the latest course, and the ribbon has the verdict.** Putting those into words is only tested.
 
 ## What's only tested

@@ -19,7 +19,9 @@ pub fn paint_plate_number(pen: Pen, plate: Int) {
 }
 
 pub fn paint(pen: Pen, meal: Meal, written: [Caption], moving: Motion) {
-  // A bird is given no caption but its own.
+  // Each bird is given a caption, and no caption but its own.
+  claim paint_wild.calls.size == min(moving.diners.size, 7)
+  claim before paint_wild(_, _, figure, _, _) { figure == paint_wild.calls.size }
   claim before paint_wild(_, _, figure, caption, _) { written.get(figure) == caption }
 
   for figure, place in moving.diners {
@@ -55,6 +57,7 @@ fn paint_wild(pen: Pen, meal: Meal, figure: Figure, caption: Caption, inking: In
   claim any write(_, text, _, _) returned _ { text == "{figure + 1}." }
   claim if caption.name is some(name) {
     any ink_in(_, text, _, _, _) returned _ { text == name.title }
+      and any ink_in(_, text, _, _, _) returned _ { text == name.latin }
   } else {
     any write(_, text, _, _) returned _ { text == wording.sightings(meal, figure) }
   }

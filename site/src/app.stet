@@ -8,7 +8,10 @@ import ./keys
 import ./margins { Margins }
 import ./notes { FieldNotes }
 import ./plate/plate { Plate }
+import ./sound { Speaker, WebAudio }
 import ./toolbar { Toolbar }
+
+with Speaker = WebAudio {}
 
 view Page() {
   <main on.keydown={keys.press(event)}>

@@ -3,6 +3,17 @@ import browser
 import ./game
 import ./song { Note }
 
+// A note's `start` is counted from now. Tests listen by taking the speaker's place.
+pub port Speaker {
+  play(note: Note)
+}
+
+pub data WebAudio {}
+
+pub WebAudio is Speaker {
+  fn play(self, note: Note) { sound_note(note) }
+}
+
 pub var is_on = false
 
 // A browser allows sound only after a click or a key press, so this is made when it's turned on.
@@ -19,11 +30,11 @@ task sing {
   run while @is_on
   restart on @step
 
-  context = @audio else return
-  for note in song.of_next_step(game.meal, game.step_seconds()) { play(context, note) }
+  for note in song.of_next_step(game.meal, game.step_seconds()) { Speaker.play(note) }
 }
 
-fn play(context: AudioContext, note: Note) {
+fn sound_note(note: Note) {
+  context = @audio else return
   start = context.current_time + note.start
   end = start + note.length
   tone = OscillatorNode(context)

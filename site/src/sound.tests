@@ -21,3 +21,28 @@ test "Silence, pressed as the waiter comes, leaves no coin to clink" {
   // Eight diners have called twice each, and 12 coins have moved before Jay's 5.
   expect Speaker.notes.size == 16 + 12 + 5
 }
+
+type Interruption = silence | skip | leave | hide
+
+fn interrupt(tab: BrowserTab, interruption: Interruption) {
+  match interruption {
+    :silence => tab.click("Silence")
+    :skip => tab.click("Skip ahead")
+    :leave => for label in ["New meal", "Leave"] { tab.click(label) }
+    :hide => tab.hide()
+  }
+}
+
+test "however a trip is cut short, no note begins more than a tenth of a second later" {
+  set_time_limit(120s)
+  interruption = each(Interruption.all)
+  tab = open_table()
+  tab.click("Birdsong")
+  for key in ["e", "enter"] { tab.press(key) }
+  wait(1400ms)
+  interrupt(tab, interruption)
+  queued = Speaker.notes.size
+  wait(2s)
+  expect queued >= 7 and Speaker.notes.size == queued
+  expect Speaker.notes.all(note => 0.0 <= note.start <= 0.1)
+}

@@ -64,7 +64,7 @@ These claims are in site/src/plate. They stop at the brush: they say which coins
 - The deal, for all 3,999 plates.
 - That a step's coins have all landed when it ends.
 - The page and its sentences. Tests play by pointer and keyboard, read back the purses, bills, captions and notes, look for a species named too soon, and try double clicks and leaving in the middle of a trip.
-- The sound, for its notes and for not failing. Nobody has listened to it.
+- The sound, for its notes, for stopping when a trip is cut short, and for not failing. Nobody has listened to it.
 
 Generated meals are also compared with a plain model. One thing is checked as the page runs: the figures beside the plate refuse a transfer that doesn't fit the coins.
 

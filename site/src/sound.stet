@@ -3,6 +3,8 @@ import browser
 import ./game
 import ./song { Note }
 
+const seconds_ahead = 0.1
+
 // A note's `start` is counted from now. Tests listen by taking the speaker's place.
 pub port Speaker {
   play(note: Note)
@@ -25,12 +27,18 @@ pub fn toggle() {
 }
 
 live step = game.meal.next_step()
+live elapsed = game.progress * game.step_seconds()
 
+// A note is held back until it's nearly due, since once it's queued nothing stops it.
 task sing {
   run while @is_on
   restart on @step
 
-  for note in song.of_next_step(game.meal, game.step_seconds()) { Speaker.play(note) }
+  notes = song.of_next_step(game.meal, game.step_seconds()).filter(note => note.start >= @elapsed)
+  for note in notes {
+    while note.start - @elapsed > seconds_ahead { _ = await Window.next_frame() }
+    Speaker.play(Note { ..note, start: max(note.start - @elapsed, 0.0) })
+  }
 }
 
 fn sound_note(note: Note) {

@@ -63,7 +63,8 @@ view Rules(on.close) {
         <b>"Watch the birds. "</b>
         "Each has one habit for the whole meal. It may depend on what the diner just before did, on "
         "what's in the saucer, on how soon or which way it comes, or on who sits alongside. A "
-        "player's pass counts as a stop, and as putting in nothing."
+        "player's pass counts as a stop, and as putting in nothing. The first bird acts as if "
+        "it followed a pass."
       </p>
       <p>
         <b>"Captions "</b>

@@ -20,6 +20,12 @@ The field notes under the plate list every payment so far, and Birdsong turns on
 
 It's written in Stet, whose pages are experimental. It needs Node 22.15 or later to run, and has been tried only in Chromium.
 
+## Questions for the owner
+
+- **Should a meal outlast its tab?** It survives a reload, but closing the tab loses it with no warning. The page could ask first, or keep one meal for the whole browser, which two tabs would then have to share.
+- **Should the opener get something for moving first?** Turns and prices are equal, but when both players knew every habit and always made the move that cost the other most, the opener won 402 of the first 1,000 plates and lost 504. For now they take turns to open. That changes with every deal, even one that nobody played, so a double click on New meal leaves the same opener.
+- **Should a name wait for the behavior that it describes?** A Dipper who meets only empty saucers is still named at her sixth sighting, and everything is revealed after coffee. Either could be left blank.
+
 ## Where the brief was silent
 
 - There are twelve courses, of one turn each. They're priced in pairs, so both players face the same prices.
@@ -63,10 +69,10 @@ These claims are in site/src/plate. They stop at the brush: they say which coins
 - That a reload brings back the same meal, from a fresh tab, a saved meal or an unreadable one. After every event of every page test, two `tested claim`s in game.stet compare the meal with what's saved and with its plate.
 - The deal, for all 3,999 plates.
 - That a step's coins have all landed when it ends.
-- The page and its sentences. Tests play by pointer and keyboard, read back the purses, bills, captions and notes, look for a species named too soon, and try double clicks and leaving in the middle of a trip.
+- The page and its sentences. Tests play by pointer and keyboard, read back the purses, bills, captions and notes, look for a species named too soon, press every button of a turn by key, and try double clicks and leaving in the middle of a trip.
 - The sound, for its notes, for stopping when a trip is cut short, and for not failing. Nobody has listened to it.
 
-Generated meals are also compared with a plain model. One thing is checked as the page runs: the figures beside the plate refuse a transfer that doesn't fit the coins.
+Generated meals are also compared with a plain model.
 
 ## The code
 

@@ -20,11 +20,21 @@ The field notes under the plate list every payment so far, and Birdsong turns on
 
 It's written in Stet, whose pages are experimental. It needs Node 22.15 or later to run, and has been tried only in Chromium.
 
-## Questions for the owner
+## The key, guesses, forecasts and prizes
 
-- **Should a meal outlast its tab?** It survives a reload, but closing the tab loses it with no warning. The page could ask first, or keep one meal for the whole browser, which two tabs would then have to share.
-- **Should the opener get something for moving first?** Turns and prices are equal, but when both players knew every habit and always made the move that cost the other most, the opener won 402 of the first 1,000 plates and lost 504. For now they take turns to open. That changes with every deal, even one that nobody played, so a double click on New meal leaves the same opener.
-- **Should a name wait for the behavior that it describes?** A Dipper who meets only empty saucers is still named at her sixth sighting, and everything is revealed after coffee. Either could be left blank.
+- **The key** opens at any time, and gives all twelve species with both lines, in one fixed order. Nothing that's done in it tries or sends a move. A saucer that's on its way goes on behind it.
+- **Guesses.** While choosing a move, the mover may pencil a species on any unnamed bird, change it or rub it out. Each player has their own, and only the mover's show, until that turn's last coin has landed. Giving a species to a second bird takes it off the first. Once a name is inked, all guesses at that bird or of that species go, and no more can be made.
+- **Forecasts** show what each diner would do on the move that's being tried, and what the opponent would cover or pocket, leaving prizes out. A named bird acts by its name, and any other by the mover's guess, even against an inked line. A forecast stops at the first bird with neither.
+- Three different moves may be forecast in a turn, and one that stops early counts. None carries over. Returning to one shows it free, by the guesses as they now are. Any legal move may be sent.
+- **Prizes.** When a bird is named, the waiter pays 2 coins for the older or only right guess at it, and 1 for the other. He pays once he has taken that course's price, in the order of the birds' numbers. The caption credits whoever won the 2.
+- A player's guesses count as they stood when that player last sent the saucer. Each dates from the first of the unbroken run of their sends that had it. One that dates from after either of the bird's lines was inked earns nothing, and a wrong one costs nothing.
+- A reload keeps the guesses, their dates and the forecasts used, even in mid-turn. New meal clears them. A meal that was saved before there were guesses opens with none.
+
+These must always hold:
+
+- Nothing gives a species away. Two meals that have looked alike so far give the same key, and the same answers to the same guesses and forecasts.
+- When the guesses are right, a forecast is exactly what then happens. No guess changes what a bird does.
+- All 580 coins stay in plain sight, and each prize is paid exactly once.
 
 ## Where the brief was silent
 
@@ -33,8 +43,8 @@ It's written in Stet, whose pages are experimental. It needs Node 22.15 or later
 - The Mimic, the Warbler and the Dipper come to every meal, with four of nine other species. Plumage is dealt afresh each time, so an old hand still has to watch.
 - A habit has two sides, and each is inked at its third sighting. A bird is named at its fourth sighting if it has shown both sides, and by its sixth in any case. Everything is revealed after coffee.
 - The Dipper takes 3, and the Mimic copies a theft, only as far as the saucer goes. If it's empty they pass, which doesn't count toward the line about stealing.
-- Equal purses are a draw. Whoever moves second has seen one more course, so the opener changes with each new meal.
-- Each tab has its own meal, which outlasts a reload, even before the first move. A saucer that was on its way has arrived by then.
+- Equal purses are a draw. Whoever moves second has seen one more course, so the opener changes with each new meal, and gets nothing extra.
+- Each tab has its own meal, which ends with the tab. It outlasts a reload, even before the first move, and a saucer that was on its way has arrived by then.
 
 ## What's proved
 

@@ -29,7 +29,7 @@ p { margin: 0 }
 
 /* The plate is as large as it can be while the controls still fit under it. */
 main {
-  width: min(100%, max(900px, (100dvh - 104px) * 1280 / 750));
+  width: min(100%, max(900px, (100dvh - 142px) * 1280 / 750));
   margin-inline: auto;
   outline: none;
 }

@@ -9,6 +9,7 @@ import ./margins { Margins }
 import ./notes { FieldNotes }
 import ./plate/plate { Plate }
 import ./sound { Speaker, WebAudio }
+import ./species_key { SpeciesKey }
 import ./toolbar { Toolbar }
 
 with Speaker = WebAudio {}
@@ -27,6 +28,7 @@ view Page() {
     <TurnBar/>
     <Guide/>
     <FieldNotes/>
+    if species_key.is_open { <SpeciesKey/> }
     <dialog.ConfirmDialog/>
     <toasts.ToastList/>
     <tooltips.Tooltips/>

@@ -66,6 +66,8 @@ label:has(:disabled) { --player: #9a8a6e }
 .directions { display: flex }
 .directions label { padding: 6px 12px }
 
+.aids { display: flex; align-items: center; justify-content: center; gap: 4px 10px }
+
 .purse {
   display: grid;
   padding: 6px 18px 4px;

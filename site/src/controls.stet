@@ -4,8 +4,12 @@ import ./game
 import ./plate/layout
 import ./rules/players { Player }
 import ./rules/seating { Direction, seat_count }
+import ./species_key
 import ./wording
 import ./keys
+
+// If a double click closes the key, its second half lands on whatever was underneath.
+fn is_stray(click: PointerEvent) -> Bool { click.click_count > 1 }
 
 // These lie over the canvas, on the table's edge between each pair of neighbors.
 pub view SwapLetters() {
@@ -25,6 +29,7 @@ pub view SwapLetters() {
           aria-label="Swap {wording.pair(game.meal, gap)}"
           checked={game.gap == gap}
           disabled={is_barred}
+          on.click={if is_stray(event) { event.prevent_default() }}
           on.change={game.choose_gap(gap)}
         />
         {wording.letter(gap)}
@@ -50,6 +55,7 @@ pub view TurnBar() {
           <SaucerButtons/>
         }
       </div>
+      <Aids/>
     </div>
     <Purse player={:jay}/>
   </section>
@@ -82,10 +88,18 @@ view SaucerButtons() {
   </TurnButton>
 }
 
+view Aids() {
+  <div class="aids">
+    <button class="small" on.click={species_key.open()}>
+      <Icon name={icons.book_open}/>"Key and guesses"
+    </button>
+  </div>
+}
+
 view TurnButton(on.press, children: view(), ...button) {
   <button
     on.click={
-      on.press()
+      if not is_stray(event) { on.press() }
       keys.return_to_game()
     }
     ...
@@ -101,6 +115,7 @@ view DirectionChoice(direction: Direction, children: view()) {
       name="direction"
       checked={game.direction == direction}
       disabled={not game.is_choosing}
+      on.click={if is_stray(event) { event.prevent_default() }}
       on.change={game.choose_direction(direction)}
     />
     children()

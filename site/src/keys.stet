@@ -3,9 +3,10 @@ import browser
 import widgets/shortcuts { Command }
 import ./game
 import ./rules/seating { Direction, Gap, seat_count }
+import ./species_key
 import ./wording
 
-pub type Action = pick(Gap) | step(Direction) | turn_round | send | skip_ahead
+pub type Action = pick(Gap) | step(Direction) | turn_round | send | skip_ahead | open_key
 
 pub live listed: List<Command<Action>> = [
   Command { id: :step(:clockwise), label: "Try the next pair", keys: "right" },
@@ -13,6 +14,7 @@ pub live listed: List<Command<Action>> = [
   Command { id: :turn_round, label: "Change the direction", keys: "space" },
   Command { id: :send, label: "Send the saucer", keys: "enter" },
   Command { id: :skip_ahead, label: "Skip ahead", keys: "s" },
+  Command { id: :open_key, label: "Open the key", keys: "k" },
 ]
 
 live letters = List.filled_by(seat_count, gap => Command {
@@ -24,6 +26,9 @@ live letters = List.filled_by(seat_count, gap => Command {
 var listener = shortcuts.Listener()
 
 pub fn press(event: KeyEvent) {
+  // A dialog keeps its keys only while the focus is in it.
+  if species_key.is_open { return }
+
   // A button that has the focus keeps the two keys that press it.
   if event.key is "Enter" | " " and document.query_selector("button:focus") is not none { return }
 
@@ -31,8 +36,10 @@ pub fn press(event: KeyEvent) {
     :pick(gap) => game.choose_gap(gap)
     :step(way) => game.step_gap(way)
     :turn_round => game.choose_direction(game.direction.reversed())
-    :send => game.send()
+    // Enter may still be held down from closing the key.
+    :send => if not event.repeat { game.send() }
     :skip_ahead => game.skip_ahead()
+    :open_key => return species_key.open()
   }
 
   if game.gap is some(gap) { Window.focus("swap-{gap}") }

@@ -114,10 +114,12 @@ test "a blank line has a full drop for each sighting" {
   expect drops.map(drop => color_on_plate(tab, drop.x, drop.y).r < 100) == [true, false, false]
 }
 
-// The darkest color across the figure that's written on the cloth in front of a seat.
+// The darkest color across the figure that's written on the cloth in front of a seat. A single row
+// of pixels may cross only a hairline, depending on the plate's size.
 fn trail_color(tab: BrowserTab, seat: Seat) -> TestColor {
   at = layout.round_table(F64(seat), layout.saucer_radii)
-  colors = List.filled_by(10, along => color_on_plate(tab, at.x + F64(along), at.y))
+  colors =
+    List.filled_by(30, dot => color_on_plate(tab, at.x + F64(dot % 10), at.y - F64(dot / 10)))
   colors.min_by(color => color.g) else cloth
 }
 

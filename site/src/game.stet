@@ -5,9 +5,12 @@ import ./plate/flight { Flight }
 import ./rules/captions
 import ./rules/course { Move }
 import ./rules/deal
-import ./rules/players { Player, wild_count }
+import ./rules/known { Known }
+import ./rules/pencil { unused_pencil }
+import ./rules/players { Player, WildFigure, wild_count }
 import ./rules/record { PlateNumber, Record, plate_count }
 import ./rules/seating { Direction, Gap, seat_after }
+import ./rules/species { Species }
 import ./wording
 
 // Each tab has a meal of its own, which outlasts a reload.
@@ -15,9 +18,10 @@ live saved = storage.slot("meal", Record { plate: 1, opener: :robin }, area: :ta
 
 pub var plate: PlateNumber = @saved.found?.plate else random_plate()
 pub var meal = Record { ..@saved.value, plate: @plate }.replay()
+pub var pencil = @saved.value.pencil
 
-// Whatever has just happened, a reload would bring back these moves and these birds.
-tested claim if @saved.found is some(found) { found == Record.of(@plate, @meal) }
+// Whatever has just happened, a reload would bring back these moves, guesses and birds.
+tested claim if @saved.found is some(found) { found == Record.of(@plate, @meal, @pencil) }
 tested claim @meal.flock == deal.flock(@plate)
 
 pub var gap: Gap? = none
@@ -29,6 +33,8 @@ pub var progress = 0.0
 pub live is_traveling = @meal.current is not none
 pub live is_choosing = not @is_traveling and not @meal.is_over()
 pub live written = List.filled_by(wild_count, figure => captions.caption(@meal, figure))
+pub live known = Known.of(@meal)
+pub live guesses = @pencil.guesses(@known)
 
 // The figures beside the plate keep up with the coins on it, without waiting for a step to end.
 pub live shown_coins = match @meal.next_transfer() {
@@ -41,7 +47,7 @@ pub live shown_seating = if @gap is some(gap) { @meal.seating.swapped(gap) } els
 
 fn random_plate() -> PlateNumber { 1 + Random.below(plate_count) }
 
-fn save() { @saved.set(Record.of(@plate, @meal)) }
+fn save() { @saved.set(Record.of(@plate, @meal, @pencil)) }
 
 // A plate that has just been dealt has to outlast a reload too, before any move is made.
 task save_first_deal { save() }
@@ -53,6 +59,7 @@ pub fn start_new_meal() {
   @gap = none
   @progress = 0.0
   @meal = Record { plate: @plate, opener: @meal.opener.opponent() }.replay()
+  @pencil = unused_pencil
   save()
 }
 
@@ -72,10 +79,14 @@ pub fn choose_direction(chosen: Direction) {
   if @is_choosing { @direction = chosen }
 }
 
+pub fn guess(figure: WildFigure, bird: Species?) {
+  if @pencil.guess(@known, figure, bird) { save() }
+}
+
 pub fn send() {
   chosen = @gap else return
   @gap = none
-  if @meal.send(Move { gap: chosen, direction: @direction }) { save() }
+  if @pencil.send(edit @meal, Move { gap: chosen, direction: @direction }) { save() }
 }
 
 pub fn skip_ahead() {

@@ -1,8 +1,8 @@
 // What the guide has written about each bird. It's the only way that the page learns a species.
 import ./course { Course, Move }
 import ./meal { Flock, Meal }
-import ./players { Player, WildFigure }
-import ./species { Side }
+import ./players { Player, WildFigure, wild_count }
+import ./species { Side, Species }
 
 // A side of a habit is written down once it has been seen this often.
 pub const sightings_to_ink = 3
@@ -14,6 +14,9 @@ const sightings_to_name = 6
 pub data Name { title: Text, latin: Text }
 pub data Line { sightings: Int, text: Text? }
 pub data Caption { name: Name?, lines: [Line; 2] }
+
+// The species of each bird whose name has been inked.
+pub type Names = [Species?; wild_count]
 
 pub fn caption(meal: Meal, figure: WildFigure) -> Caption {
   // Every bird begins wholly unlabeled.
@@ -55,6 +58,19 @@ pub fn caption(meal: Meal, figure: WildFigure) -> Caption {
 
   bird = meal.flock[figure]
   Caption { name: Name { title: bird.title, latin: bird.latin }, lines }
+}
+
+pub fn names(meal: Meal) -> Names {
+  claim every figure: WildFigure {
+    result[figure] == (if caption(meal, figure).name is none { none } else { meal.flock[figure] })
+  }
+
+  var inked: Names = [none; wild_count]
+  for figure in 0..wild_count {
+    if caption(meal, figure).name is not none { inked[figure] = meal.flock[figure] }
+  }
+
+  inked
 }
 
 fn line_about(meal: Meal, figure: WildFigure, side: Side) -> Line {

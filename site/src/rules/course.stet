@@ -1,5 +1,6 @@
 // The record of one turn: the move that was made, and what each diner then did.
 import json { Json }
+import ./guesses { Guesses, no_guesses }
 import ./menu { CourseNumber }
 import ./players { Player }
 import ./seating { Direction, Figure, Gap, seat_count }
@@ -18,6 +19,8 @@ pub data Course {
   number: CourseNumber,
   sender: Player,
   move: Move,
+  // The sender's guesses, as they stood when the saucer was sent.
+  guesses: Guesses = no_guesses,
   visits: List<Visit> = [],
   is_settled: Bool = false,
 }

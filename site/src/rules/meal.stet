@@ -2,6 +2,7 @@
 // the rules hold at every moment that the page shows, and not only between turns.
 import ./coins { Coins, Transfer }
 import ./course { Course, Move, Visit, stop_count }
+import ./guesses { Guesses, no_guesses }
 import ./menu { course_count }
 import ./players { Player, wild_count }
 import ./seating { Figure, Seat, Seating, seat_after, steps_between }
@@ -119,12 +120,13 @@ pub fn Meal.winner(self) -> Player? {
 }
 
 // Swaps two neighbors and starts the saucer on its way. Returns false if the move isn't allowed.
-pub fn Meal.send(edit self, move: Move) -> Bool {
+pub fn Meal.send(edit self, move: Move, guesses: Guesses = no_guesses) -> Bool {
   claim result == old (not @is_over() and @current is none and @seating.last_swap != move.gap)
   claim if result {
     @seating == (old @seating).swapped(move.gap)
       and @current is some(course)
       and course.move == move
+      and course.guesses == guesses
       and course.visits.is_empty()
   }
 
@@ -134,7 +136,7 @@ pub fn Meal.send(edit self, move: Move) -> Bool {
   claim never panics
 
   if @is_over() or @current is not none or not @seating.can_swap(move.gap) { return false }
-  course = Course { number: @paid.size, sender: @mover(), move }
+  course = Course { number: @paid.size, sender: @mover(), move, guesses }
   @seating = @seating.swapped(move.gap)
   @current = course
   true

@@ -3,7 +3,9 @@
 import json { Json }
 import ./course { Move }
 import ./deal
+import ./guesses { Guesses, no_guesses }
 import ./meal { Meal }
+import ./pencil { Pencil, unused_pencil }
 import ./players { Player }
 
 // It's printed in Roman numerals, which go no higher.
@@ -12,13 +14,27 @@ pub const plate_count = 3999
 // A plate's number is the seed that its birds are dealt from.
 pub type PlateNumber = Int where 1 <= it <= plate_count
 
-pub data Record { plate: PlateNumber, opener: Player, moves: List<Move> = [] }
+pub data Record {
+  plate: PlateNumber,
+  opener: Player,
+  moves: List<Move> = [],
+  // The guesses that went with each move. A meal that was saved before there were guesses has none.
+  guesses: List<Guesses> = [],
+  pencil: Pencil = unused_pencil,
+}
+
 pub Record is Json
 
-pub fn Record.of(plate: PlateNumber, meal: Meal) -> Record {
+pub fn Record.of(plate: PlateNumber, meal: Meal, pencil: Pencil) -> Record {
   claim result.plate == plate and result.opener == meal.opener and result.moves == meal.moves()
 
-  Record { plate, opener: meal.opener, moves: meal.courses().map(course => course.move) }
+  Record {
+    plate,
+    opener: meal.opener,
+    moves: meal.courses().map(course => course.move),
+    guesses: meal.courses().map(course => course.guesses),
+    pencil,
+  }
 }
 
 // A course that was under way comes back finished, so that nobody can take back a move.
@@ -36,24 +52,35 @@ pub fn Record.replay(self) -> Meal {
   for index, move in @moves {
     invariant meal.current is none and meal.paid.size == index and meal.moves() == @moves[..index]
 
-    if not meal.send(move) { break }
+    if not meal.send(move, guesses: @guesses.get(index) else no_guesses) { break }
     meal.finish_course()
   }
 
   meal
 }
 
-test "a meal comes back from its record" (plate: PlateNumber, opener: Player, moves: List<Move>) {
+test "a meal comes back from its record" (
+  plate: PlateNumber,
+  opener: Player,
+  sends: List<(Move, Guesses)>,
+  pencil: Pencil,
+) {
   var meal = Meal(deal.flock(plate), opener)
-  for move in moves {
-    _ = meal.send(move)
-    saved = json.encode(Record.of(plate, meal))
+  for (move, guesses) in sends {
+    _ = meal.send(move, guesses: guesses)
+    saved = json.decode<Record>(json.encode(Record.of(plate, meal, pencil)))
     meal.finish_course()
-    expect json.decode<Record>(saved).replay() == meal
+    expect saved.replay() == meal and saved.pencil == pencil
   }
 }
 
 test "a replay stops at a move that isn't allowed" {
   moves = [4, 4, 5].map(gap => Move { gap, direction: :clockwise })
   expect Record { plate: 1, opener: :robin, moves }.replay().paid.size == 1
+}
+
+test "a meal that was saved before there were guesses still opens" {
+  saved = `{"plate":806,"opener":"robin","moves":[{"gap":7,"direction":"clockwise"}]}`
+  meal = json.decode<Record>(saved).replay()
+  expect meal.purse(:jay) == 91 and meal.paid[0].guesses == no_guesses
 }

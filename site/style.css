@@ -7,11 +7,13 @@
   --ink: #382a1e;
   --faded-ink: #6b5841;
   --pencil: #bba987;
+  --graphite: #5f6670;
   --background: var(--paper);
   --foreground: var(--ink);
   --card: var(--paper);
   --popover: var(--paper);
   --muted-foreground: var(--faded-ink);
+  --secondary: #ede2c8;
   --border: #d8c9a8;
   --font-sans: "Iowan Old Style", "Palatino Linotype", Palatino, "Liberation Serif", serif;
   --font-heading: var(--font-sans);
@@ -50,6 +52,9 @@ main {
 
 .robin { --player: #a8401e }
 .jay { --player: #2f5899 }
+
+/* Whatever is in pencil is gray, and in a hand of its own. */
+.penciled { color: var(--graphite); font-family: sans-serif; font-style: italic }
 
 .toasts { --toasts-inset: auto 1rem 9.5rem auto }
 dialog { background: var(--paper); color: var(--ink) }

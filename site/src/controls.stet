@@ -8,8 +8,8 @@ import ./species_key
 import ./wording
 import ./keys
 
-// If a double click closes the key, its second half lands on whatever was underneath.
-fn is_stray(click: PointerEvent) -> Bool { click.click_count > 1 }
+// If a double click opens or closes the key, its second half lands on something else.
+pub fn is_stray(click: PointerEvent) -> Bool { click.click_count > 1 }
 
 // These lie over the canvas, on the table's edge between each pair of neighbors.
 pub view SwapLetters() {

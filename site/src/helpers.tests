@@ -41,3 +41,14 @@ pub fn is_gold(tab: BrowserTab, at: Point) -> Bool {
   color = color_on_plate(tab, at.x, at.y)
   color.r > color.g > color.b + 40
 }
+
+// Pencils each species on the bird with that number, by pointer alone.
+pub fn pencil_in(tab: BrowserTab, guesses: [(Int, Str)]) {
+  tab.click("Key and guesses")
+  for (number, species) in guesses {
+    tab.click(css("[role=tab]", showing: "No. {number}"))
+    tab.click(css(".entries button", showing: species))
+  }
+
+  tab.click("Back to the table")
+}

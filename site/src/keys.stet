@@ -2,11 +2,19 @@
 import browser
 import widgets/shortcuts { Command }
 import ./game
+import ./rules/players { WildFigure }
 import ./rules/seating { Direction, Gap, seat_count }
 import ./species_key
 import ./wording
 
-pub type Action = pick(Gap) | step(Direction) | turn_round | send | skip_ahead | open_key
+pub type Action =
+  | pick(Gap)
+  | step(Direction)
+  | turn_round
+  | send
+  | skip_ahead
+  | open_key
+  | guess(WildFigure)
 
 pub live listed: List<Command<Action>> = [
   Command { id: :step(:clockwise), label: "Try the next pair", keys: "right" },
@@ -23,6 +31,12 @@ live letters = List.filled_by(seat_count, gap => Command {
   keys: wording.letter(gap),
 })
 
+live numbers = species_key.guessable.map(figure => Command {
+  id: Action.guess(figure),
+  label: "Guess at a bird",
+  keys: "{figure + 1}",
+})
+
 var listener = shortcuts.Listener()
 
 pub fn press(event: KeyEvent) {
@@ -32,7 +46,7 @@ pub fn press(event: KeyEvent) {
   // A button that has the focus keeps the two keys that press it.
   if event.key is "Enter" | " " and document.query_selector("button:focus") is not none { return }
 
-  match @listener.press(event, @listed + @letters) else return {
+  match @listener.press(event, @listed + @letters + @numbers) else return {
     :pick(gap) => game.choose_gap(gap)
     :step(way) => game.step_gap(way)
     :turn_round => game.choose_direction(game.direction.reversed())
@@ -40,6 +54,7 @@ pub fn press(event: KeyEvent) {
     :send => if not event.repeat { game.send() }
     :skip_ahead => game.skip_ahead()
     :open_key => return species_key.open()
+    :guess(figure) => return species_key.open(at: figure)
   }
 
   if game.gap is some(gap) { Window.focus("swap-{gap}") }

@@ -101,12 +101,15 @@ test "once any button has done its work, Space and Enter are the game's again" {
   expect keeping_the_keys == []
 }
 
-// Escape, and the buttons of any dialog that this button opens.
+// Escape, and the buttons of any dialog that this button opens. Those for guessing leave it open.
 fn ways_out_of(tab: BrowserTab, label: Str) -> List<Text> {
   set_busy_table(tab)
   tab.click(button(label))
   var ways: List<Text> = ["escape"]
-  if tab.is_visible(role(:dialog)) { ways += tab.texts(css("dialog button:not(.toasts *)")) }
+  if tab.is_visible(role(:dialog)) {
+    ways += tab.texts(css("dialog button:not(.toasts *, [role=tab], [role=tabpanel] *)"))
+  }
+
   ways
 }
 

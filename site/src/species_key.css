@@ -40,7 +40,35 @@ h2 {
   list-style: none;
 }
 
-.entries li { margin: 0; border-top: 1px solid var(--border) }
+.entries li { position: relative; margin: 0; border-top: 1px solid var(--border) }
 .entry { display: grid; padding: 6px 8px; font-size: 15px; line-height: 1.25; text-align: left }
 .entry .name { font-size: 17px; font-variant: small-caps }
 .entry i { color: var(--faded-ink) }
+.whose { position: absolute; right: 8px; bottom: 6px; font-size: 15px; line-height: 1.25 }
+
+.entries button { display: block; width: 100% }
+.entries button:hover { background: #8a6a3a1c }
+.entries button[aria-pressed="true"] { background: #fdfaf0; box-shadow: inset 0 0 0 1.5px var(--graphite) }
+
+.key :global([role="tablist"]) { flex-wrap: wrap; gap: 0; margin: 0 }
+.key :global([role="tabpanel"]) { margin: 0; padding: 4px 0 0 }
+
+.key :global([role="tab"]) {
+  display: grid;
+  flex: 1 1 0;
+  place-content: start center;
+  gap: 0;
+  min-width: 84px;
+  height: auto;
+  min-height: 44px;
+  padding: 2px 4px;
+  font-size: 16px;
+  line-height: 1.2;
+  white-space: normal;
+}
+
+.key :global([role="tab"][aria-selected="true"]) { background: #8a6a3a1c; color: var(--player) }
+.key :global([role="tab"] .penciled) { font-size: 13px }
+
+.prompt { display: flex; align-items: center; justify-content: space-between; gap: 8px; padding: 6px 0 6px 8px }
+.prompt p { color: var(--player); font-weight: bold; line-height: 1.2 }

@@ -1,6 +1,7 @@
-import test_tabs { css, role }
-import ./helpers { headline, load_meal, open_table }
+import test_tabs { BrowserTab, css, role }
+import ./helpers { headline, load_meal, open_table, pencil_in }
 import ./rules/course { Move }
+import ./rules/pencil { ticket_moves }
 
 with test_tabs
 
@@ -29,4 +30,54 @@ test "no key that's pressed in the key tries or sends a move, even Enter held as
   tab.key_up("enter")
   expect not tab.is_visible(role(:dialog)) and tab.is_checked("Clockwise")
   expect headline(tab) == "Robin swaps No. 4 and No. 5. Which way round?"
+}
+
+fn birds(tab: BrowserTab) -> List<Text> { tab.texts(css("[role=tab]")) }
+
+test "a guess is made, moved and rubbed out by keyboard alone" {
+  tab = open_table()
+
+  // The focus passes the way back, the birds, their panel and Rub out, and comes to the Mimic.
+  for key in ["e", "6", "tab", "tab", "tab", "tab", "tab", "enter"] { tab.press(key) }
+  expect birds(tab)[5..] == ["No. 6 Lesser Mimic?", "No. 7"]
+  for key in ["7", "space"] { tab.press(key) }
+  expect birds(tab)[5..] == ["No. 6", "No. 7 Lesser Mimic?"]
+  for key in ["shift+tab", "enter", "enter", "a", "space"] { tab.press(key) }
+  expect birds(tab)[5..] == ["No. 6", "No. 7"]
+
+  tab.press("escape")
+  expect headline(tab) == "Robin swaps No. 4 and No. 5. Which way round?"
+  expect tab.is_checked("Clockwise")
+}
+
+test "the key gives what an unnamed bird faced, and offers no bird or species that's in ink" {
+  tab = open_table()
+  load_meal(tab, ticket_moves[..4])
+  tab.press("5")
+  expect birds(tab) == ["No. 2", "No. 5", "No. 7"]
+  expect tab.texts(css(".sightings tbody tr")) == [
+    "Aperitif +5 +1 6 8 yes clockwise",
+    "Olives +5 a pass 3 7 yes counterclockwise",
+    "Soup +5 a pass 0 1 yes counterclockwise",
+    "Oysters +5 +1 4 8 yes counterclockwise",
+  ]
+  expect tab.texts(css(".sightings p")) == ["In ink: Pays 5 when beside a player."]
+  tab.press("2")
+  expect tab.texts(css(".sightings tbody tr"))[0] == "Aperitif +1 +1 6 3 no clockwise"
+  expect tab.texts(css(".entries li > .entry .name"))
+    == ["Lesser Mimic", "Change Dipper", "Greater One-upper", "Early Lark"]
+  expect tab.count(css(".entries button")) == 8
+
+  for key in ["escape", "a", "enter", "k"] { tab.press(key) }
+  expect birds(tab) == [] and tab.count(css(".entries button")) == 0
+}
+
+test "a reload in mid-turn keeps a guess, and a new meal clears it" {
+  tab = open_table()
+  pencil_in(tab, [(6, "Early Lark")])
+  tab.reload()
+  tab.press("k")
+  expect tab.texts(css(".key .penciled")) == ["Early Lark?", "No. 6?"]
+  for label in ["Back to the table", "New meal", "Key and guesses"] { tab.click(label) }
+  expect tab.texts(css(".key .penciled")) == []
 }

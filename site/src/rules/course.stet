@@ -4,7 +4,7 @@ import ./guesses { Guesses, no_guesses }
 import ./menu { CourseNumber }
 import ./players { Player }
 import ./seating { Direction, Figure, Gap, seat_count }
-import ./species { Gift, Side }
+import ./species { Gift, Offer, Side }
 
 // The saucer stops at every seat but its sender's.
 pub const stop_count = seat_count - 1
@@ -13,7 +13,7 @@ pub data Move { gap: Gap, direction: Direction }
 pub Move is Json
 
 // `side` is none for a player, who has no habit to show.
-pub data Visit { figure: Figure, gift: Gift, side: Side? }
+pub data Visit { figure: Figure, offer: Offer, gift: Gift, side: Side? }
 
 pub data Course {
   number: CourseNumber,

@@ -17,6 +17,7 @@ pub Guesses is Json
 pub const no_guesses = Guesses { birds: [none; wild_count] }
 
 pub fn Guesses.at(self, figure: WildFigure) -> Species? { @birds[figure] }
+pub fn Guesses.find(self, bird: Species) -> Size? { @birds.find(bird) }
 
 // Giving a species to a second bird takes it off the first. None rubs a guess out.
 pub fn Guesses.set(edit self, figure: WildFigure, bird: Species?) {

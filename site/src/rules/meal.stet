@@ -161,7 +161,6 @@ fn Meal.next_visit(self, course: Course) -> Visit {
   stop = course.visits.size + 1
   seat = seat_after(@seating.seat_of(course.sender.figure), stop, course.move.direction)
   figure = @seating.figure_at(seat)
-  bird = @flock.get(figure) else return Visit { figure, gift: 0, side: none }
   offer = Offer {
     last: course.visits.last()?.gift else 0,
     saucer: @coins.at(:saucer),
@@ -170,7 +169,8 @@ fn Meal.next_visit(self, course: Course) -> Visit {
     is_beside_player: @is_beside_player(seat),
   }
 
-  Visit { figure, gift: bird.gift(offer), side: bird.side_shown(offer) }
+  bird = @flock.get(figure) else return Visit { figure, offer, gift: 0, side: none }
+  Visit { figure, offer, gift: bird.gift(offer), side: bird.side_shown(offer) }
 }
 
 fn Meal.is_beside_player(self, seat: Seat) -> Bool {

@@ -80,5 +80,5 @@ spec fn is_true_to_habit(
   }
 
   bird = flock[visit.figure]
-  visit.gift == bird.gift(offer) and visit.side == bird.side_shown(offer)
+  visit.offer == offer and visit.gift == bird.gift(offer) and visit.side == bird.side_shown(offer)
 }

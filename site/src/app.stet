@@ -1,7 +1,7 @@
 import widgets/dialog
 import widgets/toasts
 import widgets/tooltips
-import ./controls { SwapLetters, TurnBar }
+import ./controls { GuessButtons, SwapLetters, TurnBar }
 import ./game
 import ./guide { Guide }
 import ./keys
@@ -21,6 +21,7 @@ view Page() {
       <Toolbar/>
       <div class="picture">
         <Plate key={game.plate}/>
+        <GuessButtons/>
         if game.is_choosing { <SwapLetters/> }
       </div>
       <Margins/>

@@ -40,6 +40,22 @@ label:has(:disabled) { --player: #9a8a6e }
   background: linear-gradient(135deg, #0000 47%, var(--player) 48% 52%, #0000 53%) var(--paper);
 }
 
+/* These are placed in the plate's own units, of which there are 1280 by 750. */
+button.guess {
+  position: absolute;
+  top: calc((var(--caption-y) - 20) * 100% / 750);
+  left: calc((var(--caption-x) - 6) * 100% / 1280);
+  display: flex;
+  align-items: start;
+  justify-content: end;
+  width: calc(234 * 100% / 1280);
+  height: calc(82 * 100% / 750);
+  padding: 3px;
+  color: var(--graphite);
+}
+
+button.guess:hover { background: #8a6a3a14 }
+
 .turn-bar {
   display: grid;
   grid-template-columns: auto 1fr auto;
@@ -81,6 +97,14 @@ label:has(:disabled) { --player: #9a8a6e }
 .purse strong { font-size: 36px; font-weight: normal; line-height: 1.05 }
 
 @media (width < 860px) {
+  button.guess {
+    top: calc((var(--perch-y) - 100) * 100% / 750);
+    left: calc((var(--perch-x) - 45) * 100% / 1280);
+    width: calc(90 * 100% / 1280);
+    height: calc(100 * 100% / 750);
+    color: transparent;
+  }
+
   .swaps label { width: 24px; height: 24px; font-size: 15px }
   .turn-bar { grid-template-columns: 1fr 1fr; padding-inline: 12px }
   .turn { grid-area: 1 / 1 / 2 / 3 }

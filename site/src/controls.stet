@@ -38,6 +38,24 @@ pub view SwapLetters() {
   </div>
 }
 
+// Each of these lies over an unnamed bird's caption, or over the bird where captions are cropped.
+pub view GuessButtons() {
+  for figure in species_key.guessable {
+    seat = game.shown_seating.seat_of(figure)
+    <button
+      class="plain guess"
+      style.--caption-x="{layout.caption(seat).x}"
+      style.--caption-y="{layout.caption(seat).y}"
+      style.--perch-x="{layout.perch(seat).x}"
+      style.--perch-y="{layout.perch(seat).y}"
+      on.click={if not is_stray(event) { species_key.open(at: figure) }}
+    >
+      <Icon name={icons.pencil}/>
+      <span class="sr-only">"Guess at No. {figure + 1}"</span>
+    </button>
+  }
+}
+
 pub view TurnBar() {
   <section id="turn" tabindex="-1" class="turn-bar {game.meal.mover().name}" aria-label="This turn">
     <Purse player={:robin}/>

@@ -9,6 +9,7 @@ pub view Guide() {
     for figure, caption in game.written key figure {
       <li id="caption-{figure + 1}">
         <h2>"{figure + 1}. {caption.name?.title else "Unidentified"}"</h2>
+        if game.guesses.at(figure) is some(bird) { <p class="penciled">"{bird.title}?"</p> }
         <p><i>{caption.name?.latin else wording.sightings(game.meal, figure)}</i></p>
         for index, line in caption.lines key index {
           <p class.blank={line.text is none}>

@@ -1,5 +1,5 @@
 import test_tabs { BrowserTab, css }
-import ./helpers { open_table, take_turn }
+import ./helpers { open_table, pencil_in, take_turn }
 
 with test_tabs
 
@@ -33,4 +33,15 @@ test "on a phone nothing spills over, and the bill and the captions are listed" 
   expect not tab.overflows_horizontally(css("html"))
   expect tab.is_visible("Course 3 of 12: Soup, 13 due.")
   expect tab.bounding_box(css(".guide")).width > 300.0
+}
+
+test "only the mover's guesses show by the captions" {
+  tab = open_table()
+  pencil_in(tab, [(6, "Wagtail")])
+  expect caption_of(tab, 6)[..2] == ["6. Unidentified", "Widdershins Wagtail?"]
+  take_turn(tab, 'a', "Clockwise")
+  expect tab.texts(css(".guide .penciled")) == []
+  pencil_in(tab, [(3, "Dipper")])
+  take_turn(tab, 'c', "Counterclockwise")
+  expect tab.texts(css(".guide .penciled")) == ["Widdershins Wagtail?"]
 }

@@ -10,6 +10,7 @@ pub const paper = "#f6eedb"
 pub const ink = "#382a1e"
 pub const faded_ink = "#77634b"
 pub const pencil = "#bba987"
+const graphite = "#5f6670"
 
 pub table player_ink(player: Player) -> Str {
   :robin => "#a8401e"
@@ -88,6 +89,12 @@ pub data Lettering {
   color: Text = ink,
   align: CanvasTextAlign = :center,
   spacing: F64 = 0.0,
+  typeface: Text = typefaces,
+}
+
+// Whatever a player has penciled is gray, and in a hand of its own.
+pub fn penciled(size: F64) -> Lettering {
+  Lettering { size, style: "italic", color: graphite, typeface: "sans-serif" }
 }
 
 pub fn write(pen: Pen, text: Str, at: Point, lettering: Lettering) {
@@ -96,7 +103,7 @@ pub fn write(pen: Pen, text: Str, at: Point, lettering: Lettering) {
 }
 
 pub fn set_lettering(pen: Pen, lettering: Lettering) {
-  pen.font = "{lettering.style} {lettering.size}px {typefaces}"
+  pen.font = "{lettering.style} {lettering.size}px {lettering.typeface}"
   pen.fill_style = lettering.color
   pen.text_align = lettering.align
   pen.letter_spacing = "{lettering.spacing}px"

@@ -1,9 +1,11 @@
 // The plate's number, and the caption beside each diner.
 import browser
 import ../rules/captions { Caption, Line, sightings_to_ink }
+import ../rules/guesses { Guesses }
 import ../rules/meal { Meal }
 import ../rules/players { Player, player_of }
 import ../rules/seating { Figure }
+import ../rules/species { Species }
 import ../wording
 import ./brush { Lettering, Pen, faded_ink, fill, line, oval, pencil, placed, stroke, write }
 import ./layout { Point, caption_width }
@@ -18,11 +20,12 @@ pub fn paint_plate_number(pen: Pen, plate: Int) {
   })
 }
 
-pub fn paint(pen: Pen, meal: Meal, written: [Caption], moving: Motion) {
+pub fn paint(pen: Pen, meal: Meal, written: [Caption], guesses: Guesses, moving: Motion) {
   // Each bird is given a caption, and no caption but its own.
   claim paint_wild.calls.size == min(moving.diners.size, 7)
-  claim before paint_wild(_, _, figure, _, _) { figure == paint_wild.calls.size }
-  claim before paint_wild(_, _, figure, caption, _) { written.get(figure) == caption }
+  claim before paint_wild(_, _, figure, _, _, _) { figure == paint_wild.calls.size }
+  claim before paint_wild(_, _, figure, caption, _, _) { written.get(figure) == caption }
+  claim before paint_wild(_, _, figure, _, guess, _) { figure < 7 and guesses.at(figure) == guess }
 
   for figure, place in moving.diners {
     placed(pen, layout.caption(motion.nearest_seat(place)), () => {
@@ -30,7 +33,7 @@ pub fn paint(pen: Pen, meal: Meal, written: [Caption], moving: Motion) {
       pen.global_alpha = 1.0 - 2.0 * (place - place.round()).abs()
       match player_of(figure) {
         some(player) => paint_player(pen, meal, player)
-        none => paint_wild(pen, meal, figure, written[figure], moving.inking[figure])
+        none => paint_wild(pen, meal, figure, written[figure], guesses.at(figure), moving.inking[figure])
       }
     })
   }
@@ -53,7 +56,7 @@ fn paint_player(pen: Pen, meal: Meal, player: Player) {
   write(pen, wording.part(meal, player), row(2), body())
 }
 
-fn paint_wild(pen: Pen, meal: Meal, figure: Figure, caption: Caption, inking: Inking) {
+fn paint_wild(pen: Pen, meal: Meal, figure: Figure, caption: Caption, guess: Species?, inking: Inking) {
   claim any write(_, text, _, _) returned _ { text == "{figure + 1}." }
   claim if caption.name is some(name) {
     any ink_in(_, text, _, _, _) returned _ { text == name.title }
@@ -64,6 +67,9 @@ fn paint_wild(pen: Pen, meal: Meal, figure: Figure, caption: Caption, inking: In
 
   claim paint_line.calls.size == 2
   claim before paint_line(_, entry, _, _) { caption.lines.get(paint_line.calls.size) == entry }
+
+  claim paint_guess.calls.size == (if caption.name is none and guess is not none { 1 } else { 0 })
+  claim before paint_guess(_, bird, _) { guess == bird }
 
   // Nothing is inked that the caption doesn't have yet.
   claim write.calls.size == (if caption.name is none { 2 } else { 1 })
@@ -80,10 +86,19 @@ fn paint_wild(pen: Pen, meal: Meal, figure: Figure, caption: Caption, inking: In
     ink_in(pen, name.latin, row(1), aside(), inking.name)
   } else {
     paint_blank(pen, title_start)
+    if guess is some(bird) { paint_guess(pen, bird, title_start) }
     write(pen, wording.sightings(meal, figure), row(1), aside())
   }
 
   for index, entry in caption.lines { paint_line(pen, entry, row(index + 2), inking.lines[index]) }
+}
+
+// A guess is written a little askew, over the blank that the name will fill.
+fn paint_guess(pen: Pen, bird: Species, blank: Point) {
+  placed(pen, blank, () => {
+    pen.rotate(-0.025)
+    write(pen, "{bird.title}?", Point(3.0, -2.0), Lettering { ..brush.penciled(16.5), align: :left })
+  })
 }
 
 fn paint_line(pen: Pen, entry: Line, at: Point, share: F64) {

@@ -87,7 +87,10 @@ fn paint(pen: Pen, prints: Prints, moving: Motion) {
   }
 
   labels.paint_plate_number(pen, game.plate)
-  if not Window.matches_media(cropped) { labels.paint(pen, game.meal, game.written, moving) }
+  if not Window.matches_media(cropped) {
+    labels.paint(pen, game.meal, game.written, game.guesses, moving)
+  }
+
   bill.paint(pen, game.meal)
   diners.paint(pen, prints.portraits, game.meal, game.progress, moving)
   money.paint(pen, prints.stacks, game.meal, game.progress, moving)

@@ -1,5 +1,5 @@
 import test_tabs { BrowserTab, TestColor, becomes_true, css, wait }
-import ../helpers { color_on_plate, headline, is_gold, open_table, take_turn }
+import ../helpers { color_on_plate, headline, is_gold, open_table, pencil_in, take_turn }
 import ../rules/seating { Seat }
 
 with test_tabs
@@ -170,4 +170,24 @@ test "the price on the bill and the count under a pile are in ink, and change wh
   expect (prices + counts).all(strokes => not strokes.is_empty())
   expect prices[0] == prices[1] and prices[1] != prices[2]
   expect counts[0] != counts[1] and counts[1] == counts[2]
+}
+
+// Everything else on the paper and the cloth is warm, or else Jay's blue.
+fn is_penciled(tab: BrowserTab, at: Point) -> Bool {
+  List
+    .filled_by(60, dot => color_on_plate(tab, at.x + F64(dot % 20 - 10), at.y - F64(dot / 20)))
+    .any(color => color.r < color.b < color.r + 20 and color.r < 170)
+}
+
+test "a guess is penciled on its own bird's caption, for the mover alone" {
+  tab = open_table()
+  tab.click("Guess at No. 6")
+  tab.click(css(".entries button", showing: "Early Lark"))
+  tab.click("Back to the table")
+  wait(400ms)
+  blanks = [7, 8].map(seat => layout.caption(seat) + Point(36.0, -7.0))
+  expect is_penciled(tab, blanks[0]) and not is_penciled(tab, blanks[1])
+  take_turn(tab, 'a', "Clockwise")
+  wait(400ms)
+  expect not is_penciled(tab, blanks[0])
 }

@@ -5,8 +5,8 @@ import ./course { Course, Move, Visit, stop_count }
 import ./guesses { Guesses, no_guesses }
 import ./menu { course_count }
 import ./players { Player, wild_count }
-import ./seating { Figure, Seat, Seating, seat_after, steps_between }
-import ./species { Offer, Species, most_given }
+import ./seating { Figure, Seating, steps_between }
+import ./species { Species, most_given }
 import ./trip
 
 // The species of each wild bird, by its figure.
@@ -158,24 +158,8 @@ pub fn Meal.next_step(self) -> Step? {
 }
 
 fn Meal.next_visit(self, course: Course) -> Visit {
-  stop = course.visits.size + 1
-  seat = seat_after(@seating.seat_of(course.sender.figure), stop, course.move.direction)
-  figure = @seating.figure_at(seat)
-  offer = Offer {
-    last: course.visits.last()?.gift else 0,
-    saucer: @coins.at(:saucer),
-    stop,
-    direction: course.move.direction,
-    is_beside_player: @is_beside_player(seat),
-  }
-
-  bird = @flock.get(figure) else return Visit { figure, offer, gift: 0, side: none }
-  Visit { figure, offer, gift: bird.gift(offer), side: bird.side_shown(offer) }
-}
-
-fn Meal.is_beside_player(self, seat: Seat) -> Bool {
-  @seating.figure_at(seat_after(seat, 1, :clockwise)) >= wild_count
-    or @seating.figure_at(seat_after(seat, 1, :counterclockwise)) >= wild_count
+  (figure, offer) = course.next_stop(@seating)
+  Visit(figure, offer, @flock.get(figure))
 }
 
 // The coins that the next step moves.

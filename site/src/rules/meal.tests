@@ -1,4 +1,5 @@
 import ./seating { Direction, Gap }
+import ./species { Offer }
 
 // At the start they sit clockwise as: Mimic, Warbler, Jay, Dipper, Lark, Chat, Robin, Finch, Pipit.
 pub fn sample_meal() -> Meal {

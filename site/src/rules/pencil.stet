@@ -1,14 +1,18 @@
 // What the mover has done in pencil since this turn began.
 import json { Json }
 import ./course { Move }
+import ./forecast { Forecast }
 import ./guesses { Guesses }
 import ./known { Known }
 import ./meal { Meal }
 import ./players { WildFigure }
 import ./species { Species }
 
+pub const forecasts_per_turn = 3
+
 // `revised` is none until a guess is changed.
-pub type Pencil { revised: Guesses? = none }
+pub type Pencil { revised: Guesses? = none, pub readonly forecast_moves: List<Move> = [] }
+  claim @forecast_moves.size <= 3
 
 pub Pencil is Json
 
@@ -32,6 +36,22 @@ pub fn Pencil.guess(edit self, known: Known, figure: WildFigure, bird: Species?)
   revised.set(figure, bird)
   @revised = revised
   true
+}
+
+pub fn Pencil.forecasts_left(self) -> Int { forecasts_per_turn - @forecast_moves.size }
+
+// Asking again costs nothing. Returns false if none is left, or if the move can't be made.
+pub fn Pencil.ask(edit self, known: Known, move: Move) -> Bool {
+  if known.choosing is none or not known.seating.can_swap(move.gap) { return false }
+  if @forecast_moves.has(move) { return true }
+  if @forecasts_left() == 0 { return false }
+  @forecast_moves.push(move)
+  true
+}
+
+// It's worked out afresh, and so follows any changed guess. It's none unless it was asked for.
+pub fn Pencil.forecast(self, known: Known, move: Move) -> Forecast? {
+  if @forecast_moves.has(move) { Forecast.of(known, @guesses(known), move) } else { none }
 }
 
 // Makes the move with the guesses as they stand, and leaves the pencil fresh for the next turn.

@@ -60,3 +60,20 @@ test "no guess can be made once the saucer has gone" {
   expect not pencil.guess(Known.of(meal), 5, :lark)
   expect pencil.guesses(Known.of(meal)) == no_guesses
 }
+
+test "three different moves may be forecast in a turn, and any move may still be sent" {
+  var meal = ticket_meal(0, []), pencil = unused_pencil
+  known = Known.of(meal)
+  asked = [0, 1, 0, 2, 3, 1].map(index => {
+    (pencil.ask(known, ticket_moves[index]), pencil.forecasts_left())
+  })
+
+  expect asked == [(true, 2), (true, 1), (true, 1), (true, 0), (false, 0), (true, 0)]
+  expect pencil.forecast(known, ticket_moves[0]) is not none
+  expect pencil.forecast(known, ticket_moves[3]) is none
+
+  expect pencil.send(edit meal, ticket_moves[3])
+  expect not pencil.ask(Known.of(meal), ticket_moves[0])
+  meal.finish_course()
+  expect not pencil.ask(Known.of(meal), ticket_moves[3]) and pencil.forecasts_left() == 3
+}

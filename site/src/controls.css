@@ -83,6 +83,9 @@ button.guess:hover { background: #8a6a3a14 }
 .directions label { padding: 6px 12px }
 
 .aids { display: flex; align-items: center; justify-content: center; gap: 4px 10px }
+.aids button { flex: none }
+.turn .aids p { flex: 0 1 22rem; font-size: 14px; text-align: left }
+#forecast { color: #454b54; font-size: 15px }
 
 .purse {
   display: grid;
@@ -109,4 +112,6 @@ button.guess:hover { background: #8a6a3a14 }
   .turn-bar { grid-template-columns: 1fr 1fr; padding-inline: 12px }
   .turn { grid-area: 1 / 1 / 2 / 3 }
   .turn p { display: grid; min-height: 3lh; line-height: 1.3 }
+  .aids { flex-wrap: wrap; margin-top: 4px }
+  .turn .aids p { flex-basis: 100%; min-height: 40px; text-align: center }
 }

@@ -111,6 +111,22 @@ view Aids() {
     <button class="small" on.click={species_key.open()}>
       <Icon name={icons.book_open}/>"Key and guesses"
     </button>
+    <TurnButton
+      id="ask"
+      class="small"
+      disabled={game.gap is none or game.forecast is not none}
+      on.press={game.ask_forecast()}
+    >
+      <Icon name={icons.pencil}/>"Forecast ({game.pencil.forecasts_left()} left)"
+    </TurnButton>
+    <p role="status">
+      if game.forecast is some(forecast) {
+        <span id="deeds" class="sr-only">{wording.forecast_deeds(game.meal, forecast)}</span>
+        <span id="forecast" class="penciled">{wording.forecast(forecast)}</span>
+      } else if game.is_choosing {
+        <i>{wording.forecasts_used(game.pencil.forecast_moves)}</i>
+      }
+    </p>
   </div>
 }
 

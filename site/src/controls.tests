@@ -1,5 +1,5 @@
-import test_tabs { becomes_true, css, wait }
-import ./helpers { headline, open_table, purses, take_turn }
+import test_tabs { BrowserTab, becomes_true, css, wait }
+import ./helpers { headline, open_table, pencil_in, purses, take_turn }
 
 with test_tabs
 
@@ -71,4 +71,60 @@ test "a saved meal that can't be read gives way to a new one" {
   tab.store(:tab, "meal", `{"plate":0,"opener":"jay"}`)
   tab.reload()
   expect headline(tab) == "Robin, pick a letter to swap two neighbors."
+}
+
+fn forecast(tab: BrowserTab) -> Text { tab.texts(css("#deeds, #forecast")).join(" ") }
+
+test "a forecast stops at a bird that needs a guess, and follows the guesses for free" {
+  tab = open_table()
+  pencil_in(tab, [(6, "Lark")])
+  expect tab.is_disabled("Forecast (3 left)")
+  for label in ["Swap No. 1 and No. 2", "Forecast (3 left)"] { tab.click(label) }
+  expect forecast(tab)
+    == "Forecast: No. 6 puts in 5. The forecast stops at No. 7, who needs a guess."
+
+  pencil_in(tab, [(7, "Lark")])
+  expect forecast(tab) == "Forecast: The forecast stops at No. 6, who needs a guess."
+  expect tab.count(css("#caption-6 .penciled")) == 0 and tab.is_visible("Forecast (2 left)")
+}
+
+test "a wrong guess changes the forecast, but not what the bird does" {
+  set_time_limit(120s)
+  tab = open_table()
+  pencil_in(tab, [
+    (1, "Mimic"), (2, "Warbler"), (3, "Dipper"), (4, "One-upper"), (5, "Chat"), (6, "Lark"),
+    (7, "Pipit"),
+  ])
+  for key in ["a", "p"] { tab.press(key) }
+  expect forecast(tab)
+    == "Forecast: No. 6 puts in 5. No. 7 puts in 1. No. 2 puts in 1. No. 1 puts in 1. Jay passes. "
+      + "No. 3 takes out 3. No. 4 puts in 1. No. 5 puts in 5. "
+      + "It would raise 11 of 11: Jay would owe nothing."
+
+  pencil_in(tab, [(6, "Wagtail")])
+  expect forecast(tab).starts_with("Forecast: No. 6 puts in 1.")
+  expect forecast(tab).ends_with("It would raise 7 of 11: Jay would cover 4.")
+
+  tab.press("enter")
+  expect headline(tab) == "No. 6 puts in 5." and forecast(tab) == ""
+  tab.press("s")
+  expect tab.texts(css("#news")) == ["Aperitif raised 11 of 11: Jay owes nothing."]
+  expect tab.count(css(".penciled")) == 0 and tab.is_visible("Forecast (3 left)")
+}
+
+test "a fourth forecast is refused, even after a reload, but its move can be sent" {
+  tab = open_table()
+  for key in ["a", "p", "space", "p", "space", "b", "p"] { tab.press(key) }
+  for _ in 0..2 {
+    for key in ["c", "p"] { tab.press(key) }
+    expect tab.is_visible("Only three different moves may be forecast in a turn.")
+    expect tab.is_visible("Forecast so far: a clockwise, a counterclockwise, b clockwise.")
+    expect forecast(tab) == "" and tab.is_visible("Forecast (0 left)")
+    tab.reload()
+  }
+
+  tab.press("a")
+  expect forecast(tab) == "Forecast: The forecast stops at No. 6, who needs a guess."
+  for key in ["c", "enter"] { tab.press(key) }
+  expect headline(tab) == "No. 6 puts in 5."
 }

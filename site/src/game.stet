@@ -27,6 +27,9 @@ tested claim @meal.flock == deal.flock(@plate)
 pub var gap: Gap? = none
 pub var direction = Direction.clockwise
 
+live tried = @gap.map(gap => Move { gap, direction: @direction })
+pub live forecast = if @tried is some(move) { @pencil.forecast(@known, move) } else { none }
+
 // How much of the meal's next step has been shown, from 0 to 1. The step is taken at 1.
 pub var progress = 0.0
 
@@ -83,10 +86,15 @@ pub fn guess(figure: WildFigure, bird: Species?) {
   if @pencil.guess(@known, figure, bird) { save() }
 }
 
+pub fn ask_forecast() {
+  move = @tried else return
+  if @pencil.ask(@known, move) { save() } else { toasts.show(wording.no_forecasts_left) }
+}
+
 pub fn send() {
-  chosen = @gap else return
+  move = @tried else return
   @gap = none
-  if @pencil.send(edit @meal, Move { gap: chosen, direction: @direction }) { save() }
+  if @pencil.send(edit @meal, move) { save() }
 }
 
 pub fn skip_ahead() {

@@ -6,9 +6,9 @@ import ./rules/record { Record }
 
 // Opens plate 806, where they sit clockwise from the top right as 1 Mimic, 2 Warbler, Jay,
 // 3 Dipper, 4 One-upper, 5 Chat, Robin, 6 Lark and 7 Pipit.
-pub fn open_table() -> BrowserTab {
+pub fn open_table(plate: Int = 806) -> BrowserTab {
   tab = open_blank_tab()
-  tab.store(:tab, "meal", `{"plate":806,"opener":"robin"}`)
+  tab.store(:tab, "meal", "\{\"plate\":{plate},\"opener\":\"robin\"}")
   tab.visit("/")
   tab.set_frame_rate(5)
   tab

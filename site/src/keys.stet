@@ -11,6 +11,7 @@ pub type Action =
   | pick(Gap)
   | step(Direction)
   | turn_round
+  | forecast
   | send
   | skip_ahead
   | open_key
@@ -20,6 +21,7 @@ pub live listed: List<Command<Action>> = [
   Command { id: :step(:clockwise), label: "Try the next pair", keys: "right" },
   Command { id: :step(:counterclockwise), label: "Try the pair before", keys: "left" },
   Command { id: :turn_round, label: "Change the direction", keys: "space" },
+  Command { id: :forecast, label: "Forecast the move", keys: "p" },
   Command { id: :send, label: "Send the saucer", keys: "enter" },
   Command { id: :skip_ahead, label: "Skip ahead", keys: "s" },
   Command { id: :open_key, label: "Open the key", keys: "k" },
@@ -50,6 +52,7 @@ pub fn press(event: KeyEvent) {
     :pick(gap) => game.choose_gap(gap)
     :step(way) => game.step_gap(way)
     :turn_round => game.choose_direction(game.direction.reversed())
+    :forecast => game.ask_forecast()
     // Enter may still be held down from closing the key.
     :send => if not event.repeat { game.send() }
     :skip_ahead => game.skip_ahead()

@@ -1,13 +1,15 @@
 // The sentences that the page says about a meal.
 import ./rules/captions
 import ./rules/coins { Coins, coin_count }
-import ./rules/course { Course, Visit }
+import ./rules/course { Course, Move, Visit }
+import ./rules/forecast { Forecast }
 import ./rules/meal { Meal }
 import ./rules/menu
 import ./rules/players { Player, player_of }
 import ./rules/seating { Figure, Gap }
 
 pub const no_reversing = "Nobody may reverse the last swap."
+pub const no_forecasts_left = "Only three different moves may be forecast in a turn."
 
 pub fn letter(gap: Gap) -> Text { "{Char(u8(gap) + 'a')}" }
 
@@ -64,6 +66,37 @@ pub fn settlement(course: Course) -> Text {
 
 pub fn outcome(course: Course) -> Text {
   "{menu.title(course.number)} raised {course.collected()} of {course.price()}: {settlement(course)}."
+}
+
+pub fn forecast(foreseen: Forecast) -> Text {
+  if foreseen.unguessed is some(figure) {
+    return "The forecast stops at No. {figure + 1}, who needs a guess."
+  }
+
+  course = foreseen.course
+  shortfall = course.shortfall()
+  settling = if shortfall == 0 {
+    "owe nothing"
+  } else if shortfall > 0 {
+    "cover {shortfall}"
+  } else {
+    "pocket {-shortfall}"
+  }
+
+  "It would raise {course.collected()} of {course.price()}: {course.payer().title} would {settling}."
+}
+
+// What the cloth shows of a forecast, for a screen reader.
+pub fn forecast_deeds(meal: Meal, foreseen: Forecast) -> Text {
+  "Forecast: " + foreseen.course.visits.map(visit => "{deed(meal, visit)}. ").join("")
+}
+
+pub fn forecasts_used(moves: [Move]) -> Text {
+  if moves.is_empty() {
+    return "A forecast adds up the move you're trying, by your guesses."
+  }
+
+  "Forecast so far: {moves.map(move => "{letter(move.gap)} {move.direction.name}").join(", ")}."
 }
 
 pub fn verdict(meal: Meal) -> Text {

@@ -1,6 +1,7 @@
 // The plate's claims take these sentences as given, so they're read here.
 import ./rules/course { Move }
 import ./rules/meal { Flock, play, sample_meal }
+import ./rules/pencil { ticket_meal }
 import ./rules/record { Record }
 import ./rules/species { Species }
 
@@ -54,4 +55,11 @@ test "no sentence names a species in the first three courses" (flock: Flock, mov
 
   for figure in 0..7 { said += sightings(meal, figure) }
   expect not Species.all.any(bird => said.contains(bird.title) or said.contains(bird.latin))
+}
+
+test "a forecast says what the opponent would pocket" {
+  var meal = ticket_meal(0, [])
+  play(edit meal, 7, :clockwise)
+  expect forecast(Forecast { course: meal.paid[0] })
+    == "It would raise 22 of 11: Jay would pocket 11."
 }

@@ -86,6 +86,7 @@ fn paint(pen: Pen, prints: Prints, moving: Motion) {
     none => route.paint_trail(pen, game.meal)
   }
 
+  if game.forecast is some(forecast) { route.paint_forecast(pen, game.shown_seating, forecast) }
   labels.paint_plate_number(pen, game.plate)
   if not Window.matches_media(cropped) {
     labels.paint(pen, game.meal, game.written, game.guesses, moving)

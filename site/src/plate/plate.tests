@@ -191,3 +191,20 @@ test "a guess is penciled on its own bird's caption, for the mover alone" {
   wait(400ms)
   expect not is_penciled(tab, blanks[0])
 }
+
+fn penciled_seats(tab: BrowserTab) -> List<Int> {
+  wait(1s)
+  List
+    .filled_by(9, seat => seat)
+    .filter(seat => is_penciled(tab, layout.round_table(F64(seat), layout.saucer_radii)))
+}
+
+test "a forecast is penciled on the cloth as far as it gets, for its own move alone" {
+  set_time_limit(120s)
+  tab = open_table()
+  pencil_in(tab, [(6, "Lark"), (7, "Pipit")])
+  for key in ["a", "p"] { tab.press(key) }
+  expect penciled_seats(tab) == [0, 7, 8]
+  tab.press("space")
+  expect penciled_seats(tab) == []
+}

@@ -1,8 +1,10 @@
-// The marks on the cloth: the move that's being chosen, or else what each diner has just done.
+// The marks on the cloth: the move that's being chosen and its forecast, or else what each diner has
+// just done.
 import browser
 import ../rules/course { Visit, stop_count }
+import ../rules/forecast { Forecast }
 import ../rules/meal { Meal }
-import ../rules/seating { Direction, Gap }
+import ../rules/seating { Direction, Figure, Gap, Seating }
 import ../wording
 import ./brush { Lettering, Pen, placed, stroke, write }
 import ./layout { Point, round_table, saucer_radii, table_radii }
@@ -17,7 +19,7 @@ pub fn paint_plan(pen: Pen, meal: Meal, gap: Gap, direction: Direction) {
   way = if direction == :clockwise { 1.0 } else { -1.0 }
   for stop in 0..stop_count {
     from = start + F64(stop) * way
-    paint_arrow(pen, saucer_radii, from + 0.25 * way, from + 0.85 * way, color)
+    paint_arrow(pen, saucer_radii, from + 0.28 * way, from + 0.7 * way, color)
   }
 }
 
@@ -38,6 +40,27 @@ fn paint_arrow(pen: Pen, radii: Point, from: F64, to: F64, color: Str) {
   })
 }
 
+// Where a diner's gift is written.
+fn gift_spot(seating: Seating, figure: Figure) -> Point {
+  round_table(F64(seating.seat_of(figure)), saucer_radii) + Point(0.0, 7.0)
+}
+
+pub fn paint_forecast(pen: Pen, seating: Seating, forecast: Forecast) {
+  // Each gift that's foreseen is written once, and then "?" if a bird needs a guess.
+  spec visits = forecast.course.visits
+  claim write.calls.size == visits.size + (if forecast.unguessed is none { 0 } else { 1 })
+  claim before write(_, text, _, _) {
+    if visits.get(write.calls.size) is some(visit) { text == wording.signed(visit.gift) } else { text == "?" }
+  }
+
+  lettering = brush.penciled(21.0)
+  for visit in forecast.course.visits {
+    write(pen, wording.signed(visit.gift), gift_spot(seating, visit.figure), lettering)
+  }
+
+  if forecast.unguessed is some(figure) { write(pen, "?", gift_spot(seating, figure), lettering) }
+}
+
 spec fn latest_visits(meal: Meal) -> [Visit] {
   if meal.current is some(course) { return course.visits }
   if meal.paid.last() is some(course) { course.visits } else { [] }
@@ -53,7 +76,6 @@ pub fn paint_trail(pen: Pen, meal: Meal) {
   courses = meal.courses()
   latest = courses.last() else return
   for visit in latest.visits {
-    at = round_table(F64(meal.seating.seat_of(visit.figure)), saucer_radii)
     color = if visit.gift > 0 {
       "#3f6238"
     } else if visit.gift < 0 {
@@ -62,7 +84,7 @@ pub fn paint_trail(pen: Pen, meal: Meal) {
       brush.faded_ink
     }
 
-    write(pen, wording.signed(visit.gift), at + Point(0.0, 7.0), Lettering {
+    write(pen, wording.signed(visit.gift), gift_spot(meal.seating, visit.figure), Lettering {
       size: 22.0,
       style: "italic",
       color,

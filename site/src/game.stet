@@ -33,7 +33,7 @@ pub live forecast = if @tried is some(move) { @pencil.forecast(@known, move) } e
 // How much of the meal's next step has been shown, from 0 to 1. The step is taken at 1.
 pub var progress = 0.0
 
-pub live is_traveling = @meal.current is not none
+pub live is_traveling = not @meal.is_at_rest()
 pub live is_choosing = not @is_traveling and not @meal.is_over()
 pub live written = List.filled_by(wild_count, figure => captions.caption(@meal, figure))
 pub live known = Known.of(@meal)
@@ -104,7 +104,7 @@ pub fn skip_ahead() {
 
 pub fn step_seconds() -> F64 {
   match @meal.next_step() {
-    some(:settle) => 2.2
+    some(:settle | :award(_)) => 2.2
     some(:pay_waiter) => 1.4
     else => 0.95
   }

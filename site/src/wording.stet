@@ -6,6 +6,7 @@ import ./rules/forecast { Forecast }
 import ./rules/meal { Meal }
 import ./rules/menu
 import ./rules/players { Player, player_of }
+import ./rules/prizes { Prize }
 import ./rules/seating { Figure, Gap }
 
 pub const no_reversing = "Nobody may reverse the last swap."
@@ -43,6 +44,7 @@ fn proposal(meal: Meal, gap: Gap) -> Text {
 pub fn headline(meal: Meal, chosen: Gap?) -> Text {
   if meal.is_over() { return verdict(meal) }
   if chosen is some(gap) { return "{proposal(meal, gap)}. Which way round?" }
+  if meal.next_step() is some(:award(prize)) { return award(meal, prize) }
 
   course = meal.current else return "{meal.mover().title}, pick a letter to swap two neighbors."
   match meal.next_step() {
@@ -66,6 +68,10 @@ pub fn settlement(course: Course) -> Text {
 
 pub fn outcome(course: Course) -> Text {
   "{menu.title(course.number)} raised {course.collected()} of {course.price()}: {settlement(course)}."
+}
+
+pub fn award(meal: Meal, prize: Prize) -> Text {
+  "{prize.winner.title} wins {prize.coins} for No. {prize.figure + 1}, the {diner(meal, prize.figure)}."
 }
 
 pub fn forecast(foreseen: Forecast) -> Text {

@@ -13,7 +13,7 @@ const sightings_to_name = 6
 
 pub data Name { title: Text, latin: Text }
 pub data Line { sightings: Int, text: Text? }
-pub data Caption { name: Name?, lines: [Line; 2] }
+pub data Caption { name: Name?, lines: [Line; 2], finder: Player? = none }
 
 // The species of each bird whose name has been inked.
 pub type Names = [Species?; wild_count]
@@ -50,14 +50,26 @@ pub fn caption(meal: Meal, figure: WildFigure) -> Caption {
   }
 
   lines = [line_about(meal, figure, :cued), line_about(meal, figure, :otherwise)]
-  is_varied = lines.all(line => line.sightings > 0)
-  needed = if is_varied { varied_sightings_to_name } else { sightings_to_name }
-  if lines.sum(line => line.sightings) < needed and not meal.is_over() {
+  if not earns_name(lines[0].sightings, lines[1].sightings) and not meal.is_over() {
     return Caption { name: none, lines }
   }
 
   bird = meal.flock[figure]
-  Caption { name: Name { title: bird.title, latin: bird.latin }, lines }
+  Caption { name: Name { title: bird.title, latin: bird.latin }, lines, finder: meal.prizes.finder(figure) }
+}
+
+fn earns_name(cued: Int, otherwise: Int) -> Bool {
+  is_varied = cued > 0 and otherwise > 0
+  cued + otherwise >= (if is_varied { varied_sightings_to_name } else { sightings_to_name })
+}
+
+// These two say what a bird's caption had by the end of these courses.
+pub fn is_named(courses: [Course], figure: WildFigure) -> Bool {
+  earns_name(times_shown(courses, figure, :cued), times_shown(courses, figure, :otherwise))
+}
+
+pub fn has_inked_line(courses: [Course], figure: WildFigure) -> Bool {
+  max(times_shown(courses, figure, :cued), times_shown(courses, figure, :otherwise)) >= sightings_to_ink
 }
 
 pub fn names(meal: Meal) -> Names {
@@ -80,8 +92,12 @@ fn line_about(meal: Meal, figure: WildFigure, side: Side) -> Line {
 }
 
 fn times_seen(meal: Meal, figure: WildFigure, side: Side) -> Int {
-  earlier = meal.paid.count(course => shows(course, figure, side))
+  earlier = times_shown(meal.paid, figure, side)
   if meal.current is some(course) and shows(course, figure, side) { earlier + 1 } else { earlier }
+}
+
+fn times_shown(courses: [Course], figure: WildFigure, side: Side) -> Int {
+  courses.count(course => shows(course, figure, side))
 }
 
 fn shows(course: Course, figure: WildFigure, side: Side) -> Bool {

@@ -21,7 +21,7 @@ pub fn Known.of(meal: Meal) -> Known {
   mover = meal.mover()
   Known {
     mover,
-    choosing: if meal.current is none { CourseNumber.of(meal.paid.size) } else { none },
+    choosing: if meal.is_at_rest() { CourseNumber.of(meal.paid.size) } else { none },
     seating: meal.seating,
     names: captions.names(meal),
     sent: meal.courses().last_where(course => course.sender == mover)?.guesses else no_guesses,

@@ -5,6 +5,7 @@ import ./course { Course, Move, Visit, stop_count }
 import ./guesses { Guesses, no_guesses }
 import ./menu { course_count }
 import ./players { Player, wild_count }
+import ./prizes { Ledger, Prize }
 import ./seating { Figure, Seating, steps_between }
 import ./species { Species, most_given }
 import ./trip
@@ -12,8 +13,9 @@ import ./trip
 // The species of each wild bird, by its figure.
 pub type Flock = [Species; wild_count]
 
-// The saucer visits eight diners, the payer settles up, and the waiter takes the price.
-pub type Step = visit(Visit) | settle | pay_waiter
+// The saucer visits eight diners, the payer settles up, and the waiter takes the price. He then
+// pays any prizes.
+pub type Step = visit(Visit) | settle | pay_waiter | award(Prize)
 
 pub type Meal {
   pub readonly flock: Flock,
@@ -22,6 +24,7 @@ pub type Meal {
   pub readonly coins: Coins,
   pub readonly paid: List<Course> = [],
   pub readonly current: Course? = none,
+  pub readonly prizes: Ledger = Ledger(),
 }
   // The players take turns, until coffee has been paid for.
   claim @paid.size <= course_count
@@ -37,12 +40,15 @@ pub type Meal {
   claim if @current is some(course) { trip.goes_in_order(course, @seating) }
   claim if @current is some(course) { trip.keeps_habits(course, @seating, @flock) }
   claim every course in @paid { trip.reaches_the_others_once(course) }
-  // The saucer holds just what was seen to go in, and the till just the prices so far.
+  // The saucer holds just what was seen to go in, and the till the prices less the prizes.
   claim @coins.at(:saucer) == @due_in_saucer()
-  claim @coins.at(:till) == @paid.sum(course => course.price())
-  // Each purse holds what it began with, less what its owner was seen to pay.
+  claim @coins.at(:till)
+    == @paid.sum(course => course.price()) - @prizes.paid_to(:robin) - @prizes.paid_to(:jay)
+  // Each purse holds what it began with, less what its owner was seen to pay, plus any prizes.
   claim every figure in 0..wild_count { @coins.at(:purse(figure)) == 60 - @given_by(figure) }
-  claim every player: Player { @purse(player) == 80 - @covered_by(player) }
+  claim every player: Player {
+    @purse(player) == 80 - @covered_by(player) + @prizes.paid_to(player)
+  }
   // No purse runs dry, so no bird has to break its habit, and no shortfall goes uncovered.
   claim every figure in 0..wild_count {
     @coins.at(:purse(figure)) >= most_given * @visits_left(figure)
@@ -95,8 +101,12 @@ pub fn Meal.new(flock: Flock, opener: Player) -> Meal {
 pub fn Meal.purse(self, player: Player) -> Int { @coins.at(:purse(player.figure)) }
 pub fn Meal.is_over(self) -> Bool { @paid.size == course_count }
 
+pub fn Meal.is_at_rest(self) -> Bool { @current is none and @prizes.next_owed() is none }
+
+// A turn lasts until its prizes have been paid.
 pub fn Meal.mover(self) -> Player {
-  if @paid.size % 2 == 0 { @opener } else { @opener.opponent() }
+  turn = if @prizes.next_owed() is none { @paid.size } else { @paid.size - 1 }
+  if turn % 2 == 0 { @opener } else { @opener.opponent() }
 }
 
 // Every course that has begun, including the one that's under way.
@@ -121,7 +131,7 @@ pub fn Meal.winner(self) -> Player? {
 
 // Swaps two neighbors and starts the saucer on its way. Returns false if the move isn't allowed.
 pub fn Meal.send(edit self, move: Move, guesses: Guesses = no_guesses) -> Bool {
-  claim result == old (not @is_over() and @current is none and @seating.last_swap != move.gap)
+  claim result == old (not @is_over() and @is_at_rest() and @seating.last_swap != move.gap)
   claim if result {
     @seating == (old @seating).swapped(move.gap)
       and @current is some(course)
@@ -135,7 +145,7 @@ pub fn Meal.send(edit self, move: Move, guesses: Guesses = no_guesses) -> Bool {
   claim @opener == old @opener
   claim never panics
 
-  if @is_over() or @current is not none or not @seating.can_swap(move.gap) { return false }
+  if @is_over() or not @is_at_rest() or not @seating.can_swap(move.gap) { return false }
   course = Course { number: @paid.size, sender: @mover(), move, guesses }
   @seating = @seating.swapped(move.gap)
   @current = course
@@ -144,14 +154,16 @@ pub fn Meal.send(edit self, move: Move, guesses: Guesses = no_guesses) -> Bool {
 
 // It's none while the table waits for a move.
 pub fn Meal.next_step(self) -> Step? {
-  // A course has eight visits, and is then settled once, before the waiter is paid.
+  // A course has eight visits, and is then settled once, before the waiter is paid. Prizes follow.
   claim match result {
     some(:visit(_)) => @steps_left() > 2
     some(:settle) => @steps_left() == 2
     some(:pay_waiter) => @steps_left() == 1
-    none => @steps_left() == 0
+    some(:award(prize)) => @steps_left() == 0 and @prizes.next_owed() == prize
+    none => @steps_left() == 0 and @is_at_rest()
   }
 
+  if @prizes.next_owed() is some(prize) { return :award(prize) }
   course = try @current
   if course.visits.size < stop_count { return :visit(@next_visit(course)) }
   if course.is_settled { Step.pay_waiter } else { Step.settle }
@@ -168,11 +180,16 @@ pub fn Meal.next_transfer(self) -> Transfer? {
     transfer.from != transfer.to and transfer.count <= @coins.at(transfer.from)
   }
 
-  course = try @current
-  match try @next_step() {
-    :visit(visit) => into_saucer(visit.figure, visit.gift)
-    :settle => into_saucer(course.payer().figure, course.shortfall())
-    :pay_waiter => Transfer { from: :saucer, to: :till, count: course.price() }
+  match (try @next_step(), @current) {
+    (:visit(visit), _) => into_saucer(visit.figure, visit.gift)
+    (:settle, some(course)) => into_saucer(course.payer().figure, course.shortfall())
+    (:pay_waiter, some(course)) => Transfer { from: :saucer, to: :till, count: course.price() }
+    (:award(prize), _) => Transfer {
+      from: :till,
+      to: :purse(prize.winner.figure),
+      count: prize.coins,
+    }
+    (_, none) => none
   }
 }
 
@@ -185,6 +202,13 @@ fn into_saucer(figure: Figure, amount: Int) -> Transfer {
 }
 
 spec fn Meal.is_step_after(self, before: Meal) -> Bool {
+  if before.next_step() is some(:award(_)) {
+    return @paid == before.paid
+      and @current is none
+      and @prizes.won == before.prizes.won
+      and @prizes.paid_count == before.prizes.paid_count + 1
+  }
+
   was = before.current else return identical(self, before)
   now = @current else return before.next_step() == :pay_waiter and @paid == before.paid + [was]
   @paid == before.paid and now.move == was.move and match before.next_step() {
@@ -214,15 +238,27 @@ pub fn Meal.advance(edit self) {
     @coins.at(:purse(figure)) == (old @coins).at(:purse(figure)) - given
   }
 
-  // A player's purse changes only in settling a course that their opponent sent round.
+  // A player's purse changes only in settling a course that their opponent sent round, or by a
+  // prize.
   claim every player: Player {
     spec is_settling = old @next_step() == :settle and player != old @mover()
     spec gain = if is_settling { old @coins.at(:saucer) - menu.price(old @paid.size) } else { 0 }
-    @purse(player) == (old self).purse(player) + gain
+    spec won = if old @next_step() is some(:award(prize)) and prize.winner == player {
+      prize.coins
+    } else {
+      0
+    }
+
+    @purse(player) == (old self).purse(player) + gain + won
+  }
+
+  step = @next_step() else return
+  if step is :award(_) {
+    @coins.move(@next_transfer() else return)
+    return @prizes.mark_paid()
   }
 
   var course = @current else return
-  step = @next_step() else return
 
   // Settling takes this course's price off the most that its payer can still owe.
   spec round = course.number / 2
@@ -233,7 +269,10 @@ pub fn Meal.advance(edit self) {
   match step {
     :visit(visit) => course.visits.push(visit)
     :settle => course.is_settled = true
-    :pay_waiter => @paid.push(course)
+    else => {
+      @paid.push(course)
+      @prizes.judge(@paid, @flock)
+    }
   }
 
   @current = if step == :pay_waiter { none } else { course }
@@ -250,7 +289,7 @@ spec fn Meal.has_completed(self, begun: Course, earlier: [Course]) -> Bool {
 }
 
 pub fn Meal.finish_course(edit self) {
-  claim @current is none and @flock == old @flock and @seating == old @seating
+  claim @is_at_rest() and @flock == old @flock and @seating == old @seating
   claim @opener == old @opener and @moves() == old @moves()
   claim terminates
 
@@ -258,10 +297,10 @@ pub fn Meal.finish_course(edit self) {
   claim if old @current is some(begun) {
     @has_completed(begun, old @paid)
   } else {
-    identical(self, old self)
+    @paid == old @paid and (if old @is_at_rest() { identical(self, old self) })
   }
 
-  while @current is not none {
+  while not @is_at_rest() {
     invariant @moves() == old @moves()
     invariant if old @current is some(begun) {
       if @current is some(now) {
@@ -270,10 +309,12 @@ pub fn Meal.finish_course(edit self) {
         @has_completed(begun, old @paid)
       }
     } else {
-      identical(self, old self)
+      @current is none
+        and @paid == old @paid
+        and (if old @is_at_rest() { identical(self, old self) })
     }
 
-    decreases @steps_left()
+    decreases (@steps_left(), @prizes.won.size - @prizes.paid_count)
 
     @advance()
   }

@@ -39,7 +39,7 @@ pub fn Record.of(plate: PlateNumber, meal: Meal, pencil: Pencil) -> Record {
 
 // A course that was under way comes back finished, so that nobody can take back a move.
 pub fn Record.replay(self) -> Meal {
-  claim result.flock == deal.flock(@plate) and result.opener == @opener and result.current is none
+  claim result.flock == deal.flock(@plate) and result.opener == @opener and result.is_at_rest()
 
   // The moves are made again in order, as far as the first that isn't allowed.
   spec made = result.paid.size
@@ -50,7 +50,7 @@ pub fn Record.replay(self) -> Meal {
 
   var meal = Meal(deal.flock(@plate), @opener)
   for index, move in @moves {
-    invariant meal.current is none and meal.paid.size == index and meal.moves() == @moves[..index]
+    invariant meal.is_at_rest() and meal.paid.size == index and meal.moves() == @moves[..index]
 
     if not meal.send(move, guesses: @guesses.get(index) else no_guesses) { break }
     meal.finish_course()

@@ -1,0 +1,135 @@
+import ./captions { caption }
+import ./course { Move }
+import ./known { Known }
+import ./meal { Meal }
+import ./pencil { ticket_meal, unused_pencil }
+import ./record { PlateNumber, Record }
+
+// The guesses of the ticket's fifth case, by turn and by bird.
+pub const rival_guesses: List<(Int, Int, Species?)> = [
+  (1, 6, :lark), (1, 2, :mimic), (2, 6, :lark), (2, 3, :dipper), (2, 4, :one_upper),
+  (3, 3, :dipper),
+]
+
+// What Robin, Jay and the waiter have.
+fn piles(meal: Meal) -> (Int, Int, Int) {
+  (meal.purse(:robin), meal.purse(:jay), meal.coins.at(:till))
+}
+
+fn listed(meal: Meal) -> Text {
+  meal.prizes.paid().map(prize => "{prize.figure + 1} {prize.winner.name} {prize.coins}").join(", ")
+}
+
+test "with no guesses there are no prizes" {
+  meal = ticket_meal(4, [])
+  expect piles(meal) == (78, 74, 48)
+  expect captions.names(meal) == [:mimic, none, :dipper, :one_upper, none, :lark, none]
+}
+
+test "the older right guess earns 2 and the credit, and the other 1" {
+  meal = ticket_meal(4, rival_guesses)
+  expect listed(meal) == "3 jay 2, 3 robin 1, 4 jay 2, 6 robin 2, 6 jay 1"
+  expect piles(meal) == (81, 79, 40)
+  expect [0, 2, 5].map(figure => caption(meal, figure).finder) == [none, :jay, :robin]
+  expect listed(ticket_meal(6, rival_guesses)) == listed(meal)
+}
+
+test "guesses count as they stood at the last send" {
+  changed = ticket_meal(4, rival_guesses + [(4, 3, :swift)])
+  expect listed(changed) == "3 robin 2, 4 jay 2, 6 robin 2, 6 jay 1"
+  expect piles(changed) == (82, 77, 41)
+  expect ticket_meal(4, rival_guesses + [(4, 3, :swift), (4, 3, :dipper)])
+    == ticket_meal(4, rival_guesses)
+}
+
+test "a guess that dates from after a line was inked earns nothing" {
+  meal = ticket_meal(6, [(3, 7, :pipit), (4, 5, :chat)])
+  expect listed(meal) == "7 robin 2" and piles(meal) == (71, 65, 76)
+}
+
+test "a send without the guess breaks its run" {
+  expect listed(ticket_meal(6, [(2, 5, :chat)])) == "5 jay 2"
+  expect listed(ticket_meal(6, [(2, 5, :chat), (4, 5, none), (6, 5, :chat)])) == ""
+}
+
+// Most random guesses would be wrong, so `right` pencils whatever the bird really is.
+type Stroke = right(WildFigure) | other(WildFigure, Species?)
+data Turn { strokes: [Stroke; 5], move: Move }
+
+// A plain version of one player's guess at one bird, which is stamped each time that they send.
+data Slip { bird: Species? = none, sent: Species? = none, date: Int = 0, is_late: Bool = false }
+
+fn model_guess(edit slips: [Slip; 7], meal: Meal, figure: Int, bird: Species?) {
+  for other in 0..7 {
+    is_taken = other == figure or meal.flock[other] == bird
+    if is_taken and caption(meal, other).name is not none { return }
+  }
+
+  for edit slip in slips {
+    if slip.bird == bird { slip.bird = none }
+  }
+
+  slips[figure].bird = bird
+}
+
+fn model_send(edit slips: [Slip; 7], meal: Meal) {
+  for figure in 0..7 {
+    bird = slips[figure].bird
+    if bird == slips[figure].sent { continue }
+    is_late = caption(meal, figure).lines.any(line => line.text is not none)
+    slips[figure] = Slip { bird, sent: bird, date: meal.paid.size, is_late }
+  }
+}
+
+fn model_naming(edit pages: [[Slip; 7]; 2], edit winnings: [Int; 2], figure: Int, bird: Species) {
+  right = [0, 1].filter(
+    player => pages[player][figure].sent == bird and not pages[player][figure].is_late
+  )
+  for rank, player in right.sorted_by(player => pages[player][figure].date) {
+    winnings[player] += 2 - rank
+  }
+
+  for edit slips in pages {
+    slips[figure] = Slip {}
+    for edit slip in slips {
+      if slip.bird == bird { slip = Slip {} }
+    }
+  }
+}
+
+test "guesses and prizes agree with a plain model, and change nothing else" (
+  plate: PlateNumber,
+  opener: Player,
+  turns: [Turn; 8],
+) {
+  var meal = Record { plate, opener }.replay(), unguessed = Record { plate, opener }.replay()
+  var pencil = unused_pencil, pages = [[Slip {}; 7]; 2], winnings = [0, 0]
+  for turn in turns {
+    (mover, known) = (Int(meal.mover()), Known.of(meal))
+    for stroke in turn.strokes {
+      (figure, bird) = match stroke {
+        :right(at) => (at, some(meal.flock[at]))
+        :other(at, guess) => (at, guess)
+      }
+
+      _ = pencil.guess(known, figure, bird)
+      model_guess(edit pages[mover], meal, figure, bird)
+    }
+
+    for figure, slip in pages[mover] { expect pencil.guesses(known).at(figure) == slip.bird }
+    if not unguessed.send(turn.move) { continue }
+    unguessed.finish_course()
+    model_send(edit pages[mover], meal)
+    expect pencil.send(edit meal, turn.move)
+    meal.finish_course()
+    for figure, bird in meal.flock {
+      if caption(meal, figure).name is not none {
+        model_naming(edit pages, edit winnings, figure, bird)
+      }
+    }
+
+    (robin, jay, waiter) = piles(unguessed)
+    expect piles(meal) == (robin + winnings[0], jay + winnings[1], waiter - winnings.sum())
+    expect meal.paid.last()?.visits == unguessed.paid.last()?.visits
+  }
+}

@@ -1,6 +1,8 @@
 // Whole meals. Their results were worked out by a separate script, from the captions' words.
-import test_tabs { BrowserTab, css, wait }
-import ./helpers { color_on_plate, headline, open_table, purses }
+import test_tabs { BrowserTab, becomes_true, css, wait }
+import ./helpers {
+  color_on_plate, headline, open_table, pencil_in, purses, send_for_prizes, take_turn,
+}
 
 with test_tabs
 
@@ -41,6 +43,66 @@ test "equal purses are a draw" {
   play_clockwise(tab, "aheghfibcgig")
   wait(1s)
   expect headline(tab) == "It's a draw, at 60 each."
+}
+
+fn expect_five_prizes(tab: BrowserTab) {
+  expect purses(tab) == ["81", "79"]
+  expect tab.is_visible("580 coins: 540 in purses, 0 in the saucer, 40 with the waiter.")
+  expect tab.texts(css(".prizes li")) == [
+    "Oysters: Jay wins 2 for No. 3, the Change Dipper.",
+    "Oysters: Robin wins 1 for No. 3, the Change Dipper.",
+    "Oysters: Jay wins 2 for No. 4, the Greater One-upper.",
+    "Oysters: Robin wins 2 for No. 6, the Early Lark.",
+    "Oysters: Jay wins 1 for No. 6, the Early Lark.",
+  ]
+  expect [1, 3, 4, 6].map(number => tab.texts(css("#caption-{number} .credit")).join(""))
+    == ["", "found by Jay", "found by Jay", "found by Robin"]
+  expect headline(tab) == "Robin, pick a letter to swap two neighbors."
+  expect tab.count(css(".penciled")) == 0
+}
+
+test "prizes are paid one at a time once the waiter has been paid, and then the turn passes" {
+  set_time_limit(120s)
+  tab = open_table()
+  send_for_prizes(tab)
+  for (said, robin, jay) in [
+    ("The waiter takes 13.", "78", "74"),
+    ("Jay wins 2 for No. 3, the Change Dipper.", "78", "74"),
+    ("Robin wins 1 for No. 3, the Change Dipper.", "78", "76"),
+    ("Jay wins 1 for No. 6, the Early Lark.", "81", "78"),
+  ] {
+    expect becomes_true(15s, () => headline(tab) == said)
+    expect purses(tab) == [robin, jay] and tab.count(css(".swaps, .guess")) == 0
+    expect tab.is_visible(css(".purse.jay.moving"))
+  }
+
+  wait(3s)
+  expect_five_prizes(tab)
+}
+
+test "the same prizes are paid if the trip is skipped or reloaded, even between two of them" {
+  set_time_limit(240s)
+  tab = open_table()
+  send_for_prizes(tab)
+  if each(false, true) { expect becomes_true(20s, () => purses(tab) == ["79", "76"]) }
+  if each(false, true) { tab.press("s") } else { tab.reload() }
+  expect_five_prizes(tab)
+  tab.reload()
+  expect_five_prizes(tab)
+}
+
+test "reloads keep the dates of guesses, so only the one from before a line was inked wins" {
+  set_time_limit(120s)
+  tab = open_table()
+  for turn, letter in ['a', 'c', 'h', 'e', 'b', 'd'] {
+    if turn == 2 { pencil_in(tab, [(7, "Pipit")]) }
+    if turn == 3 { pencil_in(tab, [(5, "Chat")]) }
+    tab.reload()
+    take_turn(tab, letter, if turn is 0 | 5 { "Clockwise" } else { "Counterclockwise" })
+  }
+
+  expect tab.texts(css(".prizes li")) == ["Sorbet: Robin wins 2 for No. 7, the Apologetic Pipit."]
+  expect purses(tab) == ["71", "65"]
 }
 
 test "pressing things at random breaks nothing" {

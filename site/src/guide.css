@@ -14,6 +14,7 @@
 
 li { margin: 0 }
 h2 { margin: 0; font-size: 17px; font-variant: small-caps; font-weight: normal }
+.credit { color: var(--player); font-style: italic }
 i, .blank { color: var(--faded-ink) }
 
 @media (width >= 860px) {

@@ -11,6 +11,9 @@ pub view Guide() {
         <h2>"{figure + 1}. {caption.name?.title else "Unidentified"}"</h2>
         if game.guesses.at(figure) is some(bird) { <p class="penciled">"{bird.title}?"</p> }
         <p><i>{caption.name?.latin else wording.sightings(game.meal, figure)}</i></p>
+        if caption.finder is some(finder) {
+          <p class="credit {finder.name}">{wording.credit(finder)}</p>
+        }
         for index, line in caption.lines key index {
           <p class.blank={line.text is none}>
             {line.text else "{line.sightings} of {sightings_to_ink} sightings."}

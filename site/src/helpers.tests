@@ -2,6 +2,8 @@ import json
 import test_tabs { BrowserTab, TestColor, css, open_blank_tab }
 import ./plate/layout { Point }
 import ./rules/course { Move }
+import ./rules/pencil { ticket_meal, unused_pencil }
+import ./rules/prizes { rival_guesses }
 import ./rules/record { Record }
 
 // Opens plate 806, where they sit clockwise from the top right as 1 Mimic, 2 Warbler, Jay,
@@ -16,7 +18,16 @@ pub fn open_table(plate: Int = 806) -> BrowserTab {
 
 // Reloads that plate with these moves already made.
 pub fn load_meal(tab: BrowserTab, moves: [Move]) {
-  record = Record { plate: 806, opener: :robin, moves: copy moves }
+  load_record(tab, Record { plate: 806, opener: :robin, moves: copy moves })
+}
+
+// Sends the fourth saucer of the ticket's fifth case, which wins five prizes.
+pub fn send_for_prizes(tab: BrowserTab) {
+  load_record(tab, Record.of(806, ticket_meal(3, rival_guesses), unused_pencil))
+  for key in ["e", "space", "enter"] { tab.press(key) }
+}
+
+fn load_record(tab: BrowserTab, record: Record) {
   tab.store(:tab, "meal", json.encode(record), is_heard: false)
   tab.reload()
 }

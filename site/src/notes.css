@@ -28,3 +28,8 @@ h2 {
   font-style: italic;
   place-content: center;
 }
+
+h3 { margin: 16px 0 4px; font-size: 18px; font-variant: small-caps; font-weight: normal }
+.prizes { columns: 26rem; margin: 0; padding-left: 18px }
+.prizes li { margin: 0 }
+.prizes li::marker { color: var(--player) }

@@ -44,7 +44,19 @@ pub view FieldNotes() {
         }
       }
     </data_table.Table>
+    if not game.meal.prizes.paid().is_empty() { <Prizes/> }
   </section>
+}
+
+view Prizes() {
+  <h3>"Prizes"</h3>
+  <ul class="prizes">
+    for index, prize in game.meal.prizes.paid() key index {
+      <li class={prize.winner.name}>
+        "{menu.title(prize.course)}: {wording.award(game.meal, prize)}"
+      </li>
+    }
+  </ul>
 }
 
 view Trip(course: Course) {

@@ -53,7 +53,7 @@ pub view Sightings(figure: WildFigure) {
       <data_table.Table table={@table} label="Sightings of No. {figure + 1}" cards={false}/>
     }
     for line in game.written[figure].lines.filter_map(line => line.text) {
-      <p><i>"In ink: "</i>{line}</p>
+      <p><i>"In ink: "</i>{line}<i>" It's too late for a new guess to win a prize."</i></p>
     }
   </div>
 }

@@ -61,7 +61,8 @@ test "the key gives what an unnamed bird faced, and offers no bird or species th
     "Soup +5 a pass 0 1 yes counterclockwise",
     "Oysters +5 +1 4 8 yes counterclockwise",
   ]
-  expect tab.texts(css(".sightings p")) == ["In ink: Pays 5 when beside a player."]
+  expect tab.texts(css(".sightings p"))
+    == ["In ink: Pays 5 when beside a player. It's too late for a new guess to win a prize."]
   tab.press("2")
   expect tab.texts(css(".sightings tbody tr"))[0] == "Aperitif +1 +1 6 3 no clockwise"
   expect tab.texts(css(".entries li > .entry .name"))

@@ -74,6 +74,8 @@ pub fn award(meal: Meal, prize: Prize) -> Text {
   "{prize.winner.title} wins {prize.coins} for No. {prize.figure + 1}, the {diner(meal, prize.figure)}."
 }
 
+pub fn credit(finder: Player) -> Text { "found by {finder.title}" }
+
 pub fn forecast(foreseen: Forecast) -> Text {
   if foreseen.unguessed is some(figure) {
     return "The forecast stops at No. {figure + 1}, who needs a guess."

@@ -33,7 +33,8 @@ pub fn paint(pen: Pen, meal: Meal, written: [Caption], guesses: Guesses, moving:
       pen.global_alpha = 1.0 - 2.0 * (place - place.round()).abs()
       match player_of(figure) {
         some(player) => paint_player(pen, meal, player)
-        none => paint_wild(pen, meal, figure, written[figure], guesses.at(figure), moving.inking[figure])
+        none =>
+          paint_wild(pen, meal, figure, written[figure], guesses.at(figure), moving.inking[figure])
       }
     })
   }
@@ -56,13 +57,24 @@ fn paint_player(pen: Pen, meal: Meal, player: Player) {
   write(pen, wording.part(meal, player), row(2), body())
 }
 
-fn paint_wild(pen: Pen, meal: Meal, figure: Figure, caption: Caption, guess: Species?, inking: Inking) {
+fn paint_wild(
+  pen: Pen,
+  meal: Meal,
+  figure: Figure,
+  caption: Caption,
+  guess: Species?,
+  inking: Inking,
+) {
   claim any write(_, text, _, _) returned _ { text == "{figure + 1}." }
   claim if caption.name is some(name) {
     any ink_in(_, text, _, _, _) returned _ { text == name.title }
       and any ink_in(_, text, _, _, _) returned _ { text == name.latin }
   } else {
     any write(_, text, _, _) returned _ { text == wording.sightings(meal, figure) }
+  }
+
+  claim if caption.name is not none and caption.finder is some(finder) {
+    any ink_in(_, text, _, _, _) returned _ { text == wording.credit(finder) }
   }
 
   claim paint_line.calls.size == 2
@@ -76,6 +88,7 @@ fn paint_wild(pen: Pen, meal: Meal, figure: Figure, caption: Caption, guess: Spe
   claim before ink_in(_, text, _, _, _) {
     caption.name?.title == text
       or caption.name?.latin == text
+      or (caption.finder is some(finder) and text == wording.credit(finder))
       or caption.lines.any(entry => entry.text == text)
   }
 
@@ -84,6 +97,16 @@ fn paint_wild(pen: Pen, meal: Meal, figure: Figure, caption: Caption, guess: Spe
   if caption.name is some(name) {
     ink_in(pen, name.title, title_start, heading(brush.ink), inking.name)
     ink_in(pen, name.latin, row(1), aside(), inking.name)
+    if caption.finder is some(finder) {
+      after_latin = row(1) + Point(pen.measure_text(name.latin).width + 8.0, 0.0)
+      ink_in(
+        pen,
+        wording.credit(finder),
+        after_latin,
+        Lettering { ..aside(), color: brush.player_ink(finder) },
+        inking.credit,
+      )
+    }
   } else {
     paint_blank(pen, title_start)
     if guess is some(bird) { paint_guess(pen, bird, title_start) }
@@ -97,7 +120,10 @@ fn paint_wild(pen: Pen, meal: Meal, figure: Figure, caption: Caption, guess: Spe
 fn paint_guess(pen: Pen, bird: Species, blank: Point) {
   placed(pen, blank, () => {
     pen.rotate(-0.025)
-    write(pen, "{bird.title}?", Point(3.0, -2.0), Lettering { ..brush.penciled(16.5), align: :left })
+    write(pen, "{bird.title}?", Point(3.0, -2.0), Lettering {
+      ..brush.penciled(16.5),
+      align: :left,
+    })
   })
 }
 

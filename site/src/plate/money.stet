@@ -11,7 +11,8 @@ import ./motion { Motion }
 
 pub const coins_in_stack = 10
 const usual_row_length = 4
-const most_purse_rows = 3
+const longest_row = 6
+const full_purse_rows = 3
 const china_blue = "#5878a8"
 const china_radii = Point(38.0, 23.0)
 const badge_radii = Point(12.0, 10.0)
@@ -146,13 +147,17 @@ fn paint_pile(pen: Pen, stacks: [HTMLCanvasElement], pile: Pile, count: Size, mo
 // A rich purse has longer rows, since another row would reach under the saucer or a letter.
 fn row_length(pile: Pile, count: Size) -> Int {
   if pile == :till { return usual_row_length }
-  max(usual_row_length, count.ceil_div(coins_in_stack * most_purse_rows))
+  count.ceil_div(coins_in_stack * full_purse_rows).clamp(usual_row_length, longest_row)
 }
 
 // Where one of a pile's stacks stands. They're counted from the front left.
 fn foot_of(pile: Pile, count: Size, index: Int, moving: Motion) -> Point {
   length = row_length(pile, count)
-  (row, column) = (index / length, index % length)
+  row = index / length
+
+  // Prizes can bring a purse two stacks more than its rows hold. There's room behind their middle.
+  indent = if pile != :till and row == full_purse_rows { 2 } else { 0 }
+  column = index % length + indent
   columns_to_left = F64(length - usual_row_length) * leftward_share(pile, moving)
   across = (F64(column) - columns_to_left) * 13.0 + F64(row % 2 * 6 - 22)
   spot(pile, moving) + Point(across, F64(7 - row * 9))

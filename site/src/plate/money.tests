@@ -1,6 +1,8 @@
 // The claims stop at the brush. These count the coins that can really be seen on the canvas.
 import test_tabs { BrowserTab, becomes_true, wait }
-import ../helpers { color_on_plate, headline, is_gold, load_meal, open_table, take_turn }
+import ../helpers {
+  color_on_plate, headline, is_gold, load_meal, open_table, send_for_prizes, take_turn,
+}
 import ../rules/course { Move }
 
 with test_tabs
@@ -126,9 +128,9 @@ fn is_in_plain_sight(pile: Pile, count: Size, seat: Int, saucer_seat: Int) -> Bo
 }
 
 // The Dipper never pays, so a player's six saucers bring at most 180, and their 80 go on the
-// prices.
+// prices. Prizes bring at most 14 more.
 test "every stack stands on the cloth with its top showing, at any seat and any size of pile" {
-  (pile, most) = each((Pile.purse(0), 180), (Pile.till, 160))
+  (pile, most) = each((Pile.purse(0), 194), (Pile.till, 160))
   var hidden = List<Text>()
   for seat in 0..9 {
     for saucer_seat in 0..9 {
@@ -186,4 +188,15 @@ test "a coin that has left its purse is seen in the air, and then in the saucer"
   expect (seen_in_pile(tab, purse_at(8)), seen_in_saucer(tab, 8)) == (59, 5)
   wait(300ms)
   expect not is_gold(tab, top_of_arc) and seen_in_saucer(tab, 8) == 6
+}
+
+test "a prize's coins leave the waiter's pile for the winner's" {
+  set_time_limit(240s)
+  tab = open_close_up()
+  send_for_prizes(tab)
+  expect becomes_true(20s, () => headline(tab) == "Jay wins 2 for No. 3, the Change Dipper.")
+  for (pause, waiter, jay) in [(200ms, 48, 74), (1200ms, 46, 74), (1s, 46, 76)] {
+    wait(pause)
+    expect (seen_in_pile(tab, layout.till), seen_in_pile(tab, purse_at(3))) == (waiter, jay)
+  }
 }

@@ -7,7 +7,7 @@ import ../rules/seating { Figure, Seat, Seating, seat_count }
 const seconds_to_ink = 1.8
 
 // How much of each part of a caption has been written, from 0 to 1.
-pub data Inking { name: F64 = 0.0, lines: [F64; 2] = [0.0, 0.0] }
+pub data Inking { name: F64 = 0.0, lines: [F64; 2] = [0.0, 0.0], credit: F64 = 0.0 }
 
 // Places are counted in seats, and a fraction is on the way to the next one clockwise.
 pub data Motion {
@@ -42,6 +42,7 @@ pub fn Motion.write_captions(edit self, written: [Caption], seconds: F64) {
   for figure, caption in written {
     edit inking = @inking[figure]
     if caption.name is not none { inking.name = min(inking.name + more, 1.0) }
+    if caption.finder is not none { inking.credit = min(inking.credit + more, 1.0) }
     for index, line in caption.lines {
       if line.text is not none { inking.lines[index] = min(inking.lines[index] + more, 1.0) }
     }

@@ -1,5 +1,5 @@
-// The marks on the cloth: the move that's being chosen and its forecast, or else what each diner has
-// just done.
+// The marks on the cloth: the move that's being chosen and its forecast, or else what each diner
+// has just done.
 import browser
 import ../rules/course { Visit, stop_count }
 import ../rules/forecast { Forecast }
@@ -50,7 +50,11 @@ pub fn paint_forecast(pen: Pen, seating: Seating, forecast: Forecast) {
   spec visits = forecast.course.visits
   claim write.calls.size == visits.size + (if forecast.unguessed is none { 0 } else { 1 })
   claim before write(_, text, _, _) {
-    if visits.get(write.calls.size) is some(visit) { text == wording.signed(visit.gift) } else { text == "?" }
+    if visits.get(write.calls.size) is some(visit) {
+      text == wording.signed(visit.gift)
+    } else {
+      text == "?"
+    }
   }
 
   lettering = brush.penciled(21.0)

@@ -55,7 +55,11 @@ pub fn caption(meal: Meal, figure: WildFigure) -> Caption {
   }
 
   bird = meal.flock[figure]
-  Caption { name: Name { title: bird.title, latin: bird.latin }, lines, finder: meal.prizes.finder(figure) }
+  Caption {
+    name: Name { title: bird.title, latin: bird.latin },
+    lines,
+    finder: meal.prizes.finder(figure),
+  }
 }
 
 fn earns_name(cued: Int, otherwise: Int) -> Bool {
@@ -69,7 +73,8 @@ pub fn is_named(courses: [Course], figure: WildFigure) -> Bool {
 }
 
 pub fn has_inked_line(courses: [Course], figure: WildFigure) -> Bool {
-  max(times_shown(courses, figure, :cued), times_shown(courses, figure, :otherwise)) >= sightings_to_ink
+  max(times_shown(courses, figure, :cued), times_shown(courses, figure, :otherwise))
+    >= sightings_to_ink
 }
 
 pub fn names(meal: Meal) -> Names {

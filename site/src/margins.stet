@@ -8,7 +8,8 @@ pub view Margins() {
     <p>
       "Seven birds pay by instinct. Swap two neighbors and send the saucer round. "
       "Your opponent covers what the course lacks, or pockets the excess. "
-      "The fuller purse after coffee wins."
+      "The fuller purse after coffee wins. "
+      <b>"The field notes are below. ↓"</b>
     </p>
   </div>
   <div class="margin right">

@@ -15,7 +15,12 @@ h2 {
 }
 
 .trip { display: flex; flex-wrap: wrap; gap: 4px 0; margin: 0; padding: 0; list-style: none }
-.trip li { width: 58px; margin: 0; font-size: 16px; text-align: left; white-space: nowrap }
+.trip li { min-width: 56px; margin: 0; font-size: 16px; line-height: 26px; text-align: center; white-space: nowrap }
+.pass { padding-inline: 4px; color: var(--player); font-size: 14px }
+.sum { display: block; color: var(--faded-ink); font-size: 14px; font-style: italic; line-height: 1.1 }
+
+.unwritten { display: grid; justify-items: center; gap: 8px; padding-block: 20px; color: var(--faded-ink) }
+.unwritten :global(svg) { width: 32px; height: 32px; stroke-width: 1.2 }
 
 .figure {
   display: inline-grid;
@@ -33,3 +38,7 @@ h3 { margin: 16px 0 4px; font-size: 18px; font-variant: small-caps; font-weight:
 .prizes { columns: 26rem; margin: 0; padding-left: 18px }
 .prizes li { margin: 0 }
 .prizes li::marker { color: var(--player) }
+
+@media (width >= 1100px) {
+  .trip { flex-wrap: nowrap }
+}

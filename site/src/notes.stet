@@ -1,10 +1,12 @@
 // The field notes under the plate: every course so far, beak by beak, with the latest first.
 import fields
+import icons { Icon }
 import extra/data_table { column }
 import ./game
 import ./plate/plumage
 import ./rules/course { Course }
 import ./rules/menu
+import ./rules/players { player_of }
 import ./wording
 
 data Note { number: Int, course: Text, sent: Text, raised: Int, price: Int, settlement: Text }
@@ -25,7 +27,7 @@ pub view FieldNotes() {
   live columns = [
     column("course", "Course", sortable: false),
     column("sent", "Sent by", sortable: false),
-    column("trip", "Beak by beak", sortable: false, has_data: false),
+    column("trip", "Beak by beak, with the saucer's running sum", sortable: false, has_data: false),
     column("raised", "Raised", sortable: false, numeric: true),
     column("price", "Price", sortable: false, numeric: true),
     column("settlement", "Settled", sortable: false),
@@ -35,15 +37,19 @@ pub view FieldNotes() {
 
   <section aria-label="Field notes">
     <h2>"Field notes"</h2>
-    <data_table.Table table={@table} label="Courses so far" empty="Nothing has been observed yet.">
-      view cell(note, field) {
-        if field != "trip" {
-          "{@table.cell_text(note, field)}"
-        } else if game.meal.paid.get(note.number) is some(course) {
-          <Trip course={course}/>
+    if @notes.is_empty() {
+      <p class="unwritten"><Icon name={icons.notebook_pen}/>"Nothing has been observed yet."</p>
+    } else {
+      <data_table.Table table={@table} label="Courses so far">
+        view cell(note, field) {
+          if field != "trip" {
+            "{@table.cell_text(note, field)}"
+          } else if game.meal.paid.get(note.number) is some(course) {
+            <Trip course={course}/>
+          }
         }
-      }
-    </data_table.Table>
+      </data_table.Table>
+    }
     if not game.meal.prizes.paid().is_empty() { <Prizes/> }
   </section>
 }
@@ -65,10 +71,15 @@ view Trip(course: Course) {
   <ol class="trip">
     for visit in course.visits key visit.figure {
       <li data-tip={wording.deed(game.meal, visit)}>
-        <span class="figure" style.border-color={@looks[visit.figure].back}>
-          "{visit.figure + 1}"
-        </span>
-        " {wording.signed(visit.gift)}"
+        if player_of(visit.figure) is some(player) {
+          <span class="pass {player.name}">"{player.title} passes"</span>
+        } else {
+          <span class="figure" style.border-color={@looks[visit.figure].back}>
+            "{visit.figure + 1}"
+          </span>
+          " {wording.signed(visit.gift)}"
+        }
+        <span class="sum">"= {visit.offer.saucer + visit.gift}"</span>
       </li>
     }
   </ol>

@@ -59,6 +59,17 @@ main {
 .toasts { --toasts-inset: auto 1rem 9.5rem auto }
 dialog { background: var(--paper); color: var(--ink) }
 
+/* A wide, short window has the controls beside the plate, which can then take its whole height. */
+@media (width >= 1140px) and (aspect-ratio >= 17 / 10) {
+  main {
+    display: grid;
+    grid-template-columns: minmax(0, 1fr) 236px;
+    width: min(100%, max(900px, 100dvh * 1280 / 750) + 236px);
+  }
+
+  .toasts { --toasts-inset: auto 1rem 1rem auto }
+}
+
 /* A narrow screen shows only the middle of the plate, and lists the captions below it. */
 @media (width < 860px) {
   .plate { overflow: clip; background: var(--paper) }

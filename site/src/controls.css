@@ -54,6 +54,7 @@ button.guess {
   color: var(--graphite);
 }
 
+button.guess :global(svg) { width: 14px; height: 14px }
 button.guess:hover { background: #8a6a3a14 }
 
 .turn-bar {
@@ -83,7 +84,11 @@ button.guess:hover { background: #8a6a3a14 }
 .directions label { padding: 6px 12px }
 
 .aids { display: flex; align-items: center; justify-content: center; gap: 4px 10px }
-.aids button { flex: none }
+.aids button { flex: none; border: 1px solid var(--faded-ink); background: var(--paper) }
+
+/* The number of forecasts that are left has to stay legible. */
+.aids button:disabled { border-color: var(--pencil); background: none; color: var(--faded-ink); opacity: 1 }
+
 .turn .aids p { flex: 0 1 22rem; font-size: 14px; text-align: left }
 #forecast { color: #454b54; font-size: 15px }
 
@@ -98,6 +103,17 @@ button.guess:hover { background: #8a6a3a14 }
 
 .purse.moving { border-color: var(--player); background: var(--paper) }
 .purse strong { font-size: 36px; font-weight: normal; line-height: 1.05 }
+
+/* Here style.css puts the bar beside the plate. */
+@media (width >= 1140px) and (aspect-ratio >= 17 / 10) {
+  .turn-bar { grid-template-columns: 1fr 1fr; align-content: start; gap: 6px 4px; padding: 12px 8px 0 14px }
+  .purse { padding-inline: 0; font-size: 14px; white-space: nowrap }
+  .turn { grid-area: 2 / 1 / 3 / 3; gap: 10px }
+  .turn p { display: grid; gap: 4px; min-height: calc(6lh + 4px); font-size: 16px; line-height: 1.2 }
+  .buttons, .directions, .aids { flex-flow: column; align-items: stretch }
+  .aids { gap: 8px; padding-top: 14px; border-top: 1px solid var(--pencil) }
+  .turn .aids p { flex: none; min-height: 0; text-align: center }
+}
 
 @media (width < 860px) {
   button.guess {

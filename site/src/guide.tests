@@ -1,5 +1,6 @@
 import test_tabs { BrowserTab, css }
 import ./helpers { open_table, pencil_in, take_turn }
+import ./plate/labels
 
 with test_tabs
 
@@ -44,4 +45,16 @@ test "only the mover's guesses show by the captions" {
   pencil_in(tab, [(3, "Dipper")])
   take_turn(tab, 'c', "Counterclockwise")
   expect tab.texts(css(".guide .penciled")) == ["Widdershins Wagtail?"]
+}
+
+test "at 1366 by 650 captions are 13 pixels or more, and the whole turn is on the first screen" {
+  tab = open_table()
+  tab.resize(1366, 650)
+  for key in ["a", "enter", "s", "c", "p"] { tab.press(key) }
+  expect tab.bounding_box(css("canvas")).width / 1280.0 * labels.small_size >= 13.0
+  expect tab.texts(css(".margin b")) == ["The field notes are below. ↓"]
+  for part in ["canvas", ".margin b", ".turn"] {
+    box = tab.bounding_box(css(part))
+    expect box.y + box.height <= 650.5 and box.x + box.width <= 1366.0
+  }
 }

@@ -1,4 +1,5 @@
 section {
+  grid-column: 1 / -1;
   margin-block: 14px 32px;
   padding: 18px clamp(12px, 2.4%, 32px) 24px;
   background: var(--paper);
@@ -39,6 +40,6 @@ h3 { margin: 16px 0 4px; font-size: 18px; font-variant: small-caps; font-weight:
 .prizes li { margin: 0 }
 .prizes li::marker { color: var(--player) }
 
-@media (width >= 1100px) {
+@media (width >= 1200px) {
   .trip { flex-wrap: nowrap }
 }

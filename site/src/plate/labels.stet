@@ -12,6 +12,7 @@ import ./layout { Point, caption_width }
 import ./motion { Inking, Motion }
 
 const leading = 18.0
+pub const small_size = 15.5
 
 pub fn paint_plate_number(pen: Pen, plate: Int) {
   write(pen, "Plate {wording.roman(plate)}.", Point(30.0, 41.0), Lettering {
@@ -45,10 +46,10 @@ fn heading(color: Str) -> Lettering {
 }
 
 fn aside() -> Lettering {
-  Lettering { size: 15.0, style: "italic", color: faded_ink, align: :left }
+  Lettering { size: small_size, style: "italic", color: faded_ink, align: :left }
 }
 
-fn body() -> Lettering { Lettering { size: 15.5, align: :left } }
+fn body() -> Lettering { Lettering { size: small_size, align: :left } }
 fn row(number: Int) -> Point { Point(0.0, F64(number) * leading) }
 
 fn paint_player(pen: Pen, meal: Meal, player: Player) {

@@ -73,6 +73,6 @@ dialog { background: var(--paper); color: var(--ink) }
 /* A narrow screen shows only the middle of the plate, and lists the captions below it. */
 @media (width < 860px) {
   .plate { overflow: clip; background: var(--paper) }
-  .picture { margin: 0 -29% -11% }
+  .picture { margin: 0 -26% -10.5% }
 }
 button.ghost:enabled:hover { background: #8a6a3a1c }

@@ -124,7 +124,8 @@ button.guess:hover { background: #8a6a3a14 }
     color: transparent;
   }
 
-  .swaps label { width: 24px; height: 24px; font-size: 15px }
+  .swaps label { width: min(24px, 6.4vw); height: min(24px, 6.4vw); font-size: 15px }
+  .swaps label:has(:focus-visible) { outline-offset: -1px }
   .turn-bar { grid-template-columns: 1fr 1fr; padding-inline: 12px }
   .turn { grid-area: 1 / 1 / 2 / 3 }
   .turn p { display: grid; min-height: 3lh; line-height: 1.3 }

@@ -1,6 +1,7 @@
-import test_tabs { BrowserTab, css }
+import test_tabs { BrowserTab, css, wait }
 import ./helpers { open_table, pencil_in, take_turn }
 import ./plate/labels
+import ./plate/layout { Numerals }
 
 with test_tabs
 
@@ -57,4 +58,23 @@ test "at 1366 by 650 captions are 13 pixels or more, and the whole turn is on th
     box = tab.bounding_box(css(part))
     expect box.y + box.height <= 650.5 and box.x + box.width <= 1366.0
   }
+}
+
+test "at 390 wide the table's numerals are 11 pixels or more, and Jay's tail is whole" {
+  tab = open_table()
+  tab.resize(390, 800)
+  wait(400ms)
+  canvas = tab.bounding_box(css("canvas"))
+  large = Numerals.large
+  for size in [large.pile, large.saucer, large.diner, large.gift, large.price] {
+    expect size * canvas.width / 1280.0 >= 11.0
+  }
+
+  has_blue = [380.0, 389.0].map(x => {
+    List
+      .filled_by(24, y => tab.color_at(css("canvas"), x - canvas.x, F64(176 + y)))
+      .any(color => color.b > color.r)
+  })
+
+  expect has_blue == [true, false]
 }

@@ -4,9 +4,12 @@ import random { Rng }
 import ../rules/meal { Meal }
 import ../rules/menu { course_count }
 import ./brush { Lettering, Pen, faded_ink, fill, placed, stroke, tint, write }
-import ./layout { Point }
+import ./layout { Numerals, Point }
 
-pub fn paint(pen: Pen, meal: Meal) {
+// The price is halfway down the bill, since the saucer's badge passes over both ends.
+pub const price_line = 19.0
+
+pub fn paint(pen: Pen, meal: Meal, numerals: Numerals) {
   // The bill has four lines, and they're about the first course that hasn't been paid for.
   spec number = if meal.is_over() { 12 } else { meal.paid.size + 1 }
   claim write.calls.size == 4
@@ -24,8 +27,8 @@ pub fn paint(pen: Pen, meal: Meal) {
   }
 
   course = min(meal.paid.size, course_count - 1)
-  small = Lettering { size: 12.0, style: "italic", color: faded_ink }
-  write(pen, "the waiter's", layout.till + Point(-2.0, 36.0), small)
+  small = Lettering { size: numerals.aside, style: "italic", color: faded_ink }
+  write(pen, "the waiter's", layout.till + numerals.under_pile() + Point(0.0, numerals.aside), small)
   placed(pen, layout.bill, () => {
     pen.rotate(-0.05)
     fill(pen, Path2D("M -42 -43 h 89 v 92 h -89"), "#382a1e1c")
@@ -34,9 +37,9 @@ pub fn paint(pen: Pen, meal: Meal) {
     write(pen, menu.title(course), Point(0.0, -14.0), Lettering { size: 17.0, style: "small-caps" })
 
     var rng = random.new(course)
-    for y in [-3.0, 5.0, 13.0] { stroke(pen, scrawl(y, edit rng), "#4a4668b0", 0.6) }
+    for y in [-4.0, 30.0, 38.0] { stroke(pen, scrawl(y, edit rng), "#4a4668b0", 0.6) }
     total = if meal.is_over() { "paid" } else { "{menu.price(course)} due" }
-    write(pen, total, Point(0.0, 37.0), Lettering { size: 21.0 })
+    write(pen, total, Point(0.0, price_line), Lettering { size: numerals.price })
   })
 }
 

@@ -3,12 +3,12 @@ import browser
 import math { pi }
 import ../rules/meal { Meal }
 import ./brush { Lettering, Pen, placed, write }
-import ./layout { Point }
+import ./layout { Numerals, Point }
 import ./motion { Motion, nearest_seat }
 import ./portrait
 
 // `portraits` has one for each figure.
-pub fn paint(pen: Pen, portraits: [HTMLCanvasElement], meal: Meal, progress: F64, moving: Motion) {
+pub fn paint(pen: Pen, portraits: [HTMLCanvasElement], meal: Meal, progress: F64, moving: Motion, numerals: Numerals) {
   claim write.calls.size == portraits.size
   claim before write(_, text, _, _) { text == "{write.calls.size + 1}" }
 
@@ -23,7 +23,7 @@ pub fn paint(pen: Pen, portraits: [HTMLCanvasElement], meal: Meal, progress: F64
     breath = (moving.seconds * (1.1 + F64(figure) * 0.13) + F64(figure) * 2.0).sin()
     (feet, facing) = stance(moving.diners[figure])
     write(pen, "{figure + 1}", feet + Point(-27.0 * facing, -74.0), Lettering {
-      size: 17.0,
+      size: numerals.diner,
       style: "italic",
     })
 

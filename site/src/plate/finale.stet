@@ -17,7 +17,7 @@ pub fn paint(pen: Pen, meal: Meal) {
     meal.winner().map(winner => brush.player_ink(winner)) else brush.faded_ink,
   )
   winner = meal.winner() else return
-  paint_wreath(pen, layout.perch(meal.seating.seat_of(winner.figure)) - Point(0.0, 56.0))
+  paint_wreath(pen, layout.perch(meal.seating.seat_of(winner.figure)) - Point(0.0, 52.0))
 }
 
 fn paint_ribbon(pen: Pen, text: Str, color: Str) {
@@ -30,11 +30,11 @@ fn paint_ribbon(pen: Pen, text: Str, color: Str) {
 }
 
 fn paint_wreath(pen: Pen, center: Point) {
-  brush.wash(pen, center, wreath_radius + 16.0, "#f6dc8c")
+  brush.wash(pen, center, wreath_radius + 6.0, "#f6dc8c")
   for side in [-1.0, 1.0] {
     placed(pen, center, () => {
       pen.scale(side, 1)
-      for degrees in -50..=70 by 12 {
+      for degrees in -38..=70 by 12 {
         angle = F64(degrees)
         root = Point(angle.to_radians().cos(), angle.to_radians().sin()) * wreath_radius
         blade(pen, root, angle - 66.0, 19.0, 4.6, "#c9ac4e")

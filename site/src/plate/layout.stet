@@ -15,8 +15,8 @@ pub const center = Point(640.0, 338.0)
 pub const table_radii = Point(268.0, 172.0)
 pub const saucer_radii = Point(148.0, 80.0)
 pub const purse_radii = Point(227.0, 140.0)
-pub const bill = Point(602.0, 338.0)
-pub const till = Point(696.0, 336.0)
+pub const bill = Point(606.0, 338.0)
+pub const till = Point(689.0, 336.0)
 
 // Where each seat's bird has its feet. They're placed by eye, to leave room for the captions.
 const perches = [
@@ -56,3 +56,12 @@ pub fn round_table(seat: F64, radii: Point) -> Point {
 }
 
 pub fn swap_mark(gap: Gap) -> Point { round_table(F64(gap) + 0.5, table_radii) }
+
+// The sizes of the table's numerals. A narrow screen shows the plate at under half its size.
+pub table Numerals | pile: F64 | saucer: F64 | diner: F64 | gift: F64 | price: F64 | aside: F64 {
+  usual | 14.0 | 15.0 | 17.0 | 22.0 | 21.0 | 12.0
+  large | 25.0 | 25.0 | 27.0 | 28.0 | 26.0 | 14.0
+}
+
+// Where a pile's count is written, from the pile.
+pub fn Numerals.under_pile(self) -> Point { Point(-2.0, 15.6 + 0.6 * @pile) }

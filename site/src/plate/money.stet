@@ -6,7 +6,7 @@ import ../rules/players { player_of }
 import ../rules/seating { Figure, seat_count }
 import ./brush { Lettering, Pen, fill, oval, placed, stroke, tint, write }
 import ./flight { Flight, each_coin_is_counted_once }
-import ./layout { Point, round_table }
+import ./layout { Numerals, Point, round_table }
 import ./motion { Motion }
 
 pub const coins_in_stack = 10
@@ -15,7 +15,6 @@ const longest_row = 6
 const full_purse_rows = 3
 const china_blue = "#5878a8"
 const china_radii = Point(38.0, 23.0)
-const badge_radii = Point(12.0, 10.0)
 
 // A stack is painted on a sheet of this size, with its lowest coin at `stack_foot`.
 pub const stack_size = Point(16.0, 26.0)
@@ -40,10 +39,17 @@ fn paint_coin(pen: Pen, at: Point, radius_x: F64, radius_y: F64) {
 }
 
 // `stacks` has a print of each height of stack, from one coin up.
-pub fn paint(pen: Pen, stacks: [HTMLCanvasElement], meal: Meal, progress: F64, moving: Motion) {
+pub fn paint(
+  pen: Pen,
+  stacks: [HTMLCanvasElement],
+  meal: Meal,
+  progress: F64,
+  moving: Motion,
+  numerals: Numerals,
+) {
   // The nine purses and the till are each painted once, with the coins that are lying there.
   claim paint_pile.calls.size == 10
-  claim before paint_pile(_, _, pile, count, _) {
+  claim before paint_pile(_, _, pile, count, _, _) {
     count == lying_in(meal, progress, pile) and match pile {
       :purse(figure) => paint_pile.calls.size == figure
       :till => paint_pile.calls.size == 9
@@ -53,7 +59,7 @@ pub fn paint(pen: Pen, stacks: [HTMLCanvasElement], meal: Meal, progress: F64, m
 
   // So is the saucer, until it's cleared away, and so are the coins in the air.
   claim paint_saucer.calls.size == (if meal.is_over() { 0 } else { 1 })
-  claim before paint_saucer(_, _, count) { count == lying_in(meal, progress, :saucer) }
+  claim before paint_saucer(_, _, count, _) { count == lying_in(meal, progress, :saucer) }
   claim paint_flying_coin.calls.size == in_the_air(meal, progress)
 
   // The saucer's shadow is on the cloth, so it goes under the piles.
@@ -63,12 +69,12 @@ pub fn paint(pen: Pen, stacks: [HTMLCanvasElement], meal: Meal, progress: F64, m
 
   flight = meal.next_transfer().map(transfer => Flight(transfer, progress))
   for figure in 0..seat_count {
-    paint_pile(pen, stacks, :purse(figure), resting(meal, flight, :purse(figure)), moving)
+    paint_pile(pen, stacks, :purse(figure), resting(meal, flight, :purse(figure)), moving, numerals)
   }
 
-  paint_pile(pen, stacks, :till, resting(meal, flight, :till), moving)
+  paint_pile(pen, stacks, :till, resting(meal, flight, :till), moving, numerals)
   if not meal.is_over() {
-    paint_saucer(pen, moving.saucer, resting(meal, flight, :saucer))
+    paint_saucer(pen, moving.saucer, resting(meal, flight, :saucer), numerals)
   }
 
   if flight is some(flying) { paint_flight(pen, flying, moving) }
@@ -111,7 +117,14 @@ fn spot(pile: Pile, moving: Motion) -> Point {
   }
 }
 
-fn paint_pile(pen: Pen, stacks: [HTMLCanvasElement], pile: Pile, count: Size, moving: Motion) {
+fn paint_pile(
+  pen: Pen,
+  stacks: [HTMLCanvasElement],
+  pile: Pile,
+  count: Size,
+  moving: Motion,
+  numerals: Numerals,
+) {
   // The stacks have ten each, but for one in the front row, which has what's left over.
   spec stack_count = (count + 9) / 10
   claim place_stack.calls.size == stack_count
@@ -140,8 +153,8 @@ fn paint_pile(pen: Pen, stacks: [HTMLCanvasElement], pile: Pile, count: Size, mo
     place_stack(pen, stacks, foot, if index == short_stack { left_over } else { coins_in_stack })
   }
 
-  label = spot(pile, moving) + Point(-2.0, 24.0)
-  write(pen, "{count}", label, Lettering { size: 14.0, color: label_ink(pile) })
+  label = spot(pile, moving) + numerals.under_pile()
+  write(pen, "{count}", label, Lettering { size: numerals.pile, color: label_ink(pile) })
 }
 
 // A rich purse has longer rows, since another row would reach under the saucer or a letter.
@@ -183,7 +196,7 @@ fn label_ink(pile: Pile) -> Text {
   brush.faded_ink
 }
 
-fn paint_saucer(pen: Pen, place: F64, count: Size) {
+fn paint_saucer(pen: Pen, place: F64, count: Size, numerals: Numerals) {
   claim paint_coin.calls.size == count
   claim write.calls.size == 1
   claim before write(_, text, _, _) { text == "{count}" }
@@ -198,15 +211,25 @@ fn paint_saucer(pen: Pen, place: F64, count: Size) {
 
   for coin in 0..count { paint_coin(pen, in_saucer(place, coin), 5.4, 3.2) }
 
-  placed(pen, badge(place), () => {
-    fill(pen, oval(Point(0.0, 0.0), badge_radii.x, badge_radii.y), brush.ink)
-    write(pen, "{count}", Point(0.0, 5.0), Lettering { size: 15.0, color: brush.paper })
+  radii = badge_radii(numerals)
+  placed(pen, badge(place, numerals), () => {
+    fill(pen, oval(Point(0.0, 0.0), radii.x, radii.y), brush.ink)
+    write(pen, "{count}", Point(0.0, numerals.saucer / 3.0), Lettering {
+      size: numerals.saucer,
+      color: brush.paper,
+    })
   })
 }
 
 // The saucer's count is on the rim that's away from the purses.
-fn badge(place: F64) -> Point {
-  round_table(place, layout.saucer_radii).toward(layout.center, 0.28)
+fn badge(place: F64, numerals: Numerals) -> Point {
+  inward = if numerals == :large { 0.31 } else { 0.28 }
+  round_table(place, layout.saucer_radii).toward(layout.center, inward)
+}
+
+table badge_radii(numerals: Numerals) -> Point {
+  :usual => Point(12.0, 10.0)
+  :large => Point(15.5, 12.5)
 }
 
 // Seen from above, the coins lie like a sunflower's seeds, so that each one shows. They leave a

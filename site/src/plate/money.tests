@@ -4,6 +4,7 @@ import ../helpers {
   color_on_plate, headline, is_gold, load_meal, open_table, send_for_prizes, take_turn,
 }
 import ../rules/course { Move }
+import ./bill
 
 with test_tabs
 
@@ -90,12 +91,28 @@ fn is_within(point: Point, center: Point, radii: Point) -> Bool {
 // Seven birds can't put in more than 35.
 test "in the fullest saucer, no coin's middle is under the badge or under another coin" {
   place = F64(each(0..36)) / 4.0
+  numerals = each(Numerals.all)
   for coin in 0..35 {
     at = in_saucer(place, coin)
-    expect not is_within(at, badge(place), badge_radii)
+    expect not is_within(at, badge(place, numerals), badge_radii(numerals))
     for later in coin + 1..35 {
       expect not is_within(at, in_saucer(place, later), Point(5.4, 3.2))
     }
+  }
+}
+
+test "the saucer's badge keeps off the bill's price, all the way round" {
+  numerals = each(Numerals.all)
+  for tenth in 0..90 {
+    at = badge(F64(tenth) / 10.0, numerals)
+
+    // A price is under three times as wide as its type's size, and the bill is slightly tilted.
+    (middle, reach) = (layout.bill + Point(0.0, bill.price_line), numerals.price * 1.45)
+    nearest = Point(
+      at.x.clamp(middle.x - reach, middle.x + reach),
+      at.y.clamp(middle.y - numerals.price, middle.y + 2.0),
+    )
+    expect not is_within(nearest, at, badge_radii(numerals))
   }
 }
 
@@ -105,7 +122,7 @@ const letter_radii = Point(27.0, 27.0)
 // Whether the saucer, with as many coins as it can have, or a swap's letter lies over this point.
 fn is_covered(point: Point, saucer: F64) -> Bool {
   is_within(point, round_table(saucer, layout.saucer_radii), china_radii)
-    or is_within(point, badge(saucer), badge_radii)
+    or Numerals.all.any(size => is_within(point, badge(saucer, size), badge_radii(size)))
     or List
       .filled_by(35, coin => in_saucer(saucer, coin))
       .any(coin => is_within(point, coin, Point(5.4, 3.2)))

@@ -7,7 +7,7 @@ import ./brush { Pen, painted }
 import ./diners
 import ./finale
 import ./labels
-import ./layout { Point }
+import ./layout { Numerals, Point }
 import ./money
 import ./motion { Motion }
 import ./plumage
@@ -80,19 +80,24 @@ fn paint(pen: Pen, prints: Prints, moving: Motion) {
   pen.reset_transform()
   pen.draw_image(prints.backdrop, 0, 0)
   pen.scale(prints.scale, prints.scale)
+  is_cropped = Window.matches_media(cropped)
+  numerals = if is_cropped { Numerals.large } else { Numerals.usual }
   match game.gap {
     some(gap) => route.paint_plan(pen, game.meal, gap, game.direction)
     none if game.meal.is_over() => finale.paint(pen, game.meal)
-    none => route.paint_trail(pen, game.meal)
+    none => route.paint_trail(pen, game.meal, numerals)
   }
 
-  if game.forecast is some(forecast) { route.paint_forecast(pen, game.shown_seating, forecast) }
+  if game.forecast is some(forecast) {
+    route.paint_forecast(pen, game.shown_seating, forecast, numerals)
+  }
+
   labels.paint_plate_number(pen, game.plate)
-  if not Window.matches_media(cropped) {
+  if not is_cropped {
     labels.paint(pen, game.meal, game.written, game.guesses, moving)
   }
 
-  bill.paint(pen, game.meal)
-  diners.paint(pen, prints.portraits, game.meal, game.progress, moving)
-  money.paint(pen, prints.stacks, game.meal, game.progress, moving)
+  bill.paint(pen, game.meal, numerals)
+  diners.paint(pen, prints.portraits, game.meal, game.progress, moving, numerals)
+  money.paint(pen, prints.stacks, game.meal, game.progress, moving, numerals)
 }

@@ -1,5 +1,6 @@
 import test_tabs { BrowserTab, TestColor, becomes_true, css, wait }
-import ../helpers { color_on_plate, headline, is_gold, open_table, pencil_in, take_turn }
+import ../helpers { color_on_plate, headline, is_gold, load_meal, open_table, pencil_in, take_turn }
+import ../rules/course { Move }
 import ../rules/seating { Seat }
 
 with test_tabs
@@ -159,7 +160,7 @@ test "the price on the bill and the count under a pile are in ink, and change wh
   var prices = List<List<Int>>(), counts = List<List<Int>>()
   for letter in ['e', 'i', 'a'] {
     wait(400ms)
-    prices.push(strokes_across(tab, layout.bill + Point(-14.0, 31.0), 16))
+    prices.push(strokes_across(tab, layout.bill + Point(-14.0, bill.price_line - 6.0), 16))
     counts.push(
       strokes_across(tab, layout.round_table(2.0, layout.purse_radii) + Point(-2.0, 20.0), 9)
     )
@@ -207,4 +208,19 @@ test "a forecast is penciled on the cloth as far as it gets, for its own move al
   expect penciled_seats(tab) == [0, 7, 8]
   tab.press("space")
   expect penciled_seats(tab) == []
+}
+
+test "a wreath at the head of the table leaves clear paper under the title" {
+  tab = open_table()
+  load_meal(tab, [1, 0, 3, 4, 3, 4, 3, 4, 3, 4, 3, 7].map(gap => Move {
+    gap,
+    direction: :clockwise,
+  }))
+
+  wait(400ms)
+  has_leaves = [55.0, 75.0].map(y => {
+    List.filled_by(20, along => Point(766.0 + F64(along) * 2.0, y)).any(at => is_gold(tab, at))
+  })
+
+  expect has_leaves == [false, true]
 }

@@ -7,7 +7,7 @@ import ../rules/meal { Meal }
 import ../rules/seating { Direction, Figure, Gap, Seating }
 import ../wording
 import ./brush { Lettering, Pen, placed, stroke, write }
-import ./layout { Point, round_table, saucer_radii, table_radii }
+import ./layout { Numerals, Point, round_table, saucer_radii, table_radii }
 
 pub fn paint_plan(pen: Pen, meal: Meal, gap: Gap, direction: Direction) {
   color = brush.player_ink(meal.mover())
@@ -45,7 +45,7 @@ fn gift_spot(seating: Seating, figure: Figure) -> Point {
   round_table(F64(seating.seat_of(figure)), saucer_radii) + Point(0.0, 7.0)
 }
 
-pub fn paint_forecast(pen: Pen, seating: Seating, forecast: Forecast) {
+pub fn paint_forecast(pen: Pen, seating: Seating, forecast: Forecast, numerals: Numerals) {
   // Each gift that's foreseen is written once, and then "?" if a bird needs a guess.
   spec visits = forecast.course.visits
   claim write.calls.size == visits.size + (if forecast.unguessed is none { 0 } else { 1 })
@@ -57,7 +57,7 @@ pub fn paint_forecast(pen: Pen, seating: Seating, forecast: Forecast) {
     }
   }
 
-  lettering = brush.penciled(21.0)
+  lettering = brush.penciled(numerals.gift - 1.0)
   for visit in forecast.course.visits {
     write(pen, wording.signed(visit.gift), gift_spot(seating, visit.figure), lettering)
   }
@@ -70,7 +70,7 @@ spec fn latest_visits(meal: Meal) -> [Visit] {
   if meal.paid.last() is some(course) { course.visits } else { [] }
 }
 
-pub fn paint_trail(pen: Pen, meal: Meal) {
+pub fn paint_trail(pen: Pen, meal: Meal, numerals: Numerals) {
   // Each gift of the latest course is written once.
   claim write.calls.size == latest_visits(meal).size
   claim before write(_, text, _, _) {
@@ -89,7 +89,7 @@ pub fn paint_trail(pen: Pen, meal: Meal) {
     }
 
     write(pen, wording.signed(visit.gift), gift_spot(meal.seating, visit.figure), Lettering {
-      size: 22.0,
+      size: numerals.gift,
       style: "italic",
       color,
     })

@@ -22,7 +22,7 @@ test "the fuller purse after coffee wins, and then the players can dine again" {
   expect tab.count(css("td", text: "Robin, clockwise")) == 6
   expect tab.count(css("td", text: "Jay, clockwise")) == 6
   expect tab.is_visible("580 coins: 420 in purses, 0 in the saucer, 160 with the waiter.")
-  expect tab.count(css(".blank")) == 0
+  expect tab.count(css(".blank")) == 0 and not tab.is_visible("Forecast (3 left)")
 
   wait(1s)
   ribbon = color_on_plate(tab, 520.0, 266.0)

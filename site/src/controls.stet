@@ -112,8 +112,8 @@ view Aids() {
       <Icon name={icons.book_open}/>"Key and guesses"
     </button>
     <TurnButton
-      id="ask"
       class="small"
+      hidden={game.meal.is_over()}
       disabled={game.gap is none or game.forecast is not none}
       on.press={game.ask_forecast()}
     >

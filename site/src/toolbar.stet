@@ -5,6 +5,8 @@ import ./game
 import ./keys
 import ./rules/captions { sightings_to_ink }
 import ./rules/menu { course_count }
+import ./rules/pencil { forecasts_per_turn }
+import ./rules/prizes { first_prize, second_prize }
 import ./sound
 
 pub view Toolbar() {
@@ -70,6 +72,27 @@ view Rules(on.close) {
         <b>"Captions "</b>
         "have a line for each side of a habit, which is inked in at {sightings_to_ink} sightings. "
         "Work it out sooner if you can. Plumage is no guide, since they all molt between meals."
+      </p>
+      <p>
+        <b>"The key "</b>
+        "lists all twelve species. While choosing a move, you can pencil one on any unnamed bird. "
+        "Click its caption or press its number, and then click a species, or reach it with Tab and "
+        "press Enter. You can change a guess or rub it out, and a species goes on one bird at a "
+        "time. Your guesses show only on your turn, until that bird or species is named."
+      </p>
+      <p>
+        <b>"A forecast "</b>
+        "shows what the swap and direction that you're trying would raise, if your guesses are "
+        "right. It stops at a bird with no name and no guess. You may forecast "
+        "{forecasts_per_turn} different moves in a turn, and none carries over. Going back to one "
+        "is free, and you may send any move."
+      </p>
+      <p>
+        <b>"Prizes. "</b>
+        "When a bird is named, the waiter pays {first_prize} coins for the older or only right "
+        "guess, and {second_prize} for the other. Your guesses count as they stood when you last "
+        "sent the saucer, and each dates from the first of your unbroken run of sends with it. One "
+        "from after either of the bird's lines was inked earns nothing. A wrong one costs nothing."
       </p>
       <shortcuts.Sheet commands={keys.listed}/>
       <button class="primary" on.click={on.close()}>"Back to the table"</button>

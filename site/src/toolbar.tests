@@ -1,4 +1,4 @@
-import test_tabs { role, wait }
+import test_tabs { css, role, wait }
 import ./helpers { headline, open_table, purses, take_turn }
 
 with test_tabs
@@ -58,4 +58,10 @@ test "after a look at the rules, Enter sends the saucer" {
   tab.press("enter")
   expect not tab.is_visible(role(:dialog))
   expect headline(tab) == "No. 6 puts in 5."
+}
+
+test "the rules explain the key, forecasts and prizes" {
+  tab = open_table()
+  tab.click("How to play")
+  expect tab.texts(css("dialog b"))[3..] == ["The key", "A forecast", "Prizes."]
 }

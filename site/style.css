@@ -13,7 +13,6 @@
   --card: var(--paper);
   --popover: var(--paper);
   --muted-foreground: var(--faded-ink);
-  --secondary: #ede2c8;
   --border: #d8c9a8;
   --font-sans: "Iowan Old Style", "Palatino Linotype", Palatino, "Liberation Serif", serif;
   --font-heading: var(--font-sans);

@@ -1,5 +1,6 @@
 import test_tabs { BrowserTab, becomes_true, css, wait }
-import ./helpers { headline, open_table, pencil_in, purses, take_turn }
+import ./helpers { headline, load_meal, open_table, pencil_in, purses, take_turn }
+import ./rules/pencil { ticket_moves }
 
 with test_tabs
 
@@ -127,4 +128,14 @@ test "a fourth forecast is refused, even after a reload, but its move can be sen
   expect forecast(tab) == "Forecast: The forecast stops at No. 6, who needs a guess."
   for key in ["c", "enter"] { tab.press(key) }
   expect headline(tab) == "No. 6 puts in 5."
+}
+
+test "a forecast takes a named bird by its name" {
+  tab = open_table()
+  load_meal(tab, ticket_moves[..4])
+  for key in ["b", "space", "p"] { tab.press(key) }
+  expect forecast(tab)
+    == "Forecast: Greater One-upper puts in 1. The forecast stops at No. 5, who needs a guess."
+  pencil_in(tab, [(2, "Warbler"), (5, "Chat"), (7, "Pipit")])
+  expect forecast(tab).ends_with("It would raise 6 of 15: Jay would cover 9.")
 }

@@ -71,4 +71,5 @@ h2 {
 .key :global([role="tab"] .penciled) { font-size: 13px }
 
 .prompt { display: flex; align-items: center; justify-content: space-between; gap: 8px; padding: 6px 0 6px 8px }
+.prompt button { flex: none; border: 1px solid var(--faded-ink); background: none }
 .prompt p { color: var(--player); font-weight: bold; line-height: 1.2 }

@@ -1,6 +1,7 @@
 import test_tabs { BrowserTab, css, role }
 import ./helpers { headline, load_meal, open_table, pencil_in }
 import ./rules/course { Move }
+import ./rules/deal
 import ./rules/pencil { ticket_moves }
 
 with test_tabs
@@ -81,4 +82,40 @@ test "a reload in mid-turn keeps a guess, and a new meal clears it" {
   expect tab.texts(css(".key .penciled")) == ["Early Lark?", "No. 6?"]
   for label in ["Back to the table", "New meal", "Key and guesses"] { tab.click(label) }
   expect tab.texts(css(".key .penciled")) == []
+}
+
+// After a clockwise, three of the birds that have looked alike on these two plates are different.
+test "two meals that have looked alike give the same key, guesses and forecasts" {
+  set_time_limit(120s)
+  screens = [27, 758].map(plate => {
+    tab = open_table(plate: plate)
+    for key in ["a", "enter", "s", "c", "space", "p"] { tab.press(key) }
+    pencil_in(tab, [(1, "Lark"), (2, "Mimic"), (3, "Bunting"), (7, "Finch")])
+    var seen: List<Text> = [tab.screen()]
+    for number in 1..=7 {
+      tab.press("{number}")
+      seen.push(tab.screen())
+    }
+
+    tab.close()
+    seen
+  })
+
+  expect deal.flock(27)[0] == :lark and deal.flock(758)[0] == :pipit
+  expect screens[0] == screens[1] and screens[0][0].contains("No. 1 puts in 5.")
+}
+
+test "a double click that closes the key doesn't go on to press what was under it" {
+  tab = open_table()
+  tab.resize(1366, 650)
+  tab.press("e")
+  for control in [".directions label:last-child", ".turn .primary"] {
+    tab.press("k")
+    box = tab.bounding_box(css(control))
+    key = tab.bounding_box(role(:dialog))
+    tab.point_at(role(:dialog), box.x + box.width - 10.0 - key.x, box.y + 10.0 - key.y)
+    tab.double_click(role(:dialog))
+    expect not tab.is_visible(role(:dialog)) and tab.is_checked("Clockwise")
+    expect headline(tab) == "Robin swaps No. 4 and No. 5. Which way round?"
+  }
 }

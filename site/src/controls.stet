@@ -8,9 +8,6 @@ import ./species_key
 import ./wording
 import ./keys
 
-// If a double click opens or closes the key, its second half lands on something else.
-pub fn is_stray(click: PointerEvent) -> Bool { click.click_count > 1 }
-
 // These lie over the canvas, on the table's edge between each pair of neighbors.
 pub view SwapLetters() {
   <div class="swaps {game.meal.mover().name}" role="radiogroup" aria-label="Neighbors to swap">
@@ -29,7 +26,6 @@ pub view SwapLetters() {
           aria-label="Swap {wording.pair(game.meal, gap)}"
           checked={game.gap == gap}
           disabled={is_barred}
-          on.click={if is_stray(event) { event.prevent_default() }}
           on.change={game.choose_gap(gap)}
         />
         {wording.letter(gap)}
@@ -48,7 +44,7 @@ pub view GuessButtons() {
       style.--caption-y="{layout.caption(seat).y}"
       style.--perch-x="{layout.perch(seat).x}"
       style.--perch-y="{layout.perch(seat).y}"
-      on.click={if not is_stray(event) { species_key.open(at: figure) }}
+      on.click={species_key.open(at: figure)}
     >
       <Icon name={icons.pencil}/>
       <span class="sr-only">"Guess at No. {figure + 1}"</span>
@@ -133,7 +129,7 @@ view Aids() {
 view TurnButton(on.press, children: view(), ...button) {
   <button
     on.click={
-      if not is_stray(event) { on.press() }
+      on.press()
       keys.return_to_game()
     }
     ...
@@ -149,7 +145,6 @@ view DirectionChoice(direction: Direction, children: view()) {
       name="direction"
       checked={game.direction == direction}
       disabled={not game.is_choosing}
-      on.click={if is_stray(event) { event.prevent_default() }}
       on.change={game.choose_direction(direction)}
     />
     children()

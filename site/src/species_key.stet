@@ -2,7 +2,6 @@
 import icons { Icon }
 import widgets/dialog
 import widgets/tabs
-import ./controls
 import ./game
 import ./keys
 import ./rules/pencil { can_guess }
@@ -102,7 +101,7 @@ view Entries() {
           <button
             class="plain"
             aria-pressed={game.guesses.at(figure) == bird}
-            on.click={if not controls.is_stray(event) { game.guess(figure, bird) }}
+            on.click={game.guess(figure, bird)}
           >
             <Entry bird={bird}/>
           </button>

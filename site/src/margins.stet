@@ -15,7 +15,15 @@ pub view Margins() {
   <div class="margin right">
     <p class="keys">
       <kbd>"a"</kbd>" to "<kbd>"i"</kbd>" or "<kbd>"←"</kbd>" "<kbd>"→"</kbd>" try a swap"<br/>
-      <kbd>"k"</kbd>" opens the key, "<kbd>"1"</kbd>" to "<kbd>"7"</kbd>" guess, "<kbd>"p"</kbd>" forecasts"<br/>
+      <kbd>"k"</kbd>
+      " opens the key, "
+      <kbd>"1"</kbd>
+      " to "
+      <kbd>"7"</kbd>
+      " guess, "
+      <kbd>"p"</kbd>
+      " forecasts"
+      <br/>
       <kbd>"Space"</kbd>" changes direction, "<kbd>"Enter"</kbd>" sends, "<kbd>"s"</kbd>" skips"
     </p>
     <p><i>{wording.census(game.shown_coins)}</i></p>

@@ -28,7 +28,12 @@ pub fn paint(pen: Pen, meal: Meal, numerals: Numerals) {
 
   course = min(meal.paid.size, course_count - 1)
   small = Lettering { size: numerals.aside, style: "italic", color: faded_ink }
-  write(pen, "the waiter's", layout.till + numerals.under_pile() + Point(0.0, numerals.aside), small)
+  write(
+    pen,
+    "the waiter's",
+    layout.till + numerals.under_pile() + Point(0.0, numerals.aside),
+    small,
+  )
   placed(pen, layout.bill, () => {
     pen.rotate(-0.05)
     fill(pen, Path2D("M -42 -43 h 89 v 92 h -89"), "#382a1e1c")

@@ -8,7 +8,14 @@ import ./motion { Motion, nearest_seat }
 import ./portrait
 
 // `portraits` has one for each figure.
-pub fn paint(pen: Pen, portraits: [HTMLCanvasElement], meal: Meal, progress: F64, moving: Motion, numerals: Numerals) {
+pub fn paint(
+  pen: Pen,
+  portraits: [HTMLCanvasElement],
+  meal: Meal,
+  progress: F64,
+  moving: Motion,
+  numerals: Numerals,
+) {
   claim write.calls.size == portraits.size
   claim before write(_, text, _, _) { text == "{write.calls.size + 1}" }
 

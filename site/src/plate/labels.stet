@@ -85,7 +85,7 @@ fn paint_wild(
   claim before paint_guess(_, bird, _) { guess == bird }
 
   // Nothing is inked that the caption doesn't have yet.
-  claim write.calls.size == (if caption.name is none { 2 } else { 1 })
+  claim write.calls.size == (if caption.name is none { 2 } else { 1 }) + paint_guess.calls.size
   claim before ink_in(_, text, _, _, _) {
     caption.name?.title == text
       or caption.name?.latin == text

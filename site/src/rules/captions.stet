@@ -2,7 +2,9 @@
 import ./course { Course, Move }
 import ./meal { Flock, Meal }
 import ./players { Player, WildFigure, wild_count }
+import ./seating { Seating, steps_between }
 import ./species { Side, Species }
+import ./trip
 
 // A side of a habit is written down once it has been seen this often.
 pub const sightings_to_ink = 3
@@ -48,6 +50,8 @@ pub fn caption(meal: Meal, figure: WildFigure) -> Caption {
   claim if result.name is some(name) {
     name.title == meal.flock[figure].title and name.latin == meal.flock[figure].latin
   }
+
+  claim if result.name is not none { result.finder == meal.prizes.finder(figure) }
 
   lines = [line_about(meal, figure, :cued), line_about(meal, figure, :otherwise)]
   if not earns_name(lines[0].sightings, lines[1].sightings) and not meal.is_over() {
@@ -105,6 +109,44 @@ fn times_shown(courses: [Course], figure: WildFigure, side: Side) -> Int {
   courses.count(course => shows(course, figure, side))
 }
 
+pub spec fn sights_each_bird_once(courses: [Course]) -> Bool {
+  every figure: WildFigure {
+    times_shown(courses, figure, :cued) + times_shown(courses, figure, :otherwise) == courses.size
+  }
+}
+
+pub proof fn a_trip_sights_each_bird(
+  earlier: [Course],
+  course: Course,
+  seating: Seating,
+  flock: Flock,
+) {
+  require earlier.size < 12 and sights_each_bird_once(earlier) and course.visits.size == 8
+  require trip.goes_in_order(course, seating) and trip.keeps_habits(course, seating, flock)
+  claim sights_each_bird_once(earlier + [course])
+
+  prove every figure: WildFigure {
+    shows(course, figure, :cued) != shows(course, figure, :otherwise)
+  } by {
+    one_side_shows(course, seating, flock, figure)
+  }
+}
+
+proof fn one_side_shows(course: Course, seating: Seating, flock: Flock, figure: WildFigure) {
+  require course.visits.size == 8
+  require trip.goes_in_order(course, seating) and trip.keeps_habits(course, seating, flock)
+  claim shows(course, figure, :cued) != shows(course, figure, :otherwise)
+
+  spec stop = steps_between(
+    seating.seat_of(course.sender.figure),
+    seating.seat_of(figure),
+    course.move.direction,
+  )
+  prove course.visits[stop - 1].figure == figure
+  prove course.visits[stop - 1].side is not none
+  prove every index, visit in course.visits { index == stop - 1 or visit.figure != figure }
+}
+
 fn shows(course: Course, figure: WildFigure, side: Side) -> Bool {
   course.visits.any(visit => visit.figure == figure and visit.side == side)
 }
@@ -128,6 +170,16 @@ pub proof fn each_visit_is_one_sighting(meal: Meal, figure: WildFigure, side: Si
     meal.next_step() is some(:visit(visit)) and visit.figure == figure and visit.side == side
   claim times_seen(after_step(meal), figure, side)
     == times_seen(meal, figure, side) + (if is_shown { 1 } else { 0 })
+}
+
+// Prizes are judged by the courses that have been paid for, and those agree with the captions.
+pub proof fn prizes_go_by_the_captions(meal: Meal, figure: WildFigure) {
+  require meal.current is none and not meal.is_over()
+
+  spec written = caption(meal, figure)
+  claim is_named(meal.paid, figure) == (written.name is not none)
+  claim has_inked_line(meal.paid, figure)
+    == (written.lines[0].text is not none or written.lines[1].text is not none)
 }
 
 fn after_move(take meal: Meal, move: Move) -> Meal {

@@ -40,6 +40,8 @@ pub fn Course.shortfall(self) -> Int { @price() - @collected() }
 
 // Who the saucer comes to next, and what they find.
 pub fn Course.next_stop(self, seating: Seating) -> (Figure, Offer) {
+  require @visits.size < stop_count and @collected() >= 0
+
   stop = @visits.size + 1
   seat = seat_after(seating.seat_of(@sender.figure), stop, @move.direction)
   offer = Offer {

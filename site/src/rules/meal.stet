@@ -1,5 +1,6 @@
 // One whole game. A turn begins with `send`, and `advance` then plays it out a beak at a time, so
 // the rules hold at every moment that the page shows, and not only between turns.
+import ./captions
 import ./coins { Coins, Transfer }
 import ./course { Course, Move, Visit, stop_count }
 import ./guesses { Guesses, no_guesses }
@@ -40,6 +41,11 @@ pub type Meal {
   claim if @current is some(course) { trip.goes_in_order(course, @seating) }
   claim if @current is some(course) { trip.keeps_habits(course, @seating, @flock) }
   claim every course in @paid { trip.reaches_the_others_once(course) }
+  claim captions.sights_each_bird_once(@paid)
+  // The prizes are just those that are deserved, and all are paid before the next move or the
+  // verdict.
+  claim @prizes.is_true_to(@paid, @flock) and @prizes.won.size <= 14
+  claim if @prizes.next_owed() is not none { @current is none and 4 <= @paid.size <= 6 }
   // The saucer holds just what was seen to go in, and the till the prices less the prizes.
   claim @coins.at(:saucer) == @due_in_saucer()
   claim @coins.at(:till)
@@ -142,7 +148,7 @@ pub fn Meal.send(edit self, move: Move, guesses: Guesses = no_guesses) -> Bool {
 
   claim if not result { identical(self, old self) }
   claim @flock == old @flock and @coins == old @coins and @paid == old @paid
-  claim @opener == old @opener
+  claim @opener == old @opener and @prizes == old @prizes
   claim never panics
 
   if @is_over() or not @is_at_rest() or not @seating.can_swap(move.gap) { return false }
@@ -270,6 +276,7 @@ pub fn Meal.advance(edit self) {
     :visit(visit) => course.visits.push(visit)
     :settle => course.is_settled = true
     else => {
+      proof captions.a_trip_sights_each_bird(@paid, course, @seating, @flock)
       @paid.push(course)
       @prizes.judge(@paid, @flock)
     }

@@ -4,7 +4,7 @@ import ./captions { Names }
 import ./guesses { Guesses, no_guesses }
 import ./meal { Meal }
 import ./menu { CourseNumber }
-import ./players { Player }
+import ./players { Player, WildFigure }
 import ./seating { Seating }
 
 pub data Known {
@@ -18,6 +18,8 @@ pub data Known {
 }
 
 pub fn Known.of(meal: Meal) -> Known {
+  claim (result.choosing is not none) == (meal.is_at_rest() and not meal.is_over())
+
   mover = meal.mover()
   Known {
     mover,
@@ -26,4 +28,16 @@ pub fn Known.of(meal: Meal) -> Known {
     names: captions.names(meal),
     sent: meal.courses().last_where(course => course.sender == mover)?.guesses else no_guesses,
   }
+}
+
+// Two meals that have looked alike are known alike, whatever their unnamed birds really are.
+pub proof fn only_what_was_seen_is_known(first: Meal, second: Meal) {
+  require first.opener == second.opener and first.seating == second.seating
+  require first.paid == second.paid and first.current == second.current
+  require first.prizes.next_owed() == second.prizes.next_owed()
+  require every figure: WildFigure {
+    captions.caption(first, figure).name == captions.caption(second, figure).name
+  }
+
+  claim Known.of(first) == Known.of(second)
 }

@@ -217,11 +217,14 @@ spec fn Meal.is_step_after(self, before: Meal) -> Bool {
 
   was = before.current else return identical(self, before)
   now = @current else return before.next_step() == :pay_waiter and @paid == before.paid + [was]
-  @paid == before.paid and now.move == was.move and match before.next_step() {
-    some(:visit(visit)) => now.visits == was.visits + [visit] and not now.is_settled
-    some(:settle) => now.visits == was.visits and now.is_settled
-    else => false
-  }
+  @paid == before.paid
+    and now.move == was.move
+    and now.guesses == was.guesses
+    and match before.next_step() {
+      some(:visit(visit)) => now.visits == was.visits + [visit] and not now.is_settled
+      some(:settle) => now.visits == was.visits and now.is_settled
+      else => false
+    }
 }
 
 // Takes the next step, if there is one.
@@ -290,6 +293,8 @@ spec fn Meal.has_completed(self, begun: Course, earlier: [Course]) -> Bool {
   @paid == earlier + [course]
     and course.sender == begun.sender
     and course.number == begun.number
+    and course.move == begun.move
+    and course.guesses == begun.guesses
     and course.is_settled
     and trip.goes_in_order(course, @seating)
     and trip.keeps_habits(course, @seating, @flock)
@@ -311,7 +316,10 @@ pub fn Meal.finish_course(edit self) {
     invariant @moves() == old @moves()
     invariant if old @current is some(begun) {
       if @current is some(now) {
-        @paid == old @paid and now.sender == begun.sender
+        @paid == old @paid
+          and now.sender == begun.sender
+          and now.move == begun.move
+          and now.guesses == begun.guesses
       } else {
         @has_completed(begun, old @paid)
       }

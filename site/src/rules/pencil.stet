@@ -31,6 +31,21 @@ pub fn can_guess(known: Known, figure: WildFigure, bird: Species?) -> Bool {
 
 // None rubs the guess out. Returns false if it isn't allowed.
 pub fn Pencil.guess(edit self, known: Known, figure: WildFigure, bird: Species?) -> Bool {
+  spec is_inked = any other: WildFigure {
+    known.names[other] is some(name) and (other == figure or bird == name)
+  }
+
+  claim result == (known.choosing is not none and not is_inked)
+  claim if not result { identical(self, old self) }
+  claim @forecast_moves == old @forecast_moves
+  claim if result {
+    every other: WildFigure {
+      spec was = (old self).guesses(known).at(other)
+      @guesses(known).at(other)
+        == (if other == figure { bird } else if was == bird { none } else { was })
+    }
+  }
+
   if not can_guess(known, figure, bird) { return false }
   var revised = @guesses(known)
   revised.set(figure, bird)
@@ -42,6 +57,12 @@ pub fn Pencil.forecasts_left(self) -> Int { forecasts_per_turn - @forecast_moves
 
 // Asking again costs nothing. Returns false if none is left, or if the move can't be made.
 pub fn Pencil.ask(edit self, known: Known, move: Move) -> Bool {
+  spec asked = old @forecast_moves
+  spec is_legal = known.choosing is not none and known.seating.last_swap != move.gap
+  claim result == (is_legal and (asked.has(move) or asked.size < 3))
+  claim @forecast_moves == (if result and not asked.has(move) { asked + [move] } else { asked })
+  claim @revised == old @revised
+
   if known.choosing is none or not known.seating.can_swap(move.gap) { return false }
   if @forecast_moves.has(move) { return true }
   if @forecasts_left() == 0 { return false }
@@ -57,6 +78,13 @@ pub fn Pencil.forecast(self, known: Known, move: Move) -> Forecast? {
 // Makes the move with the guesses as they stand, and leaves the pencil fresh for the next turn.
 // Returns false if the move isn't allowed.
 pub fn Pencil.send(edit self, edit meal: Meal, move: Move) -> Bool {
+  claim result == old (meal.is_at_rest() and not meal.is_over() and meal.seating.can_swap(move.gap))
+  claim if result {
+    @forecasts_left() == 3 and meal.current?.guesses == (old self).guesses(Known.of(old meal))
+  } else {
+    identical(self, old self) and identical(meal, old meal)
+  }
+
   if not meal.send(move, guesses: @guesses(Known.of(meal))) { return false }
   self = unused_pencil
   true

@@ -66,8 +66,6 @@ spec fn is_true_to_habit(
   sender: Player,
   direction: Direction,
 ) -> Bool {
-  if is_player(visit.figure) { return visit.gift == 0 and visit.side is none }
-
   stop = earlier.size + 1
   saucer = Size.of(earlier.sum(seen => Int(seen.gift))) else return false
   offer = Offer {
@@ -79,6 +77,8 @@ spec fn is_true_to_habit(
       or is_player(diner_at(seating, sender, direction, stop + 1)),
   }
 
+  if visit.offer != offer { return false }
+  if is_player(visit.figure) { return visit.gift == 0 and visit.side is none }
   bird = flock[visit.figure]
-  visit.offer == offer and visit.gift == bird.gift(offer) and visit.side == bird.side_shown(offer)
+  visit.gift == bird.gift(offer) and visit.side == bird.side_shown(offer)
 }

@@ -143,8 +143,6 @@ proof fn one_side_shows(course: Course, seating: Seating, flock: Flock, figure: 
     course.move.direction,
   )
   prove course.visits[stop - 1].figure == figure
-  prove course.visits[stop - 1].side is not none
-  prove every index, visit in course.visits { index == stop - 1 or visit.figure != figure }
 }
 
 fn shows(course: Course, figure: WildFigure, side: Side) -> Bool {

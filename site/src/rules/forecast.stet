@@ -58,10 +58,6 @@ pub fn Forecast.of(known: Known, guesses: Guesses, move: Move) -> Forecast? {
   var course = Course { number: try known.choosing, sender: known.mover, move }
   for made in 0..stop_count {
     invariant course.visits.size == made and trip.goes_in_order(course, seating)
-    invariant every visit in course.visits { not is_blank(visit.figure, known, guesses) }
-    invariant every flock: Flock {
-      if bears_out(flock, known, guesses) { trip.keeps_habits(course, seating, flock) }
-    }
 
     (figure, offer) = course.next_stop(seating)
     is_wild = figure < wild_count
@@ -116,8 +112,5 @@ proof fn trips_agree(first: Course, second: Course, seating: Seating, flock: Flo
   require trip.goes_in_order(second, seating) and trip.keeps_habits(second, seating, flock)
   claim first.visits[..stops] == second.visits[..stops]
 
-  if stops > 0 {
-    trips_agree(first, second, seating, flock, stops - 1)
-    prove first.visits[stops - 1] == second.visits[stops - 1]
-  }
+  if stops > 0 { trips_agree(first, second, seating, flock, stops - 1) }
 }

@@ -186,6 +186,10 @@ pub fn Meal.next_transfer(self) -> Transfer? {
     transfer.from != transfer.to and transfer.count <= @coins.at(transfer.from)
   }
 
+  // Four courses bring the waiter more than fourteen prizes can cost him.
+  prove @paid.sum(course => course.price()) >= 11 * @paid.size
+  prove @prizes.paid_to(:robin) + @prizes.paid_to(:jay) <= 2 * @prizes.paid_count
+
   match (try @next_step(), @current) {
     (:visit(visit), _) => into_saucer(visit.figure, visit.gift)
     (:settle, some(course)) => into_saucer(course.payer().figure, course.shortfall())

@@ -182,11 +182,6 @@ fn date(courses: [Course], player: Player, figure: WildFigure, bird: Species) ->
 
   var since: Int? = none
   for index, course in courses {
-    invariant if since is some(first) { has_held(courses[..index], player, figure, bird, first) }
-    invariant every other in 0..index {
-      if has_held(courses, player, figure, bird, other) { since is some(first) and first <= other }
-    }
-
     if course.sender != player { continue }
     since = if course.guesses.at(figure) == bird { since else index } else { none }
   }

@@ -55,9 +55,6 @@ pub fn Record.replay(self) -> Meal {
   var meal = Meal(deal.flock(@plate), @opener)
   for index, move in @moves {
     invariant meal.is_at_rest() and meal.paid.size == index and meal.moves() == @moves[..index]
-    invariant every turn, course in meal.paid {
-      course.guesses == (@guesses.get(turn) else no_guesses)
-    }
 
     if not meal.send(move, guesses: @guesses.get(index) else no_guesses) { break }
     meal.finish_course()

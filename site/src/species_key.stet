@@ -39,23 +39,22 @@ pub view SpeciesKey() {
     class="key {game.meal.mover().name}"
     aria-label="Key to the species"
     on.close={close()}
+    on.keydown={press(event)}
   >
-    <div on.keydown={press(event)}>
-      <header>
-        <h2 tabindex="-1" autofocus>"Key to the species"</h2>
-        <button class="primary small" on.click={close()}>"Back to the table"</button>
-      </header>
-      if @subject is some(figure) {
-        <Birds selected={figure}/>
-        <tabs.Panel id="birds">
-          <Sightings figure={figure}/>
-          <Prompt figure={figure}/>
-          <Entries/>
-        </tabs.Panel>
-      } else {
+    <header>
+      <h2 tabindex="-1" autofocus>"Key to the species"</h2>
+      <button class="primary small" on.click={close()}>"Back to the table"</button>
+    </header>
+    if @subject is some(figure) {
+      <Birds selected={figure}/>
+      <tabs.Panel id="birds">
+        <Sightings figure={figure}/>
+        <Prompt figure={figure}/>
         <Entries/>
-      }
-    </div>
+      </tabs.Panel>
+    } else {
+      <Entries/>
+    }
   </dialog.Dialog>
 }
 

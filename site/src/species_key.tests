@@ -119,3 +119,15 @@ test "a double click that closes the key doesn't go on to press what was under i
     expect headline(tab) == "Robin swaps No. 4 and No. 5. Which way round?"
   }
 }
+
+test "after a click on the key's bare margin, the keys are still the key's" {
+  tab = open_table()
+  for key in ["e", "k"] { tab.press(key) }
+  tab.point_at(role(:dialog), 10.0, 200.0)
+  tab.pointer_down()
+  tab.pointer_up()
+  for key in ["3", "a", "enter"] { tab.press(key) }
+  expect tab.is_visible("Robin, pick a species to pencil on No. 3.")
+  tab.press("escape")
+  expect headline(tab) == "Robin swaps No. 4 and No. 5. Which way round?"
+}

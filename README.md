@@ -2,16 +2,20 @@
 
 A game for two at one keyboard, painted on a canvas as a natural history plate. You are Robin and Jay, dining with seven birds who pay by instinct. On your turn you swap two neighbors and send the saucer round. Your opponent covers what the course still lacks, or pockets the excess. The fuller purse after coffee wins.
 
-The birds start unlabeled, and their captions ink themselves in as you watch. Work a habit out before the ink does, and you're ahead.
+The birds start unlabeled, and their captions ink themselves in as you watch. Work a habit out before the ink does, and you're ahead: pencil in your guess, forecast a move by it, and win a prize when the bird is named.
 
 | Key | Or click | To |
 |-|-|-|
 | `a` to `i`, or ← → | a letter on the table's edge | try a swap |
 | Space | Clockwise, Counterclockwise | change direction |
+| `k` | Key and guesses | open the key |
+| `1` to `7` | a caption, or on a phone the bird | guess at that bird |
+| Tab and Enter, in the key | a species, or Rub out | pencil it in, or rub it out |
+| `p` | Forecast | forecast the move that's being tried |
 | Enter | Send the saucer | make the move |
 | `s` | Skip ahead | finish the trip at once |
 
-The field notes under the plate list every payment so far, and Birdsong turns on sound.
+The field notes under the plate list every payment and prize so far, and Birdsong turns on sound.
 
     stet run --watch    # serves the page, and prints its address
     stet prove          # proves the claims
@@ -52,17 +56,25 @@ These must always hold:
 
 These hold for any seven species and any moves, after every beak and not only between turns. The claims are in site/src/rules.
 
-- **Every coin is accounted for.** The purses, the saucer and the waiter always have 580 between them. The saucer holds just what was seen to go in, and the waiter has just the prices so far. Each purse holds what it began with, less what its owner was seen to pay. A bird's changes only at its own visit, and by just its gift.
-- **A habit never changes.** No move or step changes a bird's species. At every visit it does what its habit gives for the true facts at its seat: what the last diner did, what's in the saucer, which stop it is, which way round, and who sits alongside. No purse runs too low for that, and no bird takes a coin that isn't there.
+- **Every coin is accounted for.** The purses, the saucer and the waiter always have 580 between them. The saucer holds just what was seen to go in, and the waiter has just the prices so far, less the prizes that he has paid. Each purse holds what it began with, less what its owner was seen to pay, plus any prizes. A bird's changes only at its own visit, and by just its gift.
+- **A habit never changes.** No move or step changes a bird's species. At every visit it does what its habit gives for the true facts at its seat: what the last diner did, what's in the saucer, which stop it is, which way round, and who sits alongside. Those facts are recorded for the key, and no guess is among them. No purse runs too low, and no bird takes a coin that isn't there.
 - **The Mimic, the Warbler and the Dipper do as the brief says.**
-- **A trip reaches each of the other eight diners once,** from neighbor to neighbor, the way that it was sent. The opponent passes. The course is then settled once, the waiter is paid, and it ends. That and the habits hold too for a trip that's skipped or replayed.
+- **A trip reaches each of the other eight diners once,** from neighbor to neighbor, the way that it was sent. The opponent passes. The course is then settled once, the waiter is paid, he pays any prizes, and it ends. That and the habits hold too for a trip that's skipped or replayed.
 - **No caption lies.** All twelve species do what their lines say, and a sighting counts only toward the line that describes it. What each sentence means is written out by hand, in promises.stet, and the proof trusts that list. Rewording a line fails the proof until the list has it too.
 - **Birds start unlabeled.** Each visit is one sighting, and nothing else is. A line appears exactly at its third sighting, and the name exactly when the rule above says, or else after coffee. Both are those of that bird's species. Only thefts count toward a line about stealing.
 - **Turns are equal.** A finished meal has six for each player. They start with equal purses, and face the same prices.
-- **Nobody reverses the last swap.** A swap moves two neighbors and nobody else, and no allowed swap puts them straight back. Every other swap is accepted, unless the saucer is traveling or the meal is over.
-- **The opponent settles.** A player's purse changes only in settling the other's course, and by exactly the difference between the saucer and the price.
+- **Nobody reverses the last swap.** A swap moves two neighbors and nobody else, and no allowed swap puts them straight back. Every other swap is accepted, unless the saucer is traveling, a prize is owed or the meal is over.
+- **The opponent settles.** Prizes aside, a player's purse changes only in settling the other's course, and by exactly the difference between the saucer and the price.
 - **The fuller purse wins,** and only after coffee.
-- **A meal's record has all its moves.** A replay deals that plate's birds and makes the moves again in order, stopping only at one that isn't allowed.
+- **A meal's record has all its moves.** A replay deals that plate's birds and makes the moves again in order, each with its saved guesses, stopping only at one that isn't allowed.
+
+### Guesses, forecasts and prizes
+
+- **Nothing gives a species away.** Guesses and forecasts are worked out from a summary of the meal, in known.stet. It's the same for two meals with the same history and the same names in ink, whatever their other birds are. That the key shows nothing more is only tested.
+- **A guess is accepted** just while a move is being chosen, and neither the bird nor the species is named. It takes that species off any other bird, and changes no other guess. A name removes just the guesses at its bird or of its species. A move is sent with the guesses as they stand. That each player gets their own back is only tested.
+- **With the right guesses, a forecast is exactly what then happens:** the same visits, price and payer, whatever guesses the saucer is sent with. With any guesses, each bird acts by its name or else its guess, and the forecast stops at the first that has neither.
+- **Three different moves can be forecast in a turn.** Asking again is free, a fourth is refused, and each send leaves three. No forecast affects which moves can be sent.
+- **Each prize is paid exactly once.** A player has at most one for each bird, worth just what the rules above give in the course that named it. The waiter can always afford it, and it's paid before the next move, and so before the verdict. The credit goes to a player who was paid the 2.
 
 ### The plate
 
@@ -70,24 +82,26 @@ These claims are in site/src/plate. They stop at the brush: they say which coins
 
 - **All 580 coins are painted, once each,** at every moment of every step: in a stack, in the saucer or in the air. The number by each pile and on the saucer is the number of coins painted there. A stack is copied from a print, and that the print has the right height is only tested.
 - **The bill has the number, name and price of the course that's due,** and says "paid" after coffee.
-- **Each bird that's painted has its caption, from its own entry in the guide,** with each line and name that has been inked, and none that hasn't. A narrow screen lists them below the plate instead, which is only tested.
-- **The cloth has a figure for each gift of the latest course, and the ribbon has the verdict.** Putting those into words is only tested.
+- **Each bird that's painted has its caption, from its own entry in the guide,** with each line and name that has been inked, and none that hasn't. It has any credit, and the guess that the painter was given for that bird. A narrow screen lists them below the plate instead, which is only tested.
+- **The cloth has a figure for each gift of the latest course or of a forecast, with "?" where that stops, and the ribbon has the verdict.** Putting those into words is only tested.
 
 ## What's only tested
 
-- What shows on the canvas, and that the page hands the painters the right meal, captions and moment. A test of the layout finds each stack's top clear of the saucer and the letters, at every seat and size of pile. That's while they're at rest, on a screen of 360 pixels or more. On one plate, tests count the coins of every pile and of the saucer from the pixels, watch a coin fly, and sample birds, arrows and ink. They see that a price and a count are in ink and change when they should, but no test reads the letters.
-- That a reload brings back the same meal, from a fresh tab, a saved meal or an unreadable one. After every event of every page test, two `tested claim`s in game.stet compare the meal with what's saved and with its plate.
+- What shows on the canvas, and that the page hands the painters the right meal, captions and moment. A test of the layout finds each stack's top clear of the saucer and the letters, at every seat and size of pile. That's while they're at rest, on a screen of 360 pixels or more. On one plate, tests count the coins of every pile and of the saucer from the pixels, watch a coin fly, and sample birds, arrows, ink and pencil. They see that a price and a count are in ink and change when they should, but no test reads the letters.
+- That a reload brings back the same meal, guesses and forecasts, from a fresh tab, a saved meal, one saved before there were guesses, or an unreadable one. After every event of every page test, two `tested claim`s in game.stet compare the meal with what's saved and with its plate.
 - The deal, for all 3,999 plates.
 - That a step's coins have all landed when it ends.
 - The page and its sentences. Tests play by pointer and keyboard, read back the purses, bills, captions and notes, look for a species named too soon, press every button of a turn by key, and try double clicks and leaving in the middle of a trip.
+- The key: its twelve entries, a bird's sightings, and that no key, held Enter or double click in it makes a move. Two plates that have looked alike are compared, screen for screen.
+- The sizes of captions at 1366 by 650 and of numerals at 390 wide, and that Jay's tail, the bill's price and the title are clear.
 - The sound, for its notes, for stopping when a trip is cut short, and for not failing. Nobody has listened to it.
 
-Generated meals are also compared with a plain model.
+Generated meals, with their guesses and prizes, are also compared with plain models.
 
 ## The code
 
-- site/src/rules has the game, with no vars or views. Start at meal.stet. trip.stet and promises.stet are for the proofs alone, and repeat the rules on purpose.
+- site/src/rules has the game, with no vars or views. Start at meal.stet, and at pencil.stet for guesses and forecasts. trip.stet and promises.stet are for the proofs alone, and repeat the rules on purpose.
 - site/src/game.stet has the page's state, and the files beside it have its views, words, keys and sound.
 - site/src/plate paints the canvas. There are no picture files.
 
-The page uses Stet's look, icons, dialog, shortcuts, toasts, tooltips and data_table. None of its other parts has a job here.
+The page uses Stet's look, icons, dialog, tabs, shortcuts, toasts, tooltips and data_table. None of its other parts has a job here.

@@ -27,10 +27,10 @@ It's written in Stet, whose pages are experimental. It needs Node 22.15 or later
 ## The key, guesses, forecasts and prizes
 
 - **The key** opens at any time, and gives all twelve species with both lines, in one fixed order. Nothing that's done in it tries or sends a move. A saucer that's on its way goes on behind it.
-- **Guesses.** While choosing a move, the mover may pencil a species on any unnamed bird, change it or rub it out. Each player has their own, and only the mover's show, until that turn's last coin has landed. Giving a species to a second bird takes it off the first. Once a name is inked, all guesses at that bird or of that species go, and no more can be made.
+- **Guesses.** While choosing a move, the mover may pencil a species on any unnamed bird, change it or rub it out. Each player has their own, and only the mover's show, until that turn's last coin has landed. They needn't be secret from someone who watches the screen. Giving a species to a second bird takes it off the first. Once a name is inked, all guesses at that bird or of that species go, and no more can be made.
 - **Forecasts** show what each diner would do on the move that's being tried, and what the opponent would cover or pocket, leaving prizes out. A named bird acts by its name, and any other by the mover's guess, even against an inked line. A forecast stops at the first bird with neither.
 - Three different moves may be forecast in a turn, and one that stops early counts. None carries over. Returning to one shows it free, by the guesses as they now are. Any legal move may be sent.
-- **Prizes.** When a bird is named, the waiter pays 2 coins for the older or only right guess at it, and 1 for the other. He pays once he has taken that course's price, in the order of the birds' numbers. The caption credits whoever won the 2.
+- **Prizes.** When a bird is named, the waiter pays 2 coins for the older or only right guess at it, and 1 for the other. He pays once he has taken that course's price, in the order of the birds' numbers. The bill keeps that course, marked "paid", until they've landed. The caption credits whoever won the 2.
 - A player's guesses count as they stood when that player last sent the saucer. Each dates from the first of the unbroken run of their sends that had it. One that dates from after either of the bird's lines was inked earns nothing, and a wrong one costs nothing.
 - A reload keeps the guesses, their dates and the forecasts used, even in mid-turn. New meal clears them. A meal that was saved before there were guesses opens with none.
 
@@ -40,9 +40,25 @@ These must always hold:
 - When the guesses are right, a forecast is exactly what then happens. No guess changes what a bird does.
 - All 580 coins stay in plain sight, and each prize is paid exactly once.
 
+## Calling for coffee
+
+- While choosing a move in any course before Fruit, the mover may call for coffee. The page asks whether both agree. There's one call in a meal, and it can't be taken back.
+- The waiter brings Fruit and then Coffee, at 12 each, as soon as he can, and strikes off the courses that he passes over.
+- **"As soon as he can" is taken to mean once both players have had equal turns,** since the brief promises those. If the opener calls, Fruit is due at once. If the other player calls, the course that's due is played first, at its own price. So a call in Pudding is accepted, and strikes nothing off. The page says what will happen before they agree.
+- Calling isn't a move. The mover keeps the turn, the swap being tried, their guesses and the forecasts used. A forecast goes by the price that's then due.
+- The bill counts only the courses that are served, as in "course 5 of 6". The field notes say who called, and which courses were struck off.
+- A bird that's named by its sightings in Fruit or Coffee earns prizes as usual. The verdict waits until they've landed, and so do the captions that are only revealed after coffee, which earn none.
+- A reload keeps the call, and a new meal has the full menu. So has a meal that was saved before there were calls.
+
+These must always hold:
+
+- Nobody pays for a course that was struck off, and all 580 coins stay in plain sight.
+- A meal in which nobody calls has all twelve courses, at their usual prices.
+- Whoever calls, both players get equal turns and face the same prices.
+
 ## Where the brief was silent
 
-- There are twelve courses, of one turn each. They're priced in pairs, so both players face the same prices.
+- The full menu has twelve courses, of one turn each. They're priced in pairs, so both players face the same prices.
 - Players can be swapped like anyone else. The saucer starts empty at the sender's seat, after the swap, and visits all eight others. The opponent passes, which the next bird sees as putting in nothing. The first bird sees the same.
 - The Mimic, the Warbler and the Dipper come to every meal, with four of nine other species. Plumage is dealt afresh each time, so an old hand still has to watch.
 - A habit has two sides, and each is inked at its third sighting. A bird is named at its fourth sighting if it has shown both sides, and by its sixth in any case. Everything is revealed after coffee.

@@ -21,9 +21,10 @@ pub fn Known.of(meal: Meal) -> Known {
   claim (result.choosing is not none) == (meal.is_at_rest() and not meal.is_over())
 
   mover = meal.mover()
+  is_choosing = meal.is_at_rest() and not meal.is_over()
   Known {
     mover,
-    choosing: if meal.is_at_rest() { CourseNumber.of(meal.paid.size) } else { none },
+    choosing: if is_choosing { meal.menu.served(meal.paid.size) } else { none },
     seating: meal.seating,
     names: captions.names(meal),
     sent: meal.courses().last_where(course => course.sender == mover)?.guesses else no_guesses,
@@ -33,7 +34,9 @@ pub fn Known.of(meal: Meal) -> Known {
 // Two meals that have looked alike are known alike, whatever their unnamed birds really are.
 pub proof fn only_what_was_seen_is_known(first: Meal, second: Meal) {
   require first.opener == second.opener and first.seating == second.seating
-  require first.paid == second.paid and first.current == second.current
+  require first.paid == second.paid
+    and first.current == second.current
+    and first.menu == second.menu
   require first.prizes.next_owed() == second.prizes.next_owed()
   require every figure: WildFigure {
     captions.caption(first, figure).name == captions.caption(second, figure).name

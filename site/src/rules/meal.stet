@@ -4,7 +4,7 @@ import ./captions
 import ./coins { Coins, Transfer }
 import ./course { Course, Move, Visit, stop_count }
 import ./guesses { Guesses, no_guesses }
-import ./menu { course_count }
+import ./menu { CourseBeforeFruit, Menu }
 import ./players { Player, wild_count }
 import ./prizes { Ledger, Prize }
 import ./seating { Figure, Seating, steps_between }
@@ -23,16 +23,23 @@ pub type Meal {
   pub readonly opener: Player,
   pub readonly seating: Seating,
   pub readonly coins: Coins,
+  pub readonly menu: Menu = Menu {},
   pub readonly paid: List<Course> = [],
   pub readonly current: Course? = none,
   pub readonly prizes: Ledger = Ledger(),
 }
+  // Only the courses that are on the menu are paid for, in its order.
+  claim every turn, course in @paid {
+    turn < @menu.turn_count() and course.number == @menu.served(turn)
+  }
+  claim if @menu.called_in is some(course) { course <= @paid.size }
   // The players take turns, until coffee has been paid for.
-  claim @paid.size <= course_count
+  claim @paid.size <= @menu.turn_count()
   claim @paid.count(course => course.sender == @opener) == (@paid.size + 1) / 2
   claim @paid.count(course => course.sender != @opener) == @paid.size / 2
   claim if @current is some(course) {
-    course.number == @paid.size
+    @paid.size < @menu.turn_count()
+      and course.number == @menu.served(@paid.size)
       and course.sender == @mover()
       and course.visits.size <= stop_count
       and (if course.is_settled { course.visits.size == stop_count })
@@ -60,7 +67,7 @@ pub type Meal {
     @coins.at(:purse(figure)) >= most_given * @visits_left(figure)
   }
   claim every player: Player {
-    @purse(player) >= menu.most_still_owed(@courses_covered(player))
+    @purse(player) >= @menu.most_still_owed(@courses_covered(player))
   }
 
 spec fn Meal.due_in_saucer(self) -> Int {
@@ -79,7 +86,7 @@ spec fn Meal.covered_by(self, player: Player) -> Int {
 }
 
 spec fn Meal.visits_left(self, figure: Figure) -> Int {
-  unpaid = course_count - @paid.size
+  unpaid = @menu.turn_count() - @paid.size
   course = @current else return unpaid
   start = @seating.seat_of(course.sender.figure)
   stop = steps_between(start, @seating.seat_of(figure), course.move.direction)
@@ -100,20 +107,29 @@ pub fn Meal.new(flock: Flock, opener: Player) -> Meal {
   claim result.flock == flock and result.mover() == opener
   claim result.paid.is_empty() and result.current is none and result.seating.last_swap is none
   claim result.purse(:robin) == result.purse(:jay)
+  claim result.menu.called_in is none
 
   Meal { flock, opener, seating: Seating(), coins: Coins() }
 }
 
 pub fn Meal.purse(self, player: Player) -> Int { @coins.at(:purse(player.figure)) }
-pub fn Meal.is_over(self) -> Bool { @paid.size == course_count }
+
+// In a short meal Coffee can win prizes, and they count toward the verdict.
+pub fn Meal.is_over(self) -> Bool { @turn() == @menu.turn_count() }
 
 pub fn Meal.is_at_rest(self) -> Bool { @current is none and @prizes.next_owed() is none }
 
 // A turn lasts until its prizes have been paid.
-pub fn Meal.mover(self) -> Player {
-  turn = if @prizes.next_owed() is none { @paid.size } else { @paid.size - 1 }
+fn Meal.turn(self) -> Int {
+  if @prizes.next_owed() is none { @paid.size } else { @paid.size - 1 }
+}
+
+fn Meal.mover_in(self, turn: Int) -> Player {
   if turn % 2 == 0 { @opener } else { @opener.opponent() }
 }
+
+pub fn Meal.mover(self) -> Player { @mover_in(@turn()) }
+pub fn Meal.caller(self) -> Player? { @mover_in(try @menu.called_in) }
 
 // Every course that has begun, including the one that's under way.
 pub fn Meal.courses(self) -> List<Course> {
@@ -125,7 +141,7 @@ pub spec fn Meal.moves(self) -> [Move] {
   if @current is some(course) { earlier + [course.move] } else { earlier }
 }
 
-// It's none until coffee has been paid for, and after a draw.
+// It's none until coffee and its prizes have been paid, and after a draw.
 pub fn Meal.winner(self) -> Player? {
   claim every player: Player {
     (result == player) == (@is_over() and @purse(player) > @purse(player.opponent()))
@@ -133,6 +149,29 @@ pub fn Meal.winner(self) -> Player? {
 
   if not @is_over() or @purse(:robin) == @purse(:jay) { return none }
   if @purse(:robin) > @purse(:jay) { Player.robin } else { Player.jay }
+}
+
+pub fn Meal.can_call(self) -> Bool {
+  @is_at_rest() and @menu.called_in is none and CourseBeforeFruit.of(@paid.size) is not none
+}
+
+// Returns false if coffee can't be called for just now.
+pub fn Meal.call_for_coffee(edit self) -> Bool {
+  claim result == old (@is_at_rest() and @paid.size < 10 and @caller() is none)
+  claim if result {
+    @menu.called_in == @paid.size and @caller() == old @mover()
+  } else {
+    identical(self, old self)
+  }
+
+  // Calling isn't a move.
+  claim identical(self, Meal { ..old self, menu: @menu })
+  claim @mover() == old @mover() and @is_over() == old @is_over()
+  claim never panics
+
+  if not @can_call() { return false }
+  @menu = Menu { called_in: @paid.size }
+  true
 }
 
 // Swaps two neighbors and starts the saucer on its way. Returns false if the move isn't allowed.
@@ -148,11 +187,11 @@ pub fn Meal.send(edit self, move: Move, guesses: Guesses = no_guesses) -> Bool {
 
   claim if not result { identical(self, old self) }
   claim @flock == old @flock and @coins == old @coins and @paid == old @paid
-  claim @opener == old @opener and @prizes == old @prizes
+  claim @opener == old @opener and @prizes == old @prizes and @menu == old @menu
   claim never panics
 
   if @is_over() or not @is_at_rest() or not @seating.can_swap(move.gap) { return false }
-  course = Course { number: @paid.size, sender: @mover(), move, guesses }
+  course = Course { number: @menu.served(@paid.size), sender: @mover(), move, guesses }
   @seating = @seating.swapped(move.gap)
   @current = course
   true
@@ -234,6 +273,7 @@ spec fn Meal.is_step_after(self, before: Meal) -> Bool {
 // Takes the next step, if there is one.
 pub fn Meal.advance(edit self) {
   claim @flock == old @flock and @seating == old @seating and @opener == old @opener
+  claim @menu == old @menu
   claim never panics
   claim terminates
 
@@ -255,7 +295,12 @@ pub fn Meal.advance(edit self) {
   // prize.
   claim every player: Player {
     spec is_settling = old @next_step() == :settle and player != old @mover()
-    spec gain = if is_settling { old @coins.at(:saucer) - menu.price(old @paid.size) } else { 0 }
+    spec gain = if is_settling {
+      old @coins.at(:saucer) - menu.price(@menu.served(old @paid.size))
+    } else {
+      0
+    }
+
     spec won = if old @next_step() is some(:award(prize)) and prize.winner == player {
       prize.coins
     } else {
@@ -274,8 +319,8 @@ pub fn Meal.advance(edit self) {
   var course = @current else return
 
   // Settling takes this course's price off the most that its payer can still owe.
-  spec round = course.number / 2
-  prove menu.most_still_owed(round) == course.price() + menu.most_still_owed(round + 1)
+  spec round = @paid.size / 2
+  prove @menu.most_still_owed(round) == course.price() + @menu.most_still_owed(round + 1)
   prove course.is_settled or @courses_covered(course.payer()) == round
 
   @coins.move(@next_transfer() else return)
@@ -306,7 +351,7 @@ spec fn Meal.has_completed(self, begun: Course, earlier: [Course]) -> Bool {
 
 pub fn Meal.finish_course(edit self) {
   claim @is_at_rest() and @flock == old @flock and @seating == old @seating
-  claim @opener == old @opener and @moves() == old @moves()
+  claim @opener == old @opener and @moves() == old @moves() and @menu == old @menu
   claim terminates
 
   // A course that's skipped, or replayed, keeps the same rules as one that's watched.
@@ -341,6 +386,8 @@ pub fn Meal.finish_course(edit self) {
 
 pub proof fn turns_are_equal(meal: Meal) {
   require meal.is_over()
-  claim meal.paid.count(course => course.sender == :robin) == 6
-  claim meal.paid.count(course => course.sender == :jay) == 6
+
+  spec robins = meal.paid.count(course => course.sender == :robin)
+  claim robins == meal.paid.count(course => course.sender == :jay)
+  claim if meal.caller() is none { robins == 6 }
 }

@@ -71,11 +71,32 @@ fn model_turn(
 }
 
 test "whole meals agree with a plain model" (flock: Flock, opener: Player, moves: [Move; 12]) {
+  compare_with_model(flock, opener, moves, none)
+}
+
+test "so do meals in which either player calls for coffee" (
+  flock: Flock,
+  opener: Player,
+  moves: [Move; 12],
+  call_in: CourseBeforeFruit,
+) {
+  compare_with_model(flock, opener, moves, call_in)
+}
+
+fn compare_with_model(flock: Flock, opener: Player, moves: [Move; 12], call_in: Int?) {
   var meal = Meal(flock, opener)
   var seats: List<Int> = [0, 1, 8, 2, 3, 4, 7, 5, 6]
   var purses: List<Int> = [60, 60, 60, 60, 60, 60, 60, 80, 80]
-  var sender = Int(opener.figure), last_gap = -1
+  var sender = Int(opener.figure), last_gap = -1, is_called = false
   for turn, price in [11, 11, 13, 13, 15, 15, 16, 16, 13, 13, 12, 12] {
+    if call_in == turn {
+      expect meal.call_for_coffee() and meal.caller()?.figure == sender
+      is_called = true
+    }
+
+    has_equal_turns = sender == opener.figure
+    if is_called and has_equal_turns and turn < 10 { continue }
+
     var move = moves[turn]
     if move.gap == last_gap {
       expect not meal.send(move)

@@ -1,8 +1,10 @@
-// The courses, and what they cost.
+// The courses, what they cost, and which of them are served.
 
 pub const course_count = 12
+const fruit = 10
 
 pub type CourseNumber = Int where 0 <= it < course_count
+pub type CourseBeforeFruit = Int where 0 <= it < fruit
 
 const titles: List<Text> = [
   "Aperitif", "Olives", "Soup", "Oysters", "Fish", "Sorbet",
@@ -15,9 +17,37 @@ const pair_prices = [11, 13, 15, 16, 13, 12]
 pub fn title(course: CourseNumber) -> Text { titles[course] }
 pub fn price(course: CourseNumber) -> Int { pair_prices[course / 2] }
 
-// The most that a player can still be asked for, after covering this many courses.
-pub spec fn most_still_owed(covered: Int) -> Int { pair_prices[covered..].sum() }
+// The courses of one meal. `called_in` is the one that was due when coffee was called for.
+pub data Menu { called_in: CourseBeforeFruit? = none }
 
-pub proof fn both_players_face_the_same_prices() {
-  claim every round in 0..6 { price(2 * round) == price(2 * round + 1) }
+// A pair that has begun is finished first, so that both players get equal turns.
+pub fn Menu.turns_before_fruit(self) -> Int {
+  course = @called_in else return fruit
+  course + course % 2
+}
+
+pub fn Menu.turn_count(self) -> Int { @turns_before_fruit() + course_count - fruit }
+
+// The course that's served in this turn. Turns are counted from 0.
+pub fn Menu.served(self, turn: Int) -> CourseNumber {
+  require 0 <= turn < @turn_count()
+
+  if turn < @turns_before_fruit() { turn } else { fruit + turn - @turns_before_fruit() }
+}
+
+pub fn Menu.struck_off(self) -> List<CourseNumber> {
+  first = @turns_before_fruit()
+  List.filled_by(fruit - first, index => CourseNumber(first + index))
+}
+
+// The most that a player can still be asked for, after covering this many courses.
+pub spec fn Menu.most_still_owed(self, covered: Int) -> Int {
+  rounds = @turns_before_fruit() / 2
+  if covered > rounds { 0 } else { pair_prices[covered..rounds].sum() + price(fruit) }
+}
+
+pub proof fn both_players_face_the_same_prices(menu: Menu) {
+  claim every round in 0..menu.turn_count() / 2 {
+    price(menu.served(2 * round)) == price(menu.served(2 * round + 1))
+  }
 }

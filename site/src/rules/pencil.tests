@@ -11,16 +11,19 @@ pub const ticket_moves: List<Move> = [
   Move { gap: 3, direction: :clockwise },
 ]
 
-// Plays that many of them on plate 806. Each guess has its turn and its bird's number, both from 1.
-pub fn ticket_meal(turns: Int, guesses: [(Int, Int, Species?)]) -> Meal {
+// Plays that many of them on plate 806, going through them again after the sixth. Each guess has
+// its turn and its bird's number, both from 1. Coffee is called for after `call_after` moves.
+pub fn ticket_meal(turns: Int, guesses: [(Int, Int, Species?)], call_after: Int? = none) -> Meal {
   var meal = Record { plate: 806, opener: :robin }.replay(), pencil = unused_pencil
-  for index, move in ticket_moves[..turns] {
+  if call_after == 0 { expect meal.call_for_coffee() }
+  for index in 0..turns {
     for (turn, number, bird) in guesses {
       if turn == index + 1 { expect pencil.guess(Known.of(meal), number - 1, bird) }
     }
 
-    expect pencil.send(edit meal, move)
+    expect pencil.send(edit meal, ticket_moves[index % 6])
     meal.finish_course()
+    if call_after == index + 1 { expect meal.call_for_coffee() }
   }
 
   meal

@@ -112,7 +112,7 @@ pub fn Ledger.judge(edit self, courses: [Course], flock: Flock) {
   claim @paid_count == old @paid_count and @paid() == old @paid()
   claim never panics
 
-  // The waiter has taken 48 by the time that he owes a prize, and owes none by coffee.
+  // The waiter has been paid for four courses by the time that he owes a prize.
   claim @won.size <= 14
   claim @won == old @won or 4 <= courses.size <= 6
 

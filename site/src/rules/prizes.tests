@@ -2,6 +2,7 @@ import ./captions { caption }
 import ./course { Move }
 import ./known { Known }
 import ./meal { Meal }
+import ./menu { CourseBeforeFruit }
 import ./pencil { ticket_meal, unused_pencil }
 import ./record { PlateNumber, Record }
 
@@ -12,11 +13,11 @@ pub const rival_guesses: List<(Int, Int, Species?)> = [
 ]
 
 // What Robin, Jay and the waiter have.
-fn piles(meal: Meal) -> (Int, Int, Int) {
+pub fn piles(meal: Meal) -> (Int, Int, Int) {
   (meal.purse(:robin), meal.purse(:jay), meal.coins.at(:till))
 }
 
-fn listed(meal: Meal) -> Text {
+pub fn listed(meal: Meal) -> Text {
   meal.prizes.paid().map(prize => "{prize.figure + 1} {prize.winner.name} {prize.coins}").join(", ")
 }
 
@@ -101,10 +102,12 @@ test "guesses and prizes agree with a plain model, and change nothing else" (
   plate: PlateNumber,
   opener: Player,
   turns: [Turn; 8],
+  call_in: CourseBeforeFruit?,
 ) {
   var meal = Record { plate, opener }.replay(), unguessed = Record { plate, opener }.replay()
   var pencil = unused_pencil, pages = [[Slip {}; 7]; 2], winnings = [0, 0]
   for turn in turns {
+    if call_in == meal.paid.size { expect meal.call_for_coffee() == unguessed.call_for_coffee() }
     (mover, known) = (Int(meal.mover()), Known.of(meal))
     for stroke in turn.strokes {
       (figure, bird) = match stroke {
@@ -123,10 +126,14 @@ test "guesses and prizes agree with a plain model, and change nothing else" (
     expect pencil.send(edit meal, turn.move)
     meal.finish_course()
     for figure, bird in meal.flock {
-      if caption(meal, figure).name is not none {
+      seen = caption(meal, figure).lines.map(line => line.sightings)
+      if seen.sum() >= (if seen.has(0) { 6 } else { 4 }) {
         model_naming(edit pages, edit winnings, figure, bird)
       }
     }
+
+    // The birds that are only revealed take their guesses with them, and earn nothing.
+    if meal.is_over() { pages = [[Slip {}; 7]; 2] }
 
     (robin, jay, waiter) = piles(unguessed)
     expect piles(meal) == (robin + winnings[0], jay + winnings[1], waiter - winnings.sum())

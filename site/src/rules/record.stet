@@ -5,6 +5,7 @@ import ./course { Move }
 import ./deal
 import ./guesses { Guesses, no_guesses }
 import ./meal { Meal }
+import ./menu { CourseBeforeFruit }
 import ./pencil { Pencil, unused_pencil }
 import ./players { Player }
 
@@ -21,12 +22,15 @@ pub data Record {
   // The guesses that went with each move. A meal that was saved before there were guesses has none.
   guesses: List<Guesses> = [],
   pencil: Pencil = unused_pencil,
+  // The course that was due when coffee was called for.
+  called_in: CourseBeforeFruit? = none,
 }
 
 pub Record is Json
 
 pub fn Record.of(plate: PlateNumber, meal: Meal, pencil: Pencil) -> Record {
   claim result.plate == plate and result.opener == meal.opener and result.moves == meal.moves()
+  claim result.called_in == meal.menu.called_in
 
   Record {
     plate,
@@ -34,7 +38,12 @@ pub fn Record.of(plate: PlateNumber, meal: Meal, pencil: Pencil) -> Record {
     moves: meal.courses().map(course => course.move),
     guesses: meal.courses().map(course => course.guesses),
     pencil,
+    called_in: meal.menu.called_in,
   }
+}
+
+spec fn Record.call_within(self, move_count: Int) -> CourseBeforeFruit? {
+  if @called_in is some(course) and course <= move_count { course } else { none }
 }
 
 // A course that was under way comes back finished, so that nobody can take back a move.
@@ -52,12 +61,18 @@ pub fn Record.replay(self) -> Meal {
     course.guesses == (@guesses.get(index) else no_guesses)
   }
 
+  // So is the call, if the moves get that far.
+  claim result.menu.called_in == @call_within(made)
+
   var meal = Meal(deal.flock(@plate), @opener)
+  if @called_in == 0 { _ = meal.call_for_coffee() }
   for index, move in @moves {
     invariant meal.is_at_rest() and meal.paid.size == index and meal.moves() == @moves[..index]
+    invariant meal.menu.called_in == @call_within(index)
 
     if not meal.send(move, guesses: @guesses.get(index) else no_guesses) { break }
     meal.finish_course()
+    if @called_in == index + 1 { _ = meal.call_for_coffee() }
   }
 
   meal
@@ -68,9 +83,15 @@ test "a meal comes back from its record" (
   opener: Player,
   sends: List<(Move, Guesses)>,
   pencil: Pencil,
+  call_in: CourseBeforeFruit?,
 ) {
   var meal = Meal(deal.flock(plate), opener)
   for (move, guesses) in sends {
+    if call_in == meal.paid.size {
+      _ = meal.call_for_coffee()
+      expect Record.of(plate, meal, pencil).replay() == meal
+    }
+
     _ = meal.send(move, guesses: guesses)
     saved = json.decode<Record>(json.encode(Record.of(plate, meal, pencil)))
     meal.finish_course()
@@ -83,8 +104,13 @@ test "a replay stops at a move that isn't allowed" {
   expect Record { plate: 1, opener: :robin, moves }.replay().paid.size == 1
 }
 
-test "a meal that was saved before there were guesses still opens" {
+test "a saved call that the moves never get to is dropped" {
+  expect Record { plate: 1, opener: :robin, called_in: 2 }.replay().caller() is none
+}
+
+test "a meal that was saved before there were guesses or calls still opens" {
   saved = `{"plate":806,"opener":"robin","moves":[{"gap":7,"direction":"clockwise"}]}`
   meal = json.decode<Record>(saved).replay()
   expect meal.purse(:jay) == 91 and meal.paid[0].guesses == no_guesses
+  expect meal.menu.turn_count() == 12 and meal.can_call()
 }

@@ -3,7 +3,7 @@ import ./rules/captions
 import ./rules/coins { Coins, coin_count }
 import ./rules/course { Course, Move, Visit }
 import ./rules/forecast { Forecast }
-import ./rules/meal { Meal }
+import ./rules/meal { Bill, Meal }
 import ./rules/menu
 import ./rules/players { Player, player_of }
 import ./rules/prizes { Prize }
@@ -112,10 +112,14 @@ pub fn verdict(meal: Meal) -> Text {
   "{winner.title} wins, {meal.purse(winner)} to {meal.purse(winner.opponent())}."
 }
 
+pub fn total(shown: Bill) -> Text {
+  if shown.is_paid { "paid" } else { "{menu.price(shown.course)} due" }
+}
+
 pub fn bill(meal: Meal) -> Text {
   if meal.is_over() { return "The bill is paid." }
-  course = meal.paid.size
-  "Course {course + 1} of {menu.course_count}: {menu.title(course)}, {menu.price(course)} due."
+  shown = meal.bill()
+  "Course {shown.place} of {shown.course_count}: {menu.title(shown.course)}, {total(shown)}."
 }
 
 pub fn census(coins: Coins) -> Text {

@@ -1,7 +1,8 @@
 // The plate's claims take these sentences as given, so they're read here.
 import ./rules/course { Move }
 import ./rules/meal { Flock, play, sample_meal }
-import ./rules/pencil { ticket_meal }
+import ./rules/menu { jays_guesses }
+import ./rules/pencil { ticket_meal, ticket_moves }
 import ./rules/record { Record }
 import ./rules/species { Species }
 
@@ -20,6 +21,38 @@ test "each bill asks for what the waiter then takes" {
   }
 
   expect bill(meal) == "The bill is paid."
+}
+
+test "after a call, the bill counts only the courses that are served" {
+  bills = [(0, 0), (3, 3), (4, 3), (4, 4), (5, 4), (6, 4), (8, 8), (9, 9)].map(
+    ((turns, call_after)) => bill(ticket_meal(turns, [], call_after: call_after))
+  )
+  expect bills == [
+    "Course 1 of 2: Fruit, 12 due.",
+    "Course 4 of 6: Oysters, 13 due.",
+    "Course 5 of 6: Fruit, 12 due.",
+    "Course 5 of 6: Fruit, 12 due.",
+    "Course 6 of 6: Coffee, 12 due.",
+    "The bill is paid.",
+    "Course 9 of 10: Fruit, 12 due.",
+    "Course 10 of 12: Pudding, 13 due.",
+  ]
+}
+
+test "the bill keeps the course just paid until its prizes have landed" {
+  (call_after, during, after) = each(
+    (none, "Course 4 of 12: Oysters, paid.", "Course 5 of 12: Fish, 15 due."),
+    (some(2), "Course 4 of 4: Coffee, paid.", "The bill is paid."),
+  )
+  var meal = ticket_meal(3, jays_guesses, call_after: call_after)
+  expect meal.send(ticket_moves[3], guesses: meal.paid[1].guesses)
+  while meal.current is not none { meal.advance() }
+  for _ in 0..3 {
+    expect bill(meal) == during
+    meal.advance()
+  }
+
+  expect bill(meal) == after
 }
 
 test "a course that raises its exact price leaves nothing owing" {

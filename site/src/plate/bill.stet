@@ -2,7 +2,8 @@
 import browser
 import random { Rng }
 import ../rules/meal { Meal }
-import ../rules/menu { course_count }
+import ../rules/menu
+import ../wording
 import ./brush { Lettering, Pen, faded_ink, fill, placed, stroke, tint, write }
 import ./layout { Numerals, Point }
 
@@ -10,23 +11,21 @@ import ./layout { Numerals, Point }
 pub const price_line = 19.0
 
 pub fn paint(pen: Pen, meal: Meal, numerals: Numerals) {
-  // The bill has four lines, and they're about the first course that hasn't been paid for.
-  spec number = if meal.is_over() { 12 } else { meal.paid.size + 1 }
+  // The bill is for the course that's due, or during prizes and after coffee the one just paid.
+  spec is_paid = meal.is_over() or meal.prizes.next_owed() is not none
+  spec place = if is_paid { meal.paid.size } else { meal.paid.size + 1 }
+  spec course = meal.menu.served(place - 1)
   claim write.calls.size == 4
   claim before write(_, text, _, _) {
     match write.calls.size {
       0 => text == "the waiter's"
-      1 => text == "course {number} of 12"
-      2 => text == menu.title(number - 1)
-      else => if meal.is_over() {
-        text == "paid"
-      } else {
-        text == "{menu.price(meal.paid.size)} due"
-      }
+      1 => text == "course {place} of {12 - meal.menu.struck_off().size}"
+      2 => text == menu.title(course)
+      else => if is_paid { text == "paid" } else { text == "{menu.price(course)} due" }
     }
   }
 
-  course = min(meal.paid.size, course_count - 1)
+  bill = meal.bill()
   small = Lettering { size: numerals.aside, style: "italic", color: faded_ink }
   write(
     pen,
@@ -38,13 +37,15 @@ pub fn paint(pen: Pen, meal: Meal, numerals: Numerals) {
     pen.rotate(-0.05)
     fill(pen, Path2D("M -42 -43 h 89 v 92 h -89"), "#382a1e1c")
     tint(pen, Path2D("M -44 -46 h 88 v 90 {"l -4 3 l -4 -3 ".repeat(11)} Z"), "#f7efd6")
-    write(pen, "course {course + 1} of {course_count}", Point(0.0, -32.0), small)
-    write(pen, menu.title(course), Point(0.0, -14.0), Lettering { size: 17.0, style: "small-caps" })
+    write(pen, "course {bill.place} of {bill.course_count}", Point(0.0, -32.0), small)
+    write(pen, menu.title(bill.course), Point(0.0, -14.0), Lettering {
+      size: 17.0,
+      style: "small-caps",
+    })
 
-    var rng = random.new(course)
+    var rng = random.new(bill.course)
     for y in [-4.0, 30.0, 38.0] { stroke(pen, scrawl(y, edit rng), "#4a4668b0", 0.6) }
-    total = if meal.is_over() { "paid" } else { "{menu.price(course)} due" }
-    write(pen, total, Point(0.0, price_line), Lettering { size: numerals.price })
+    write(pen, wording.total(bill), Point(0.0, price_line), Lettering { size: numerals.price })
   })
 }
 

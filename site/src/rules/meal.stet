@@ -4,7 +4,7 @@ import ./captions
 import ./coins { Coins, Transfer }
 import ./course { Course, Move, Visit, stop_count }
 import ./guesses { Guesses, no_guesses }
-import ./menu { CourseBeforeFruit, Menu }
+import ./menu { CourseBeforeFruit, CourseNumber, Menu }
 import ./players { Player, wild_count }
 import ./prizes { Ledger, Prize }
 import ./seating { Figure, Seating, steps_between }
@@ -17,6 +17,9 @@ pub type Flock = [Species; wild_count]
 // The saucer visits eight diners, the payer settles up, and the waiter takes the price. He then
 // pays any prizes.
 pub type Step = visit(Visit) | settle | pay_waiter | award(Prize)
+
+// `place` counts from 1, among the `course_count` courses that are served.
+pub data Bill { course: CourseNumber, place: Int, course_count: Int, is_paid: Bool }
 
 pub type Meal {
   pub readonly flock: Flock,
@@ -130,6 +133,13 @@ fn Meal.mover_in(self, turn: Int) -> Player {
 
 pub fn Meal.mover(self) -> Player { @mover_in(@turn()) }
 pub fn Meal.caller(self) -> Player? { @mover_in(try @menu.called_in) }
+
+// A course stays on the bill until its prizes have landed, and Coffee stays for good.
+pub fn Meal.bill(self) -> Bill {
+  course_count = @menu.turn_count()
+  turn = min(@turn(), course_count - 1)
+  Bill { course: @menu.served(turn), place: turn + 1, course_count, is_paid: turn < @paid.size }
+}
 
 // Every course that has begun, including the one that's under way.
 pub fn Meal.courses(self) -> List<Course> {

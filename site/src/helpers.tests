@@ -2,6 +2,7 @@ import json
 import test_tabs { BrowserTab, TestColor, css, open_blank_tab }
 import ./plate/layout { Point }
 import ./rules/course { Move }
+import ./rules/meal { Meal }
 import ./rules/pencil { ticket_meal, unused_pencil }
 import ./rules/prizes { rival_guesses }
 import ./rules/record { Record }
@@ -21,9 +22,14 @@ pub fn load_meal(tab: BrowserTab, moves: [Move]) {
   load_record(tab, Record { plate: 806, opener: :robin, moves: copy moves })
 }
 
+// Reloads that plate as it stands in this meal.
+pub fn load_played(tab: BrowserTab, meal: Meal) {
+  load_record(tab, Record.of(806, meal, unused_pencil))
+}
+
 // Sends the fourth saucer of the ticket's fifth case, which wins five prizes.
 pub fn send_for_prizes(tab: BrowserTab) {
-  load_record(tab, Record.of(806, ticket_meal(3, rival_guesses), unused_pencil))
+  load_played(tab, ticket_meal(3, rival_guesses))
   for key in ["e", "space", "enter"] { tab.press(key) }
 }
 

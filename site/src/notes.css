@@ -20,6 +20,9 @@ h2 {
 .pass { padding-inline: 4px; color: var(--player); font-size: 14px }
 .sum { display: block; color: var(--faded-ink); font-size: 14px; font-style: italic; line-height: 1.1 }
 
+.call { margin-bottom: 10px; text-align: center }
+.call :global(svg) { margin-inline-end: 6px }
+
 .unwritten { display: grid; justify-items: center; gap: 8px; padding-block: 20px; color: var(--faded-ink) }
 .unwritten :global(svg) { width: 32px; height: 32px; stroke-width: 1.2 }
 

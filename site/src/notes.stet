@@ -37,6 +37,9 @@ pub view FieldNotes() {
 
   <section aria-label="Field notes">
     <h2>"Field notes"</h2>
+    if wording.call_note(game.meal) is some(said) {
+      <p class="call"><Icon name={icons.coffee}/>{said}</p>
+    }
     if @notes.is_empty() {
       <p class="unwritten"><Icon name={icons.notebook_pen}/>"Nothing has been observed yet."</p>
     } else {
@@ -44,7 +47,7 @@ pub view FieldNotes() {
         view cell(note, field) {
           if field != "trip" {
             "{@table.cell_text(note, field)}"
-          } else if game.meal.paid.get(note.number) is some(course) {
+          } else if game.meal.paid.first_where(paid => paid.number == note.number) is some(course) {
             <Trip course={course}/>
           }
         }

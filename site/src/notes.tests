@@ -1,5 +1,6 @@
 import test_tabs { css }
-import ./helpers { open_table, take_turn }
+import ./helpers { load_played, open_table, take_turn }
+import ./rules/pencil { ticket_meal }
 
 with test_tabs
 
@@ -15,4 +16,29 @@ test "the notes list each course beak by beak, but not before it has been watche
     "Aperitif Robin, clockwise 6 +5 = 5 7 +1 = 6 1 +1 = 7 2 +1 = 8 Jay passes = 8 "
       + "3 −3 = 5 5 0 = 5 4 +1 = 6 6 11 Jay covers 5",
   ]
+}
+
+test "the notes say who called for coffee, and which courses were struck off" {
+  set_time_limit(120s)
+  tab = open_table()
+  expect tab.count(css(".call")) == 0
+  notes = [0, 7, 9].flat_map(turns => {
+    load_played(tab, ticket_meal(turns, [], call_after: turns))
+    tab.texts(css(".call"))
+  })
+
+  expect notes == [
+    "Robin called for coffee during Aperitif. Aperitif, Olives, Soup, Oysters, Fish, Sorbet, "
+      + "Roast, Salad, Cheese and Pudding were struck off.",
+    "Jay called for coffee during Salad. Cheese and Pudding were struck off.",
+    "Jay called for coffee during Pudding. No course was struck off.",
+  ]
+}
+
+test "a Fruit that comes early is listed beak by beak too" {
+  tab = open_table()
+  load_played(tab, ticket_meal(5, [], call_after: 4))
+  expect tab.texts(css("tbody tr"))[0]
+    == "Fruit Robin, counterclockwise 4 +1 = 1 5 +5 = 6 Jay passes = 6 1 0 = 6 "
+      + "3 −3 = 3 2 +1 = 4 6 +1 = 5 7 +1 = 6 6 12 Jay covers 6"
 }

@@ -4,7 +4,7 @@ import ./rules/coins { Coins, coin_count }
 import ./rules/course { Course, Move, Visit }
 import ./rules/forecast { Forecast }
 import ./rules/meal { Bill, Meal }
-import ./rules/menu
+import ./rules/menu { CourseNumber }
 import ./rules/players { Player, player_of }
 import ./rules/prizes { Prize }
 import ./rules/seating { Figure, Gap }
@@ -105,6 +105,26 @@ pub fn forecasts_used(moves: [Move]) -> Text {
   }
 
   "Forecast so far: {moves.map(move => "{letter(move.gap)} {move.direction.name}").join(", ")}."
+}
+
+// As in "Salad, Cheese and Pudding".
+fn course_list(courses: [CourseNumber]) -> Text {
+  require courses.size >= 2
+
+  titles = courses.map(menu.title)
+  "{titles[..titles.size - 1].join(", ")} and {titles[titles.size - 1]}"
+}
+
+// It's none if nobody has called.
+pub fn call_note(meal: Meal) -> Text? {
+  called =
+    "{(try meal.caller()).title} called for coffee during {menu.title(try meal.menu.called_in)}."
+  struck = meal.menu.struck_off()
+  if struck.is_empty() {
+    "{called} No course was struck off."
+  } else {
+    "{called} {course_list(struck)} were struck off."
+  }
 }
 
 pub fn verdict(meal: Meal) -> Text {

@@ -57,6 +57,7 @@ main {
 
 .toasts { --toasts-inset: auto 1rem 9.5rem auto }
 dialog { background: var(--paper); color: var(--ink) }
+.confirm-buttons .danger { background: #96283c }
 
 /* A wide, short window has the controls beside the plate, which can then take its whole height. */
 @media (width >= 1140px) and (aspect-ratio >= 17 / 10) {

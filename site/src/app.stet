@@ -14,6 +14,9 @@ import ./toolbar { Toolbar }
 
 with Speaker = WebAudio {}
 
+// Coffee is never called for until the players have agreed.
+claim before game.call_for_coffee() { dialog.confirm returned true }
+
 view Page() {
   <main on.keydown={keys.press(event)}>
     <h1 class="sr-only">"Field Guide to the Bill"</h1>

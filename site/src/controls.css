@@ -104,6 +104,14 @@ button.guess:hover { background: #8a6a3a14 }
 .purse.moving { border-color: var(--player); background: var(--paper) }
 .purse strong { font-size: 36px; font-weight: normal; line-height: 1.05 }
 
+/* In a small window the row of aids spreads under the purses, to leave room for its sentence. */
+@media (width >= 860px) {
+  @container (800px <= width < 1100px) {
+    .purse { align-self: start }
+    .aids { margin-inline: -110px }
+  }
+}
+
 /* Here style.css puts the bar beside the plate. */
 @media (width >= 1140px) and (aspect-ratio >= 17 / 10) {
   .turn-bar { grid-template-columns: 1fr 1fr; align-content: start; gap: 6px 4px; padding: 12px 8px 0 14px }
@@ -112,7 +120,7 @@ button.guess:hover { background: #8a6a3a14 }
   .turn p { display: grid; gap: 4px; min-height: calc(6lh + 4px); font-size: 16px; line-height: 1.2 }
   .buttons, .directions, .aids { flex-flow: column; align-items: stretch }
   .aids { gap: 8px; padding-top: 14px; border-top: 1px solid var(--pencil) }
-  .turn .aids p { flex: none; min-height: 0; text-align: center }
+  .turn .aids p { flex: none; min-height: 3lh; text-align: center }
 }
 
 @media (width < 860px) {

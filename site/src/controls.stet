@@ -1,5 +1,6 @@
 // What the players press, and the purses that they're playing for.
 import icons { Icon }
+import ./coffee
 import ./game
 import ./plate/layout
 import ./rules/players { Player }
@@ -123,6 +124,14 @@ view Aids() {
         <i>{wording.forecasts_used(game.pencil.forecast_moves)}</i>
       }
     </p>
+    <button
+      class="small"
+      hidden={game.meal.is_over()}
+      disabled={not game.meal.can_call()}
+      on.click={coffee.propose()}
+    >
+      <Icon name={icons.coffee}/>"Call for coffee"
+    </button>
   </div>
 }
 

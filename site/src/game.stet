@@ -91,6 +91,10 @@ pub fn ask_forecast() {
   if @pencil.ask(@known, move) { save() } else { toasts.show(wording.no_forecasts_left) }
 }
 
+pub fn call_for_coffee() {
+  if @meal.call_for_coffee() { save() }
+}
+
 pub fn send() {
   move = @tried else return
   @gap = none

@@ -1,6 +1,7 @@
 // The keyboard, which both players share.
 import browser
 import widgets/shortcuts { Command }
+import ./coffee
 import ./game
 import ./rules/players { WildFigure }
 import ./rules/seating { Direction, Gap, seat_count }
@@ -14,6 +15,7 @@ pub type Action =
   | forecast
   | send
   | skip_ahead
+  | call_for_coffee
   | open_key
   | guess(WildFigure)
 
@@ -25,6 +27,7 @@ pub live listed: List<Command<Action>> = [
   Command { id: :send, label: "Send the saucer", keys: "enter" },
   Command { id: :skip_ahead, label: "Skip ahead", keys: "s" },
   Command { id: :open_key, label: "Open the key", keys: "k" },
+  Command { id: :call_for_coffee, label: "Call the waiter for coffee", keys: "w" },
 ]
 
 live letters = List.filled_by(seat_count, gap => Command {
@@ -56,6 +59,7 @@ pub fn press(event: KeyEvent) {
     // Enter may still be held down from closing the key.
     :send => if not event.repeat { game.send() }
     :skip_ahead => game.skip_ahead()
+    :call_for_coffee => return coffee.propose()
     :open_key => return species_key.open()
     :guess(figure) => return species_key.open(at: figure)
   }

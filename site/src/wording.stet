@@ -4,7 +4,7 @@ import ./rules/coins { Coins, coin_count }
 import ./rules/course { Course, Move, Visit }
 import ./rules/forecast { Forecast }
 import ./rules/meal { Bill, Meal }
-import ./rules/menu { CourseNumber }
+import ./rules/menu { CourseBeforeFruit, CourseNumber, Menu }
 import ./rules/players { Player, player_of }
 import ./rules/prizes { Prize }
 import ./rules/seating { Figure, Gap }
@@ -113,6 +113,20 @@ fn course_list(courses: [CourseNumber]) -> Text {
 
   titles = courses.map(menu.title)
   "{titles[..titles.size - 1].join(", ")} and {titles[titles.size - 1]}"
+}
+
+// What the players would be agreeing to, by calling for coffee in this course.
+pub fn call_terms(course: CourseBeforeFruit) -> Text {
+  shortened = Menu { called_in: course }
+  when = if shortened.served(course) == course {
+    "after {menu.title(course)}, so that you have equal turns"
+  } else {
+    "next"
+  }
+
+  struck = shortened.struck_off()
+  lost = if struck.is_empty() { "No course" } else { course_list(struck) }
+  "Fruit and Coffee come {when}. {lost} will be struck off. This can't be taken back."
 }
 
 // It's none if nobody has called.

@@ -96,3 +96,9 @@ test "a forecast says what the opponent would pocket" {
   expect forecast(Forecast { course: meal.paid[0] })
     == "It would raise 22 of 11: Jay would pocket 11."
 }
+
+test "a call in Pudding is said to strike nothing off" {
+  expect call_terms(9)
+    == "Fruit and Coffee come after Pudding, so that you have equal turns. "
+      + "No course will be struck off. This can't be taken back."
+}

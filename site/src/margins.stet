@@ -14,7 +14,8 @@ pub view Margins() {
   </div>
   <div class="margin right">
     <p class="keys">
-      <kbd>"a"</kbd>" to "<kbd>"i"</kbd>" or "<kbd>"←"</kbd>" "<kbd>"→"</kbd>" try a swap"<br/>
+      <kbd>"a"</kbd>" to "<kbd>"i"</kbd>" or "<kbd>"←"</kbd>" "<kbd>"→"</kbd>" try a swap, "
+      <kbd>"w"</kbd>" calls for coffee"<br/>
       <kbd>"k"</kbd>
       " opens the key, "
       <kbd>"1"</kbd>

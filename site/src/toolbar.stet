@@ -94,6 +94,14 @@ view Rules(on.close) {
         "sent the saucer, and each dates from the first of your unbroken run of sends with it. One "
         "from after either of the bird's lines was inked earns nothing. A wrong one costs nothing."
       </p>
+      <p>
+        <b>"Call for coffee "</b>
+        "to finish early, while choosing a move in any course before Fruit. You both have to "
+        "agree, since there's one call in a meal and it can't be taken back. As soon as you've had "
+        "equal turns, the waiter brings Fruit and then Coffee, and strikes off the courses between. "
+        "Calling isn't a move, so it's still your turn. A bird that's named by its sightings earns "
+        "prizes as usual, but one that's only revealed after coffee earns none."
+      </p>
       <shortcuts.Sheet commands={keys.listed}/>
       <button class="primary" on.click={on.close()}>"Back to the table"</button>
     </div>

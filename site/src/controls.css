@@ -59,7 +59,7 @@ button.guess:hover { background: #8a6a3a14 }
 
 .turn-bar {
   display: grid;
-  grid-template-columns: auto 1fr auto;
+  grid-template-columns: minmax(8rem, auto) 1fr minmax(8rem, auto);
   align-items: center;
   gap: 8px 12px;
   padding-block: 8px;

@@ -116,7 +116,7 @@ view Aids() {
     >
       <Icon name={icons.pencil}/>"Forecast ({game.pencil.forecasts_left()} left)"
     </TurnButton>
-    <p role="status">
+    <p role="status" hidden={game.meal.is_over()}>
       if game.forecast is some(forecast) {
         <span id="deeds" class="sr-only">{wording.forecast_deeds(game.meal, forecast)}</span>
         <span id="forecast" class="penciled">{wording.forecast(forecast)}</span>

@@ -1,6 +1,6 @@
 import test_tabs { BrowserTab, becomes_true, css, wait }
-import ./helpers { headline, load_meal, open_table, pencil_in, purses, take_turn }
-import ./rules/pencil { ticket_moves }
+import ./helpers { headline, load_meal, load_played, open_table, pencil_in, purses, take_turn }
+import ./rules/pencil { ticket_meal, ticket_moves }
 
 with test_tabs
 
@@ -138,4 +138,20 @@ test "a forecast takes a named bird by its name" {
     == "Forecast: Greater One-upper puts in 1. The forecast stops at No. 5, who needs a guess."
   pencil_in(tab, [(2, "Warbler"), (5, "Chat"), (7, "Pipit")])
   expect forecast(tab).ends_with("It would raise 6 of 15: Jay would cover 9.")
+}
+
+fn middle(tab: BrowserTab, target: Str) -> F64 {
+  box = tab.bounding_box(target)
+  box.x + box.width / 2.0
+}
+
+test "after coffee, Dine again and the key's button are centered together in every layout" {
+  tab = open_table()
+  load_played(tab, ticket_meal(12, []))
+  for (width, height) in [(1280, 800), (900, 700), (1366, 650), (390, 800)] {
+    tab.resize(width, height)
+    for label in ["Dine again", "Key and guesses"] {
+      expect (middle(tab, label) - middle(tab, css(".turn"))).abs() < 1.0
+    }
+  }
 }

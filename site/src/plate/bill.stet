@@ -15,9 +15,12 @@ pub fn paint(pen: Pen, meal: Meal, numerals: Numerals) {
   spec is_paid = meal.is_over() or meal.prizes.next_owed() is not none
   spec place = if is_paid { meal.paid.size } else { meal.paid.size + 1 }
   spec course = meal.menu.served(place - 1)
-  claim write.calls.size == 4
+
+  // A narrow screen leaves out the first two lines, which would be too small to read.
+  spec left_out = if numerals == :large { 2 } else { 0 }
+  claim left_out + write.calls.size == 4
   claim before write(_, text, _, _) {
-    match write.calls.size {
+    match left_out + write.calls.size {
       0 => text == "the waiter's"
       1 => text == "course {place} of {12 - meal.menu.struck_off().size}"
       2 => text == menu.title(course)
@@ -26,18 +29,20 @@ pub fn paint(pen: Pen, meal: Meal, numerals: Numerals) {
   }
 
   bill = meal.bill()
-  small = Lettering { size: numerals.aside, style: "italic", color: faded_ink }
-  write(
-    pen,
-    "the waiter's",
-    layout.till + numerals.under_pile() + Point(0.0, numerals.aside),
-    small,
-  )
+  has_small_print = numerals == :usual
+  small = Lettering { size: 12.0, style: "italic", color: faded_ink }
+  if has_small_print {
+    write(pen, "the waiter's", layout.till + numerals.under_pile() + Point(0.0, small.size), small)
+  }
+
   placed(pen, layout.bill, () => {
     pen.rotate(-0.05)
     fill(pen, Path2D("M -42 -43 h 89 v 92 h -89"), "#382a1e1c")
     tint(pen, Path2D("M -44 -46 h 88 v 90 {"l -4 3 l -4 -3 ".repeat(11)} Z"), "#f7efd6")
-    write(pen, "course {bill.place} of {bill.course_count}", Point(0.0, -32.0), small)
+    if has_small_print {
+      write(pen, "course {bill.place} of {bill.course_count}", Point(0.0, -32.0), small)
+    }
+
     write(pen, menu.title(bill.course), Point(0.0, -14.0), Lettering {
       size: 17.0,
       style: "small-caps",

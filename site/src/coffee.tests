@@ -27,7 +27,7 @@ test "Fruit, Coffee and the verdict follow a call, reloaded or not, and the next
   expect bill(tab) == "Course 5 of 6: Fruit, 12 due." and tab.is_disabled("Call for coffee")
   expect tab.texts(css(".call")) == [
     "Robin called for coffee during Fish. "
-      + "Fish, Sorbet, Roast, Salad, Cheese and Pudding were struck off.",
+      + "The waiter struck off Fish, Sorbet, Roast, Salad, Cheese and Pudding.",
   ]
 
   for (letter, way, news) in [

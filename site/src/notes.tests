@@ -28,9 +28,9 @@ test "the notes say who called for coffee, and which courses were struck off" {
   })
 
   expect notes == [
-    "Robin called for coffee during Aperitif. Aperitif, Olives, Soup, Oysters, Fish, Sorbet, "
-      + "Roast, Salad, Cheese and Pudding were struck off.",
-    "Jay called for coffee during Salad. Cheese and Pudding were struck off.",
+    "Robin called for coffee during Aperitif. The waiter struck off Aperitif, Olives, Soup, "
+      + "Oysters, Fish, Sorbet, Roast, Salad, Cheese and Pudding.",
+    "Jay called for coffee during Salad. The waiter struck off Cheese and Pudding.",
     "Jay called for coffee during Pudding. No course was struck off.",
   ]
 }

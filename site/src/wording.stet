@@ -137,7 +137,7 @@ pub fn call_note(meal: Meal) -> Text? {
   if struck.is_empty() {
     "{called} No course was struck off."
   } else {
-    "{called} {course_list(struck)} were struck off."
+    "{called} The waiter struck off {course_list(struck)}."
   }
 }
 

@@ -239,6 +239,12 @@ pub fn Meal.next_transfer(self) -> Transfer? {
   prove @paid.sum(course => course.price()) >= 11 * @paid.size
   prove @prizes.paid_to(:robin) + @prizes.paid_to(:jay) <= 2 * @prizes.paid_count
 
+  // Until a course is settled, its payer has at least its price.
+  prove if @current is some(course) and not course.is_settled {
+    @courses_covered(course.payer()) == @paid.size / 2
+      and @menu.most_still_owed(@paid.size / 2) >= course.price()
+  }
+
   match (try @next_step(), @current) {
     (:visit(visit), _) => into_saucer(visit.figure, visit.gift)
     (:settle, some(course)) => into_saucer(course.payer().figure, course.shortfall())
@@ -400,4 +406,20 @@ pub proof fn turns_are_equal(meal: Meal) {
   spec robins = meal.paid.count(course => course.sender == :robin)
   claim robins == meal.paid.count(course => course.sender == :jay)
   claim if meal.caller() is none { robins == 6 }
+}
+
+pub proof fn nobody_pays_for_a_course_that_was_struck_off(meal: Meal) {
+  claim every course in meal.courses() { not meal.menu.struck_off().has(course.number) }
+}
+
+pub proof fn with_no_call_the_whole_menu_is_served(meal: Meal) {
+  require meal.caller() is none
+  claim every turn, course in meal.courses() { course.number == turn }
+  claim meal.is_over() == (meal.paid.size == 12)
+}
+
+// No coin is left to move once there's a verdict, so nothing can overturn it.
+pub proof fn the_verdict_comes_last(meal: Meal) {
+  spec is_coffee_paid = meal.paid.last() is some(course) and menu.title(course.number) == "Coffee"
+  claim meal.is_over() == (is_coffee_paid and meal.next_step() is none)
 }

@@ -51,3 +51,29 @@ pub proof fn both_players_face_the_same_prices(menu: Menu) {
     price(menu.served(2 * round)) == price(menu.served(2 * round + 1))
   }
 }
+
+// The courses come in order and end with Fruit and Coffee. The rest are just those struck off.
+pub proof fn each_course_is_served_or_struck_off(menu: Menu, course: CourseNumber) {
+  spec turns = menu.turn_count()
+  claim every turn in 1..turns { menu.served(turn - 1) < menu.served(turn) }
+  claim title(menu.served(turns - 2)) == "Fruit" and price(menu.served(turns - 2)) == 12
+  claim title(menu.served(turns - 1)) == "Coffee" and price(menu.served(turns - 1)) == 12
+  claim menu.struck_off().has(course) != (any turn in 0..turns { menu.served(turn) == course })
+
+  spec first = menu.turns_before_fruit()
+  if course < first {
+    prove menu.served(course) == course
+  } else if course < fruit {
+    prove menu.struck_off()[course - first] == course
+  } else {
+    prove menu.served(first + course - fruit) == course
+  }
+}
+
+// A call leaves the earlier courses alone, and Fruit comes at the opener's first turn from then on.
+pub proof fn fruit_comes_as_soon_as_turns_are_equal(called_in: CourseBeforeFruit) {
+  spec menu = Menu { called_in }
+  spec fruit_turn = if called_in % 2 == 0 { called_in } else { called_in + 1 }
+  claim menu.turn_count() == fruit_turn + 2
+  claim every turn in 0..fruit_turn { menu.served(turn) == turn }
+}

@@ -1,7 +1,7 @@
 // What the waiter pays for right guesses, when a bird is named.
 import ./captions { has_inked_line, is_named, sights_each_bird_once }
 import ./course { Course }
-import ./meal { Flock }
+import ./meal { Flock, Meal }
 import ./menu { CourseNumber }
 import ./players { Player, WildFigure, wild_count }
 import ./species { Species }
@@ -209,4 +209,13 @@ proof fn at_most_two_for_each_bird(prizes: [Prize], birds: Int) {
         + count_for(prizes, last, :robin)
         + count_for(prizes, last, :jay)
   }
+}
+
+pub proof fn a_bird_that_is_only_revealed_earns_nothing(
+  meal: Meal,
+  figure: WildFigure,
+  player: Player,
+) {
+  require not is_named(meal.paid, figure)
+  claim coins_for(meal.prizes.won, figure, player) == 0
 }

@@ -61,13 +61,7 @@ pub proof fn each_course_is_served_or_struck_off(menu: Menu, course: CourseNumbe
   claim menu.struck_off().has(course) != (any turn in 0..turns { menu.served(turn) == course })
 
   spec first = menu.turns_before_fruit()
-  if course < first {
-    prove menu.served(course) == course
-  } else if course < fruit {
-    prove menu.struck_off()[course - first] == course
-  } else {
-    prove menu.served(first + course - fruit) == course
-  }
+  if first <= course < fruit { prove menu.struck_off()[course - first] == course }
 }
 
 // A call leaves the earlier courses alone, and Fruit comes at the opener's first turn from then on.

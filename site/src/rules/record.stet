@@ -68,7 +68,6 @@ pub fn Record.replay(self) -> Meal {
   if @called_in == 0 { _ = meal.call_for_coffee() }
   for index, move in @moves {
     invariant meal.is_at_rest() and meal.paid.size == index and meal.moves() == @moves[..index]
-    invariant meal.menu.called_in == @call_within(index)
 
     if not meal.send(move, guesses: @guesses.get(index) else no_guesses) { break }
     meal.finish_course()

@@ -14,6 +14,7 @@ The birds start unlabeled, and their captions ink themselves in as you watch. Wo
 | `p` | Forecast | forecast the move that's being tried |
 | Enter | Send the saucer | make the move |
 | `s` | Skip ahead | finish the trip at once |
+| `w` | Call for coffee | end the meal early, if both agree |
 
 The field notes under the plate list every payment and prize so far, and Birdsong turns on sound.
 
@@ -78,11 +79,11 @@ These hold for any seven species and any moves, after every beak and not only be
 - **A trip reaches each of the other eight diners once,** from neighbor to neighbor, the way that it was sent. The opponent passes. The course is then settled once, the waiter is paid, he pays any prizes, and it ends. That and the habits hold too for a trip that's skipped or replayed.
 - **No caption lies.** All twelve species do what their lines say, and a sighting counts only toward the line that describes it. What each sentence means is written out by hand, in promises.stet, and the proof trusts that list. Rewording a line fails the proof until the list has it too.
 - **Birds start unlabeled.** Each visit is one sighting, and nothing else is. A line appears exactly at its third sighting, and the name exactly when the rule above says, or else after coffee. Both are those of that bird's species. Only thefts count toward a line about stealing.
-- **Turns are equal.** A finished meal has six for each player. They start with equal purses, and face the same prices.
+- **Turns are equal.** A finished meal has as many for each player, whoever called for coffee, and six each if nobody did. They start with equal purses, and face the same prices.
 - **Nobody reverses the last swap.** A swap moves two neighbors and nobody else, and no allowed swap puts them straight back. Every other swap is accepted, unless the saucer is traveling, a prize is owed or the meal is over.
 - **The opponent settles.** Prizes aside, a player's purse changes only in settling the other's course, and by exactly the difference between the saucer and the price.
-- **The fuller purse wins,** and only after coffee.
-- **A meal's record has all its moves.** A replay deals that plate's birds and makes the moves again in order, each with its saved guesses, stopping only at one that isn't allowed.
+- **The fuller purse wins,** just when Coffee has been paid for and no coin is left to move.
+- **A meal's record has all its moves, and any call.** A replay deals that plate's birds and makes the moves again in order, each with its saved guesses, stopping only at one that isn't allowed. It makes the call again in the same course.
 
 ### Guesses, forecasts and prizes
 
@@ -92,31 +93,39 @@ These hold for any seven species and any moves, after every beak and not only be
 - **Three different moves can be forecast in a turn.** Asking again is free, a fourth is refused, and each send leaves three. No forecast affects which moves can be sent.
 - **Each prize is paid exactly once.** A player has at most one for each bird, worth just what the rules above give in the course that named it. The waiter can always afford it, and it's paid before the next move, and so before the verdict. The credit goes to a player who was paid the 2.
 
+### The call for coffee
+
+- **A call is accepted** just while a move is being chosen before Fruit, and nobody has called. It's the mover's, and changes nothing in the meal but its menu. No later move or step undoes it. That the swap being tried, the guesses and the forecasts stay is only tested.
+- **Fruit comes at the opener's first turn from the call on,** and then Coffee, at 12 each. Every course is either served, in its order, or struck off.
+- **Nobody pays for a course that was struck off.** With no call, all twelve are served in order.
+- **A bird that's only revealed after coffee earns no prize.**
+- **The page's one way of calling runs only after a yes** in a dialog. What the dialog says is only tested.
+
 ### The plate
 
 These claims are in site/src/plate. They stop at the brush: they say which coins and words it's told to paint, and not where those land or whether they can be seen.
 
 - **All 580 coins are painted, once each,** at every moment of every step: in a stack, in the saucer or in the air. The number by each pile and on the saucer is the number of coins painted there. A stack is copied from a print, and that the print has the right height is only tested.
-- **The bill has the number, name and price of the course that's due,** and says "paid" after coffee.
+- **The bill has the number, name and price of the course that's due,** counting only those that are served. During prizes and after coffee it has the course just paid, and says "paid". A narrow screen leaves the number and "the waiter's" off the cloth, and has both as text below the plate, which is only tested.
 - **Each bird that's painted has its caption, from its own entry in the guide,** with each line and name that has been inked, and none that hasn't. It has any credit, and the guess that the painter was given for that bird. A narrow screen lists them below the plate instead, which is only tested.
 - **The cloth has a figure for each gift of the latest course or of a forecast, with "?" where that stops, and the ribbon has the verdict.** Putting those into words is only tested.
 
 ## What's only tested
 
 - What shows on the canvas, and that the page hands the painters the right meal, captions and moment. A test of the layout finds each stack's top clear of the saucer and the letters, at every seat and size of pile. That's while they're at rest, on a screen of 360 pixels or more. On one plate, tests count the coins of every pile and of the saucer from the pixels, watch a coin fly, and sample birds, arrows, ink and pencil. They see that a price and a count are in ink and change when they should, but no test reads the letters.
-- That a reload brings back the same meal, guesses and forecasts, from a fresh tab, a saved meal, one saved before there were guesses, or an unreadable one. After every event of every page test, two `tested claim`s in game.stet compare the meal with what's saved and with its plate.
+- That a reload brings back the same meal, call, guesses and forecasts, from a fresh tab, a saved meal, one saved before there were guesses or calls, or an unreadable one. After every event of every page test, two `tested claim`s in game.stet compare the meal with what's saved and with its plate.
 - The deal, for all 3,999 plates.
 - That a step's coins have all landed when it ends.
 - The page and its sentences. Tests play by pointer and keyboard, read back the purses, bills, captions and notes, look for a species named too soon, press every button of a turn by key, and try double clicks and leaving in the middle of a trip.
 - The key: its twelve entries, a bird's sightings, and that no key, held Enter or double click in it makes a move. Two plates that have looked alike are compared, screen for screen.
-- The sizes of captions at 1366 by 650 and of numerals at 390 wide, and that Jay's tail, the bill's price and the title are clear.
+- The sizes of captions at 1366 by 650 and of numerals at 390 wide, and that Jay's tail, the bill's price and the title are clear. That the buttons after coffee are centered.
 - The sound, for its notes, for stopping when a trip is cut short, and for not failing. Nobody has listened to it.
 
-Generated meals, with their guesses and prizes, are also compared with plain models.
+Generated meals, with their guesses, prizes and calls for coffee, are also compared with plain models.
 
 ## The code
 
-- site/src/rules has the game, with no vars or views. Start at meal.stet, and at pencil.stet for guesses and forecasts. trip.stet and promises.stet are for the proofs alone, and repeat the rules on purpose.
+- site/src/rules has the game, with no vars or views. Start at meal.stet, at pencil.stet for guesses and forecasts, and at menu.stet for what a call strikes off. trip.stet and promises.stet are for the proofs alone, and repeat the rules on purpose.
 - site/src/game.stet has the page's state, and the files beside it have its views, words, keys and sound.
 - site/src/plate paints the canvas. There are no picture files.
 

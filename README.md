@@ -69,46 +69,50 @@ These must always hold:
 
 ## What's proved
 
+The proofs cover the rules, and what the plate is told to paint. They don't cover the browser's storage, the buttons and keys, or the page's sentences, such as the verdict, a credit or a forecast's total. Those are only tested. REVIEWS.md has a known bug in keeping the meal.
+
 ### The game
 
 These hold for any seven species and any moves, after every beak and not only between turns. The claims are in site/src/rules.
 
-- **Every coin is accounted for.** The purses, the saucer and the waiter always have 580 between them. The saucer holds just what was seen to go in, and the waiter has just the prices so far, less the prizes that he has paid. Each purse holds what it began with, less what its owner was seen to pay, plus any prizes. A bird's changes only at its own visit, and by just its gift.
-- **A habit never changes.** No move or step changes a bird's species. At every visit it does what its habit gives for the true facts at its seat: what the last diner did, what's in the saucer, which stop it is, which way round, and who sits alongside. Those facts are recorded for the key, and no guess is among them. No purse runs too low, and no bird takes a coin that isn't there.
+- **Every coin is accounted for.** The purses, the saucer and the waiter always have 580 between them. The saucer holds just what was seen to go in. The waiter has the prices so far, less the prizes that he has paid. Each purse holds what it began with, less what its owner was seen to pay, plus any prizes.
+- **A habit never changes.** A bird keeps its species for the whole meal. At every visit it follows its habit, given what the last diner did, what's in the saucer, which stop it is, which way round, and who sits alongside. No guess affects it. It can always afford to pay, and never takes a coin that isn't there.
 - **The Mimic, the Warbler and the Dipper do as the brief says.**
-- **A trip reaches each of the other eight diners once,** from neighbor to neighbor, the way that it was sent. The opponent passes. The course is then settled once, the waiter is paid, he pays any prizes, and it ends. That and the habits hold too for a trip that's skipped or replayed.
-- **No caption lies.** All twelve species do what their lines say, and a sighting counts only toward the line that describes it. What each sentence means is written out by hand, in promises.stet, and the proof trusts that list. Rewording a line fails the proof until the list has it too.
-- **Birds start unlabeled.** Each visit is one sighting, and nothing else is. A line appears exactly at its third sighting, and the name exactly when the rule above says, or else after coffee. Both are those of that bird's species. Only thefts count toward a line about stealing.
+- **A trip reaches each of the other eight diners once,** from neighbor to neighbor, the way that it was sent. The opponent passes, and then settles up once. The waiter takes the price, and pays any prizes. These rules hold too for a trip that's skipped or replayed.
+- **No caption lies.** All twelve species do what their lines say, and a sighting counts only toward the line that describes it. The proof trusts a handwritten list of what each line means, in promises.stet.
+- **Birds start unlabeled.** Each visit is one sighting, and nothing else is. A line appears at its third sighting. The name appears at the bird's fourth if it has shown both sides, and by its sixth in any case. Whatever is still blank is filled in after coffee. The lines and name are those of the bird's true species. Only thefts count toward a line about stealing.
 - **Turns are equal.** A finished meal has as many for each player, whoever called for coffee, and six each if nobody did. They start with equal purses, and face the same prices.
-- **Nobody reverses the last swap.** A swap moves two neighbors and nobody else, and no allowed swap puts them straight back. Every other swap is accepted, unless the saucer is traveling, a prize is owed or the meal is over.
+- **Nobody reverses the last swap.** A swap moves two neighbors and nobody else, and no allowed swap puts them straight back. Every other swap is accepted while a move is being chosen.
 - **The opponent settles.** Prizes aside, a player's purse changes only in settling the other's course, and by exactly the difference between the saucer and the price.
-- **The fuller purse wins,** just when Coffee has been paid for and no coin is left to move.
-- **A meal's record has all its moves, and any call.** A replay deals that plate's birds and makes the moves again in order, each with its saved guesses, stopping only at one that isn't allowed. It makes the call again in the same course.
+- **The fuller purse wins,** once Coffee has been paid for and no coin is left to move.
+- **The record that's saved has all the meal's moves, and any call.** Replaying it deals that plate's birds, and makes the same moves and call in order. It stops early only at a move that isn't allowed. That the record also has the guesses and the forecasts used is only tested.
 
 ### Guesses, forecasts and prizes
 
-- **Nothing gives a species away.** Guesses and forecasts are worked out from a summary of the meal, in known.stet. It's the same for two meals with the same history and the same names in ink, whatever their other birds are. That the key shows nothing more is only tested.
-- **A guess is accepted** just while a move is being chosen, and neither the bird nor the species is named. It takes that species off any other bird, and changes no other guess. A name removes just the guesses at its bird or of its species. A move is sent with the guesses as they stand. That each player gets their own back is only tested.
-- **With the right guesses, a forecast is exactly what then happens:** the same visits, price and payer, whatever guesses the saucer is sent with. With any guesses, each bird acts by its name or else its guess, and the forecast stops at the first that has neither.
-- **Three different moves can be forecast in a turn.** Asking again is free, a fourth is refused, and each send leaves three. No forecast affects which moves can be sent.
-- **Each prize is paid exactly once.** A player has at most one for each bird, worth just what the rules above give in the course that named it. The waiter can always afford it, and it's paid before the next move, and so before the verdict. The credit goes to a player who was paid the 2.
+- **No guess or forecast gives a species away.** They're worked out from what has happened and the names in ink, and can't depend on what an unnamed bird really is. That the key and the rest of the page give nothing away is only tested.
+- **A guess is accepted** just while a move is being chosen, and neither the bird nor the species is named. It takes that species off any other bird, and changes no other guess. A move is sent with the guesses as they stand. It's only tested that each player gets their own back, and that they go when a name is inked.
+- **With the right guesses, a forecast is exactly what then happens:** the same payments, price and payer. With any guesses, each bird acts by its name or else its guess, and the forecast stops at the first that has neither.
+- **Three different moves can be asked about in a turn.** Asking again is free, a fourth is refused, and the next turn has three again. No forecast affects which moves can be sent. It's only tested that a forecast shows for those moves alone, and goes by the mover's latest guesses.
+- **Each prize is paid exactly once.** A player wins at most one for each bird, worth just what the rules above give. The waiter can always afford it, and pays before the next move or the verdict. The credit goes to a player who was paid the 2.
 
 ### The call for coffee
 
-- **A call is accepted** just while a move is being chosen before Fruit, and nobody has called. It's the mover's, and changes nothing in the meal but its menu. No later move or step undoes it. That the swap being tried, the guesses and the forecasts stay is only tested.
-- **Fruit comes at the opener's first turn from the call on,** and then Coffee, at 12 each. Every course is either served, in its order, or struck off.
+- **A call is accepted** just while a move is being chosen before Fruit, and nobody has called. It changes only which courses are served, and no later move undoes it. That the swap being tried, the guesses and the forecasts stay is only tested.
+- **Fruit comes as soon as turns are equal,** and then Coffee, at 12 each. Every course is either served, in its order, or struck off.
 - **Nobody pays for a course that was struck off.** With no call, all twelve are served in order.
 - **A bird that's only revealed after coffee earns no prize.**
-- **The page's one way of calling runs only after a yes** in a dialog. What the dialog says is only tested.
+- **Call for coffee waits for a yes** in a dialog. That nothing else on the page makes the call is only tested.
 
 ### The plate
 
-These claims are in site/src/plate. They stop at the brush: they say which coins and words it's told to paint, and not where those land or whether they can be seen.
+These claims are in site/src/plate. They say which coins and words the plate is told to paint, and not where those land or whether they can be seen.
 
-- **All 580 coins are painted, once each,** at every moment of every step: in a stack, in the saucer or in the air. The number by each pile and on the saucer is the number of coins painted there. A stack is copied from a print, and that the print has the right height is only tested.
-- **The bill has the number, name and price of the course that's due,** counting only those that are served. During prizes and after coffee it has the course just paid, and says "paid". A narrow screen leaves the number and "the waiter's" off the cloth, and has both as text below the plate, which is only tested.
-- **Each bird that's painted has its caption, from its own entry in the guide,** with each line and name that has been inked, and none that hasn't. It has any credit, and the guess that the painter was given for that bird. A narrow screen lists them below the plate instead, which is only tested.
-- **The cloth has a figure for each gift of the latest course or of a forecast, with "?" where that stops, and the ribbon has the verdict.** Putting those into words is only tested.
+- **All 580 coins are painted, once each,** at every moment: in a stack, in the saucer or in the air. The number by each pile and on the saucer is the number of coins there. That a stack's picture has the right height is only tested.
+- **The bill has the number, name and price of the course that's due,** counting only those that are served. During prizes and after coffee it has the course just paid, and says "paid".
+- **Each bird that's painted has its own caption,** with each line and name that has been inked, and none that hasn't. It also has any credit or guess, and its sightings until it's named, but the words of those three aren't proved.
+- **The cloth has a number for each payment** of the latest course or of a forecast, with "?" where a forecast stops. After coffee the ribbon has the verdict's sentence.
+
+A narrow screen leaves the captions, the course's number and "the waiter's" off the plate, and has them as text below it. That text is only tested.
 
 ## What's only tested
 

@@ -37,3 +37,41 @@ It happens whether the other page is on the same site or not. If it's on another
 - Seven slips were planted together in a copy, and `stet prove` still passed. They showed forecasts that nobody had asked for, by old guesses; kept guesses after a name was inked; left guesses out of the record; called for coffee without asking; and put the wrong words in a guess, a credit and the verdict. README.md now says that these aren't proved.
 
 Only Chromium was tried, and nobody listened to the sound.
+
+## 2027-01-08, a second review, at 28b767f
+
+One more bug was found, in the picture. It changes no coin and loses no meal. The code is as it was at the first review, so the bug with Back still stands, and is the worse of the two.
+
+### The bug: the birds, table and stacks vanish when the browser restarts its graphics
+
+A browser may do that at any time, as after a graphics driver resets. Here it was forced, in Chromium 156, on the site from `stet build`. How often players would meet it wasn't measured.
+
+**Input.** Start on plate 806, with Robin opening, at 1366 by 768.
+
+1. Play a clockwise, and then c, h and e counterclockwise.
+2. Restart the browser's graphics process, by the DevTools command `Browser.crashGpuProcess`. The canvas gets `contextlost` and then `contextrestored`, and the page goes on running.
+3. Play b counterclockwise, watch some of the trip, skip ahead, and try d.
+
+**The right answer.** Once the canvas is restored, the plate looks as it did. SPEC.md has nine painted diners, and every coin "in plain sight".
+
+**What it did.** After step 2 the paper, the table, all nine birds and every stack of coins are gone. A minute later 97% of the canvas is still blank. In step 3 nothing that's painted is ever wiped: a ring of saucers builds up, coins hang in the air, and the piles' numbers and the swapped birds' captions are written over each other until they can't be read.
+
+A reload or a resize brings the plate back, but nothing tells the players so. The purses beside the plate stay right. It happens with the canvas accelerated or not.
+
+### For the owner to decide
+
+- **A caption's dots can give a species away at the first sighting.** They show which of the two lines a sighting counts toward, and the key lists each species' lines in that order. Play a clockwise on plates 1 and 13, with Robin opening. On both, No. 6 comes first and passes the empty saucer. On plate 1 its dot is on the upper line, which only the Mimic's can be. On plate 13 it's on the lower, for the Dipper. On plates 44 and 114 all seven birds pay alike, and No. 4's dots still differ. So a player who knows this can win a prize on more than the birds have shown. README.md says "Nothing gives a species away", and How to play doesn't mention the dots. They may be a fair clue, but if so both players should be told.
+- **On a phone that's held sideways, the table doesn't fit the screen.** At 844 by 390 only its top half shows at first, and Send the saucer is some 900 pixels down the page. So a player who has just pressed it can't see the trip without scrolling back.
+- **In high-contrast mode (forced colors), the controls don't show what's chosen.** The two directions look the same, and the barred letter looks like the rest. The arrows on the cloth still show the move once a swap is tried.
+
+### What was tried
+
+This review looked at the browser and the device, since the first had checked the sums against a model.
+
+- Some 3,500 random keys and clicks, through dialogs and trips. Nothing threw an error, and 70 reloads along the way each brought back the same bill, purses, captions, guesses, notes and count of forecasts.
+- Enter and Space, doubled and held down, on New meal, Call for coffee, How to play, the key and a caption. Neither question was answered yes by accident. Caps Lock, Ctrl and the number pad's Enter.
+- Taps on every letter, and double taps or clicks on every bird or caption, at nine sizes from 320 to 1440 wide. None hit the wrong thing or penciled a guess.
+- A tab that was hidden and frozen in mid-trip with sound on, a second tab with its own meal, turning and resizing the screen in mid-trip, and a trip that ended behind the key or behind New meal's question.
+- Storage blocked outright, which shows a notice and still plays. Dark mode with reduced motion. Two idle minutes, in which the script's memory stayed near 6 MB.
+
+Only Chromium was tried, with phones and touch emulated, and nobody listened to the sound.

@@ -21,6 +21,7 @@ The field notes under the plate list every payment and prize so far, and Birdson
     stet run --watch    # serves the page, and prints its address
     stet prove          # proves the claims
     stet test           # runs the tests, for which it needs Chromium
+    stet test --scripts # also runs the scripts in site/test
     stet release        # writes the site to site/dist
 
 It's written in Stet, whose pages are experimental. It needs Node 22.15 or later to run, and has been tried only in Chromium.
@@ -65,11 +66,29 @@ These must always hold:
 - A habit has two sides, and each is inked at its third sighting. A bird is named at its fourth sighting if it has shown both sides, and by its sixth in any case. Everything is revealed after coffee.
 - The Dipper takes 3, and the Mimic copies a theft, only as far as the saucer goes. If it's empty they pass, which doesn't count toward the line about stealing.
 - Equal purses are a draw. Whoever moves second has seen one more course, so the opener changes with each new meal, and gets nothing extra.
+- New meal asks first, except before the first move and after coffee.
+
+## Keeping the meal
+
 - Each tab has its own meal, which ends with the tab. It outlasts a reload, even before the first move, and a saucer that was on its way has arrived by then.
+- However a tab comes back to the game, it shows its latest meal, with the guesses, forecasts used and call. A tab that's duplicated at the table has its own copy from then on.
+- A saved meal that can't be read gives way to a new one.
+- Chromium may hand a returning page an old copy of the tab's storage. So each save has a backup in the site's local storage, which is dropped after 30 days. If that's full, a cookie counts the saves until the browser closes.
+
+This must always hold:
+
+- No way of leaving the page and coming back undoes a move or a call.
+
+It has these limits:
+
+- **If storage is full,** the page may be unable to get the latest meal. It then says so, shows no table, and offers a new meal. The visit where it was last played may still have it.
+- **If storage is blocked,** the page says that it can't save, and deals a new meal each time that it's loaded. That includes going Back to it once the game has been opened again, in any tab.
+- **A tab that's duplicated while it's on another page** can't be told from the first. Either takes up the meal where the other left it, until both show the game at once.
+- **A visit that crashes** looks like a second tab that's still open. Reloading it keeps the meal, but going Back to a visit from before the crash may show an older one, and the page can't tell.
 
 ## What's proved
 
-The proofs cover the rules, and what the plate is told to paint. They don't cover the browser's storage, the buttons and keys, or the page's sentences, such as the verdict, a credit or a forecast's total. Those are only tested. REVIEWS.md has a known bug in keeping the meal.
+The proofs cover the rules, and what the plate is told to paint. They don't cover the browser's storage, the buttons and keys, or the page's sentences, such as the verdict, a credit or a forecast's total. Those are only tested.
 
 ### The game
 
@@ -86,6 +105,7 @@ These hold for any seven species and any moves, after every beak and not only be
 - **The opponent settles.** Prizes aside, a player's purse changes only in settling the other's course, and by exactly the difference between the saucer and the price.
 - **The fuller purse wins,** once Coffee has been paid for and no coin is left to move.
 - **The record that's saved has all the meal's moves, and any call.** Replaying it deals that plate's birds, and makes the same moves and call in order. It stops early only at a move that isn't allowed. That the record also has the guesses and the forecasts used is only tested.
+- **Of a tab's record and its backup, the later is chosen,** or neither if the later is missing. If a page is still showing the backup's meal, the tab keeps its own record, as a duplicate. Numbering the saves, and knowing when a page has left, are only tested.
 
 ### Guesses, forecasts and prizes
 
@@ -118,6 +138,7 @@ A narrow screen leaves the captions, the course's number and "the waiter's" off 
 
 - What shows on the canvas, and that the page hands the painters the right meal, captions and moment. A test of the layout finds each stack's top clear of the saucer and the letters, at every seat and size of pile. That's while they're at rest, on a screen of 360 pixels or more. On one plate, tests count the coins of every pile and of the saucer from the pixels, watch a coin fly, and sample birds, arrows, ink and pencil. They see that a price and a count are in ink and change when they should, but no test reads the letters.
 - That a reload brings back the same meal, call, guesses and forecasts, from a fresh tab, a saved meal, one saved before there were guesses or calls, or an unreadable one. After every event of every page test, two `tested claim`s in game.stet compare the meal with what's saved and with its plate.
+- That Back, Forward and the game's address bring back the latest meal. Scripts try drawn routes through an ordinary Chromium's history, a duplicated tab, and full and blocked storage.
 - The deal, for all 3,999 plates.
 - That a step's coins have all landed when it ends.
 - The page and its sentences. Tests play by pointer and keyboard, read back the purses, bills, captions and notes, look for a species named too soon, press every button of a turn by key, and try double clicks and leaving in the middle of a trip.
@@ -130,7 +151,8 @@ Generated meals, with their guesses, prizes and calls for coffee, are also compa
 ## The code
 
 - site/src/rules has the game, with no vars or views. Start at meal.stet, at pencil.stet for guesses and forecasts, and at menu.stet for what a call strikes off. trip.stet and promises.stet are for the proofs alone, and repeat the rules on purpose.
-- site/src/game.stet has the page's state, and the files beside it have its views, words, keys and sound.
+- site/src/game.stet has the page's state, and the files beside it have its views, words, keys, sound and backups.
 - site/src/plate paints the canvas. There are no picture files.
+- site/test has scripts for what a page test can't bring about, and chromium.mjs, which drives the browser for them.
 
 The page uses Stet's look, icons, dialog, tabs, shortcuts, toasts, tooltips and data_table. None of its other parts has a job here.

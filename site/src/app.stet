@@ -18,6 +18,23 @@ with Speaker = WebAudio {}
 claim before game.call_for_coffee() { dialog.confirm returned true }
 
 view Page() {
+  if game.is_behind { <MealOutOfReach/> } else { <Table/> }
+}
+
+view MealOutOfReach() {
+  <main class="flow narrow">
+    <h1>"Field Guide to the Bill"</h1>
+    <p role="alert">
+      "This tab has a later meal that the page can't get, perhaps because the browser's storage is "
+      "full. Go Back or Forward to the visit where you last played it, or give it up for a new one."
+    </p>
+    <div class="row">
+      <button class="primary" on.click={game.start_new_meal()}>"New meal"</button>
+    </div>
+  </main>
+}
+
+view Table() {
   <main on.keydown={keys.press(event)}>
     <h1 class="sr-only">"Field Guide to the Bill"</h1>
     <div class="plate">

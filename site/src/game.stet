@@ -1,7 +1,10 @@
 // The page's state: the meal, and the move that's being chosen.
+import browser
 import storage
 import widgets/toasts
+import ./backups
 import ./plate/flight { Flight }
+import ./rules/backup
 import ./rules/captions
 import ./rules/course { Move }
 import ./rules/deal
@@ -13,15 +16,24 @@ import ./rules/seating { Direction, Gap, seat_after }
 import ./rules/species { Species }
 import ./wording
 
-// Each tab has a meal of its own, which outlasts a reload.
+// Each tab has a meal of its own, which outlasts a reload or a visit to another page.
 live saved = storage.slot("meal", Record { plate: 1, opener: :robin }, area: :tab)
 
-pub var plate: PlateNumber = @saved.found?.plate else random_plate()
-pub var meal = Record { ..@saved.value, plate: @plate }.replay()
-pub var pencil = @saved.value.pencil
+var own = @saved.found else Record { plate: random_plate(), opener: :robin }
+var latest = backup.latest(@own, backups.read(@own.stamp))
+var opening = @latest else @own
+
+// The tab has a later meal than this one, which is then neither shown nor saved.
+pub var is_behind = @latest is none
+
+pub var plate: PlateNumber = @opening.plate
+pub var meal = @opening.replay()
+pub var pencil = @opening.pencil
+var stamp = @opening.stamp
+live record = Record { ..Record.of(@plate, @meal, @pencil), stamp: @stamp }
 
 // Whatever has just happened, a reload would bring back these moves, guesses and birds.
-tested claim if @saved.found is some(found) { found == Record.of(@plate, @meal, @pencil) }
+tested claim if @saved.found is some(found) { found == @record }
 tested claim @meal.flock == deal.flock(@plate)
 
 pub var gap: Gap? = none
@@ -50,10 +62,36 @@ pub live shown_seating = if @gap is some(gap) { @meal.seating.swapped(gap) } els
 
 fn random_plate() -> PlateNumber { 1 + Random.below(plate_count) }
 
-fn save() { @saved.set(Record.of(@plate, @meal, @pencil)) }
+fn save() {
+  stamp_now = backups.stamp_after(@stamp)
+  @stamp = stamp_now
+  @saved.set(@record)
+  backups.write(stamp_now, @record)
+}
 
 // A plate that has just been dealt has to outlast a reload too, before any move is made.
-task save_first_deal { save() }
+task save_on_arrival {
+  backups.sweep()
+  if not @is_behind { save() }
+}
+
+task follow_visits {
+  backups.retire_earlier_visits()
+
+  // The next page may start before this one hears pagehide, and some browsers have only that.
+  window.on_beforeunload(_ => backups.release(@stamp))
+  window.on_pagehide(_ => backups.release(@stamp))
+  loop {
+    shown = await window.next_pageshow()
+    if shown.persisted { resume() }
+  }
+}
+
+// The browser has brought this visit back just as it was left.
+fn resume() {
+  if backups.has_later(@stamp) { @is_behind = true }
+  if @is_behind { window.location.reload() } else { save() }
+}
 
 // Whoever moves second has seen one more course, so the players take turns to open.
 pub fn start_new_meal() {
@@ -63,6 +101,7 @@ pub fn start_new_meal() {
   @progress = 0.0
   @meal = Record { plate: @plate, opener: @meal.opener.opponent() }.replay()
   @pencil = unused_pencil
+  @is_behind = false
   save()
 }
 

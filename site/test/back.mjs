@@ -59,3 +59,79 @@ for (const [where, elsewhere] of [["this", sameSite], ["another", otherSite]]) {
     await second.shows(standing, "80", "91", "Course 2 of 12: Olives, 11 due.");
   });
 }
+
+const soup = ["82", "80", "Course 3 of 12: Soup, 13 due."];
+const fish = ["78", "74", "Course 5 of 12: Fish, 15 due."];
+
+// Plays two moves, comes back by way of these pages, and plays two more.
+async function visitTwice(tab, pages) {
+  await tab.play(moves.slice(0, 2));
+  for (const page of [...pages, game]) await tab.visit(page);
+  await tab.play(moves.slice(2, 4));
+}
+
+await test("a duplicated tab has its own meal from then on", async browser => {
+  const tab = await browser.openTable();
+  await visitTwice(tab, [sameSite, otherSite]);
+  const twin = await browser.duplicate(tab, game);
+  await twin.shows(standing, ...fish);
+  await twin.click("New meal");
+  await twin.click("Leave");
+  await twin.visit(otherSite);
+
+  await tab.back(3);
+  await tab.shows(standing, ...fish);
+  await tab.play([moves[4]]);
+  await twin.back(1);
+  await twin.shows(standing, "80", "80", "Course 1 of 12: Aperitif, 11 due.");
+});
+
+await test("Back keeps the meal even if the earlier visit stays in the cache", async browser => {
+  const tab = await browser.openTable();
+  await tab.runFirst(() => { BroadcastChannel.prototype.postMessage = () => {}; });
+  await visitTwice(tab, [otherSite]);
+  await tab.back(2);
+  await tab.shows(standing, ...fish);
+});
+
+await test("with no room for a backup, the page says so and doesn't play an older meal", async browser => {
+  const tab = await browser.openTable();
+  await tab.run(() => {
+    localStorage.clear();
+    for (let size = 2 ** 23; size >= 1; size /= 2) {
+      try { localStorage.setItem(size, "x".repeat(size)); } catch {}
+    }
+  });
+  await visitTwice(tab, [sameSite, otherSite]);
+  await tab.back(3);
+  for (let load = 0; load < 2; load++) {
+    await tab.shows("main button, .purse", "New meal");
+    await becomes(async () => (await tab.texts("main [role=alert]"))[0].includes("later meal"), true);
+    await tab.reload();
+  }
+
+  await tab.forward(3);
+  await tab.shows(standing, ...fish);
+});
+
+await test("with storage blocked, Back keeps a meal unless there's been a later one", async browser => {
+  const tab = await browser.openTable();
+  await tab.run(() => {
+    Storage.prototype.setItem = () => { throw new DOMException("", "SecurityError"); };
+  });
+  await tab.runFirst(() => {
+    for (const area of ["localStorage", "sessionStorage"]) {
+      Object.defineProperty(window, area, { get() { throw new DOMException("", "SecurityError"); } });
+    }
+  });
+  await tab.play(moves.slice(0, 2));
+  await tab.visit(otherSite);
+  await tab.back(1);
+  await tab.shows(standing, ...soup);
+
+  await tab.visit(otherSite);
+  await tab.visit(game);
+  await tab.back(2);
+  await tab.shows(standing, "80", "80", "Course 1 of 12: Aperitif, 11 due.");
+  await becomes(async () => (await tab.texts("body"))[0].includes("be saved"), true);
+});

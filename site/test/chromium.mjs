@@ -109,6 +109,15 @@ class Browser {
     return tab;
   }
 
+  // A tab that a page opens starts with a copy of its storage, as a duplicated tab does.
+  async duplicate(tab, url) {
+    const opened = async () => (await this.send("Target.getTargets")).targetInfos
+      .find(target => target.openerId && target.url === url && !target.attached);
+    await tab.run(url => { open(url); }, url);
+    await becomes(async () => await opened() !== undefined, true);
+    return this.attach((await opened()).targetId);
+  }
+
   async close() {
     this.send("Browser.close").catch(() => this.process.kill());
     await this.exited;
@@ -130,6 +139,12 @@ class Tab {
     });
     if (exceptionDetails) throw new Error(result.description);
     return result.value;
+  }
+
+  // Has each page that the tab loads from now on call this function first.
+  async runFirst(code) {
+    await this.send("Page.enable");
+    await this.send("Page.addScriptToEvaluateOnNewDocument", { source: `(${code})()` });
   }
 
   // Waits for the page that a step leads to, which may be one that was shown before.

@@ -15,6 +15,10 @@ pub const plate_count = 3999
 // A plate's number is the seed that its birds are dealt from.
 pub type PlateNumber = Int where 1 <= it <= plate_count
 
+// Which tab saved a record. Each of a tab's saves has a higher number than the one before.
+pub data Stamp { tab: Text, number: Size }
+pub Stamp is Json
+
 pub data Record {
   plate: PlateNumber,
   opener: Player,
@@ -24,6 +28,7 @@ pub data Record {
   pencil: Pencil = unused_pencil,
   // The course that was due when coffee was called for.
   called_in: CourseBeforeFruit? = none,
+  stamp: Stamp? = none,
 }
 
 pub Record is Json

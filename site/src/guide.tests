@@ -1,7 +1,8 @@
 import test_tabs { BrowserTab, css, wait }
-import ./helpers { open_table, pencil_in, take_turn }
+import ./helpers { color_on_plate, open_table, pencil_in, take_turn }
 import ./plate/labels
-import ./plate/layout { Numerals }
+import ./plate/layout { Numerals, Point }
+import ./rules/seating { Seat, Seating }
 
 with test_tabs
 
@@ -25,6 +26,39 @@ test "the Lark's caption fills in as she's watched, and the page doesn't name he
   take_turn(tab, 'h', "Counterclockwise")
   expect caption_of(tab, 6)
     == ["6. Early Lark", "Vermis primus", "Pays 5 in the first three stops.", "1 of 3 sightings."]
+}
+
+// What's painted where the dots of each of a caption's two lines would be.
+fn dots_at(tab: BrowserTab, seat: Seat) -> List<Bool> {
+  List.filled_by(6, dot => {
+    at = layout.caption(seat) + Point(4.0 + F64(dot % 3) * 10.0, 32.0 + F64(dot / 3) * 18.0)
+    color_on_plate(tab, at.x, at.y).r < 100
+  })
+}
+
+// The Finch is No. 4 on plate 44, and the Babbler on 114. No. 6 is the Mimic on 1, and the Dipper
+// on 13.
+test "birds that have paid alike have the same captions, as text and on the plate" {
+  set_time_limit(120s)
+  (plates, numbers) = each(([44, 114], List.filled_by(7, index => index + 1)), ([1, 13], [6]))
+  seating = Seating().swapped(0)
+  seen = plates.map(plate => {
+    tab = open_table(plate: plate)
+    take_turn(tab, 'a', "Clockwise")
+    wait(2s)
+    shown =
+      numbers.map(number => (caption_of(tab, number), dots_at(tab, seating.seat_of(number - 1))))
+    if plate is 44 | 114 {
+      expect shown.map(caption => caption.0[1])
+        == ["−3", "+4", "0", "+1", "+1", "+2", "+1"].map(gift => "Seen: {gift}")
+      expect tab.has_text(css("#news"), "Jay covers 5.")
+    }
+
+    tab.close()
+    shown
+  })
+
+  expect seen[0] == seen[1]
 }
 
 test "on a phone nothing spills over, and the bill and the captions are listed" {

@@ -149,6 +149,17 @@ fn shows(course: Course, figure: WildFigure, side: Side) -> Bool {
   course.visits.any(visit => visit.figure == figure and visit.side == side)
 }
 
+// A caption tells two species apart only by what's in ink.
+pub proof fn only_ink_gives_a_species_away(first: Meal, second: Meal, figure: WildFigure) {
+  spec one = caption(first, figure)
+  spec other = caption(second, figure)
+  claim if first.flock[figure] != second.flock[figure] and one != other {
+    one.name != other.name
+      or one.lines[0].text != other.lines[0].text
+      or one.lines[1].text != other.lines[1].text
+  }
+}
+
 // The claims above rest on `times_seen`, so these say what it counts.
 pub proof fn nothing_is_seen_at_first(
   flock: Flock,

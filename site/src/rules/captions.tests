@@ -1,4 +1,5 @@
 import ./course { Move }
+import ./deal
 import ./meal { play, sample_meal }
 
 // Jay's neighbor the Warbler is figure 1. These swaps leave her and the Mimic where they are.
@@ -56,4 +57,41 @@ test "a Mimic who has only copied passes isn't said to copy thefts" {
   for gap in [0, 4, 7] { play(edit meal, gap, :counterclockwise) }
   expect caption(meal, 0).lines.filter_map(line => line.text)
     == ["Puts in whatever the last bird did."]
+}
+
+fn all_captions(meal: Meal) -> List<Caption> {
+  List.filled_by(wild_count, figure => caption(meal, figure))
+}
+
+fn look_alike(first: Meal, second: Meal) -> Bool {
+  seen = [first, second].map(
+    meal => (
+      meal.courses().flat_map(course => course.visits.map(visit => visit.gift)),
+      all_captions(meal).map(written => (written.name, written.lines.map(line => line.text))),
+    )
+  )
+  seen[0] == seen[1]
+}
+
+test "two meals with the same moves, payments and ink so far have the same captions" (
+  seed: Int,
+  figure: WildFigure,
+  moves: [Move; 6],
+) {
+  for stand_in in Species.all {
+    var flock = deal.flock(seed)
+    var first = Meal(flock, :robin)
+    flock[figure] = stand_in
+    var second = Meal(flock, :robin)
+    for move in moves {
+      expect first.send(move) == second.send(move)
+      while not first.is_at_rest() and look_alike(first, second) {
+        expect all_captions(first) == all_captions(second)
+        first.advance()
+        second.advance()
+      }
+
+      if not look_alike(first, second) { break }
+    }
+  }
 }

@@ -39,6 +39,7 @@ It's written in Stet, whose pages are experimental. It needs Node 22.15 or later
 These must always hold:
 
 - Nothing gives a species away. Two meals that have looked alike so far give the same key, and the same answers to the same guesses and forecasts.
+- Two meals with the same moves, payments and ink so far have the same captions.
 - When the guesses are right, a forecast is exactly what then happens. No guess changes what a bird does.
 - All 580 coins stay in plain sight, and each prize is paid exactly once.
 
@@ -64,6 +65,7 @@ These must always hold:
 - Players can be swapped like anyone else. The saucer starts empty at the sender's seat, after the swap, and visits all eight others. The opponent passes, which the next bird sees as putting in nothing. The first bird sees the same.
 - The Mimic, the Warbler and the Dipper come to every meal, with four of nine other species. Plumage is dealt afresh each time, so an old hand still has to watch.
 - A habit has two sides, and each is inked at its third sighting. A bird is named at its fourth sighting if it has shown both sides, and by its sixth in any case. Everything is revealed after coffee.
+- Until a bird has a line or its name in ink, its caption lists what it paid, and nothing tells which line a sighting counts toward. From then on, the dots on a blank line count that line's sightings.
 - The Dipper takes 3, and the Mimic copies a theft, only as far as the saucer goes. If it's empty they pass, which doesn't count toward the line about stealing.
 - Equal purses are a draw. Whoever moves second has seen one more course, so the opener changes with each new meal, and gets nothing extra.
 - New meal asks first, except before the first move and after coffee.
@@ -100,6 +102,7 @@ These hold for any seven species and any moves, after every beak and not only be
 - **A trip reaches each of the other eight diners once,** from neighbor to neighbor, the way that it was sent. The opponent passes, and then settles up once. The waiter takes the price, and pays any prizes. These rules hold too for a trip that's skipped or replayed.
 - **No caption lies.** All twelve species do what their lines say, and a sighting counts only toward the line that describes it. The proof trusts a handwritten list of what each line means, in promises.stet.
 - **Birds start unlabeled.** Each visit is one sighting, and nothing else is. A line appears at its third sighting. The name appears at the bird's fourth if it has shown both sides, and by its sixth in any case. Whatever is still blank is filled in after coffee. The lines and name are those of the bird's true species. Only thefts count toward a line about stealing.
+- **A caption tells two species apart only by what's in ink.** Its lines have no counts of sightings until the bird's first ink, and the true counts from then on. That the dots and the text for a phone show just those counts is only tested.
 - **Turns are equal.** A finished meal has as many for each player, whoever called for coffee, and six each if nobody did. They start with equal purses, and face the same prices.
 - **Nobody reverses the last swap.** A swap moves two neighbors and nobody else, and no allowed swap puts them straight back. Every other swap is accepted while a move is being chosen.
 - **The opponent settles.** Prizes aside, a player's purse changes only in settling the other's course, and by exactly the difference between the saucer and the price.
@@ -146,7 +149,7 @@ A narrow screen leaves the captions, the course's number and "the waiter's" off 
 - The sizes of captions at 1366 by 650 and of numerals at 390 wide, and that Jay's tail, the bill's price and the title are clear. That the buttons after coffee are centered.
 - The sound, for its notes, for stopping when a trip is cut short, and for not failing. Nobody has listened to it.
 
-Generated meals, with their guesses, prizes and calls for coffee, are also compared with plain models.
+Generated meals, with their guesses, prizes and calls for coffee, are also compared with plain models. Pairs of them that differ in one bird have their captions compared, for as long as they've looked alike.
 
 ## The code
 

@@ -1,6 +1,5 @@
 // The bill and the captions again as text, for a screen reader or a narrow screen.
 import ./game
-import ./rules/captions { sightings_to_ink }
 import ./wording
 
 pub view Guide() {
@@ -15,9 +14,7 @@ pub view Guide() {
           <p class="credit {finder.name}">{wording.credit(finder)}</p>
         }
         for index, line in caption.lines key index {
-          <p class.blank={line.text is none}>
-            {line.text else "{line.sightings} of {sightings_to_ink} sightings."}
-          </p>
+          <p class.blank={line.text is none}>{line.text else wording.blank_line(line.sightings)}</p>
         }
       </li>
     }

@@ -1,7 +1,8 @@
 import test_tabs { BrowserTab, css, wait }
-import ./helpers { color_on_plate, open_table, pencil_in, take_turn }
+import ./helpers { color_on_plate, load_meal, open_table, pencil_in, take_turn }
 import ./plate/labels
 import ./plate/layout { Numerals, Point }
+import ./rules/pencil { ticket_moves }
 import ./rules/seating { Seat, Seating }
 
 with test_tabs
@@ -13,14 +14,14 @@ fn caption_of(tab: BrowserTab, number: Int) -> List<Text> {
 test "the Lark's caption fills in as she's watched, and the page doesn't name her before that" {
   tab = open_table()
   expect caption_of(tab, 6)
-    == ["6. Unidentified", "Not yet observed", "0 of 3 sightings.", "0 of 3 sightings."]
+    == ["6. Unidentified", "Not yet observed", "Not yet inked.", "Not yet inked."]
 
   // She's the first stop for Robin's saucer, and the fourth for Jay's.
   take_turn(tab, 'e', "Clockwise")
   take_turn(tab, 'd', "Counterclockwise")
   take_turn(tab, 'e', "Clockwise")
   expect caption_of(tab, 6)
-    == ["6. Unidentified", "Seen: +5, +1, +5", "2 of 3 sightings.", "1 of 3 sightings."]
+    == ["6. Unidentified", "Seen: +5, +1, +5", "Not yet inked.", "Not yet inked."]
   expect not tab.screen().contains("Lark")
 
   take_turn(tab, 'h', "Counterclockwise")
@@ -59,6 +60,24 @@ test "birds that have paid alike have the same captions, as text and on the plat
   })
 
   expect seen[0] == seen[1]
+}
+
+test "after three moves only the birds with a line in ink have their lines told apart" {
+  tab = open_table()
+  load_meal(tab, ticket_moves[..3])
+  for number in [1, 3, 4, 6] {
+    expect caption_of(tab, number)[2..] == ["Not yet inked.", "Not yet inked."]
+  }
+
+  expect [2, 5, 7].map(number => caption_of(tab, number)[2..].join(" ")) == [
+    "0 of 3 sightings. As a rule pays 1. She had salad.",
+    "Pays 5 when beside a player. 0 of 3 sightings.",
+    "0 of 3 sightings. Pays 1 after any bird who paid.",
+  ]
+
+  take_turn(tab, 'e', "Counterclockwise")
+  expect [1, 3, 4, 6].map(number => caption_of(tab, number)[0])
+    == ["1. Lesser Mimic", "3. Change Dipper", "4. Greater One-upper", "6. Early Lark"]
 }
 
 test "on a phone nothing spills over, and the bill and the captions are listed" {

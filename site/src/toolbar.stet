@@ -71,6 +71,8 @@ view Rules(on.close) {
       <p>
         <b>"Captions "</b>
         "have a line for each side of a habit, which is inked in at {sightings_to_ink} sightings. "
+        "Once a bird has a line or its name in ink, the dots on a blank line count the sightings of "
+        "that side. Until then, nothing tells you which side you've seen. "
         "Work it out sooner if you can. Plumage is no guide, since they all molt between meals."
       </p>
       <p>

@@ -60,8 +60,9 @@ test "after a look at the rules, Enter sends the saucer" {
   expect headline(tab) == "No. 6 puts in 5."
 }
 
-test "the rules explain the key, forecasts, prizes and calling for coffee" {
+test "the rules explain the dots, the key, forecasts, prizes and calling for coffee" {
   tab = open_table()
   tab.click("How to play")
   expect tab.texts(css("dialog b"))[3..] == ["The key", "A forecast", "Prizes.", "Call for coffee"]
+  expect tab.has_text(role(:dialog), "the dots on a blank line count the sightings of that side")
 }

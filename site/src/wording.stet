@@ -167,6 +167,12 @@ pub fn sightings(meal: Meal, figure: Figure) -> Text {
   "Seen: {visits.map(visit => signed(visit.gift)).join(", ")}"
 }
 
+// What stands in for a line of a caption until it's inked.
+pub fn blank_line(sightings: Int?) -> Text {
+  count = sightings else return "Not yet inked."
+  "{count} of {captions.sightings_to_ink} sightings."
+}
+
 // A player's part in what's going on, for their caption.
 pub fn part(meal: Meal, player: Player) -> Text {
   if meal.winner() == player { return "Leaves with the fuller purse." }

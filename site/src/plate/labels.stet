@@ -133,10 +133,11 @@ fn paint_line(pen: Pen, entry: Line, at: Point, share: F64) {
   claim before ink_in(_, text, _, _, _) { entry.text == text }
 
   if entry.text is some(text) { return ink_in(pen, text, at, body(), share) }
+  sightings = entry.sightings else return paint_blank(pen, at)
   for sighting in 0..sightings_to_ink {
     drop = oval(at + Point(4.0 + F64(sighting) * 10.0, -4.0), 3.2, 3.2)
     stroke(pen, drop, faded_ink, 0.7)
-    if sighting < entry.sightings { fill(pen, drop, brush.ink) }
+    if sighting < sightings { fill(pen, drop, brush.ink) }
   }
 
   paint_blank(pen, at + Point(34.0, 0.0))

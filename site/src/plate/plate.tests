@@ -106,13 +106,25 @@ test "with reduced motion, a bird is in its new seat at the next frame" {
   expect has_red_breast(tab, 5)
 }
 
-test "a blank line has a full drop for each sighting" {
+// Which of the three drops are full, on the second line of the caption at this seat.
+fn full_drops(tab: BrowserTab, seat: Seat) -> List<Bool> {
+  wait(2s)
+  List.filled_by(3, drop => {
+    at = layout.caption(seat) + Point(4.0 + F64(drop) * 10.0, 50.0)
+    color_on_plate(tab, at.x, at.y).r < 100
+  })
+}
+
+// The Lark is kept waiting once, and her first line is inked in the fourth course.
+test "a blank line has a full drop for each sighting, once its bird has something in ink" {
+  set_time_limit(120s)
   tab = open_table()
   take_turn(tab, 'e', "Clockwise")
-  wait(2s)
-  drops =
-    [Point(4.0, 32.0), Point(14.0, 32.0), Point(4.0, 50.0)].map(drop => layout.caption(7) + drop)
-  expect drops.map(drop => color_on_plate(tab, drop.x, drop.y).r < 100) == [true, false, false]
+  take_turn(tab, 'd', "Counterclockwise")
+  take_turn(tab, 'e', "Clockwise")
+  expect full_drops(tab, 7) == [false, false, false]
+  take_turn(tab, 'h', "Counterclockwise")
+  expect full_drops(tab, 8) == [true, false, false]
 }
 
 // The darkest color across the figure that's written on the cloth in front of a seat. A single row

@@ -14,8 +14,14 @@ const varied_sightings_to_name = 4
 const sightings_to_name = 6
 
 pub data Name { title: Text, latin: Text }
-pub data Line { sightings: Int, text: Text? }
+
+// `sightings` is none until the bird has a line or its name in ink. Before that, the line that a
+// sighting counts toward would give its species away.
+pub data Line { sightings: Int?, text: Text? }
+
 pub data Caption { name: Name?, lines: [Line; 2], finder: Player? = none }
+
+const unlabeled = Caption { name: none, lines: [Line { sightings: none, text: none }; 2] }
 
 // The species of each bird whose name has been inked.
 pub type Names = [Species?; wild_count]
@@ -36,8 +42,11 @@ pub fn caption(meal: Meal, figure: WildFigure) -> Caption {
     }
   }
 
+  // From the bird's first ink on, each line has its own count of sightings.
+  spec has_ink = result.name is not none or result.lines.any(line => line.text is not none)
   claim every side: Side {
-    result.lines[Int(side)].sightings == times_seen(meal, figure, side)
+    spec count = result.lines[Int(side)].sightings
+    if has_ink { count == times_seen(meal, figure, side) } else { count is none }
   }
 
   // It's given its true name at its fourth sighting if it has shown both sides, or else its sixth.
@@ -53,8 +62,10 @@ pub fn caption(meal: Meal, figure: WildFigure) -> Caption {
 
   claim if result.name is not none { result.finder == meal.prizes.finder(figure) }
 
-  lines = [line_about(meal, figure, :cued), line_about(meal, figure, :otherwise)]
-  if not earns_name(lines[0].sightings, lines[1].sightings) and not meal.is_over() {
+  seen = (times_seen(meal, figure, :cued), times_seen(meal, figure, :otherwise))
+  lines = [line_about(meal, figure, :cued, seen.0), line_about(meal, figure, :otherwise, seen.1)]
+  if not earns_name(seen.0, seen.1) and not meal.is_over() {
+    if lines[0].text is none and lines[1].text is none { return unlabeled }
     return Caption { name: none, lines }
   }
 
@@ -94,8 +105,7 @@ pub fn names(meal: Meal) -> Names {
   inked
 }
 
-fn line_about(meal: Meal, figure: WildFigure, side: Side) -> Line {
-  sightings = times_seen(meal, figure, side)
+fn line_about(meal: Meal, figure: WildFigure, side: Side, sightings: Int) -> Line {
   if sightings < sightings_to_ink and not meal.is_over() { return Line { sightings, text: none } }
   Line { sightings, text: meal.flock[figure].describe(side) }
 }

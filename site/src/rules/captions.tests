@@ -7,7 +7,7 @@ test "a line is inked at its third sighting, and the other line stays blank" {
   var meal = sample_meal()
   play(edit meal, 3, :counterclockwise)
   play(edit meal, 4, :counterclockwise)
-  expect caption(meal, 1).lines[1] == Line { sightings: 2, text: none }
+  expect caption(meal, 1).lines[1] == Line { sightings: none, text: none }
 
   // She's the fifth stop, and nothing is written until the saucer gets there.
   expect meal.send(Move { gap: 3, direction: :counterclockwise })

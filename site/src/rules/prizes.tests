@@ -126,7 +126,8 @@ test "guesses and prizes agree with a plain model, and change nothing else" (
     expect pencil.send(edit meal, turn.move)
     meal.finish_course()
     for figure, bird in meal.flock {
-      seen = caption(meal, figure).lines.map(line => line.sightings)
+      visits = meal.paid.flat_map(course => course.visits.filter(visit => visit.figure == figure))
+      seen = species.Side.all.map(side => visits.count(visit => visit.side == side))
       if seen.sum() >= (if seen.has(0) { 6 } else { 4 }) {
         model_naming(edit pages, edit winnings, figure, bird)
       }

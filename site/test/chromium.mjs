@@ -187,6 +187,28 @@ class Tab {
     }
   }
 
+  setMedia(features) {
+    return this.send("Emulation.setEmulatedMedia", {
+      features: Object.entries(features).map(([name, value]) => ({ name, value })),
+    });
+  }
+
+  // The pixels that are on the screen where an element is, as [red, green, blue], in rows.
+  async pixels(selector, scale = 1) {
+    const clip = await this.run(selector => {
+      const { x, y, width, height } = document.querySelector(selector).getBoundingClientRect();
+      return { x: x + scrollX, y: y + scrollY, width, height };
+    }, selector);
+    const { data } = await this.send("Page.captureScreenshot", { clip: { ...clip, scale } });
+    return this.run(async data => {
+      const picture = await createImageBitmap(new Blob([Uint8Array.fromBase64(data)]));
+      const pen = new OffscreenCanvas(picture.width, picture.height).getContext("2d");
+      pen.drawImage(picture, 0, 0);
+      const bytes = pen.getImageData(0, 0, picture.width, picture.height).data;
+      return Array.from({ length: bytes.length / 4 }, (_, at) => [...bytes.slice(at * 4, at * 4 + 3)]);
+    }, data);
+  }
+
   texts(selector) {
     const read = selector => [...document.querySelectorAll(selector)].map(part => part.textContent);
     return this.run(read, selector);

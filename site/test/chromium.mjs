@@ -45,9 +45,9 @@ async function serve(request, response) {
 }
 
 // Runs `steps` in a browser of their own, and fails the script if they throw.
-export async function test(title, steps, flags = []) {
+export async function test(title, steps) {
   const profile = await mkdtemp(join(tmpdir(), "field-guide-"));
-  const browser = new Browser([`--user-data-dir=${profile}`, ...flags]);
+  const browser = new Browser(profile);
   try {
     await steps(browser);
     console.log(`passed: ${title}`);
@@ -63,12 +63,14 @@ export async function test(title, steps, flags = []) {
 class Browser {
   #replies = new Map();
 
-  constructor(flags) {
+  constructor(profile) {
+    const flags = ["--headless", "--remote-debugging-pipe", "--window-size=1366,768"];
+
     // Chromium won't start its sandbox as root.
-    if (process.getuid() === 0) flags.push("--no-sandbox");
+    const sandbox = process.getuid() === 0 ? ["--no-sandbox"] : [];
     this.process = spawn(
       process.env.CHROME_PATH ?? "chromium",
-      ["--headless", "--remote-debugging-pipe", "--window-size=1366,768", ...flags],
+      [...flags, ...sandbox, `--user-data-dir=${profile}`],
       { stdio: ["ignore", "ignore", "ignore", "pipe", "pipe"] },
     );
     this.exited = once(this.process, "exit");

@@ -1,6 +1,7 @@
 #!/usr/bin/env node
 // The plate has to come back by itself whenever the browser restarts its graphics.
-import { becomes, game, moves, test } from "./chromium.mjs";
+import { setTimeout as sleep } from "node:timers/promises";
+import { becomes, moves, otherSite, test } from "./chromium.mjs";
 
 // With reduced motion the birds hold still, so that two pictures can be compared.
 async function openStillTable(browser) {
@@ -24,6 +25,15 @@ function looksLike(tab, expected) {
   return becomes(async () => (await picture(tab)).filter(differs).length, 0);
 }
 
+// A few seconds on, the plate has to be just what a reload paints, with no gap and no smear.
+async function looksFresh(tab) {
+  await picture(tab);
+  await sleep(2000);
+  const shown = await picture(tab);
+  await tab.reload();
+  await looksLike(tab, shown);
+}
+
 // Returns once the plate's canvas has been lost.
 async function restartGraphics(browser, tab) {
   await tab.run(() => {
@@ -45,9 +55,39 @@ await test("the plate comes back as it was, and a trip goes on", async browser =
   await restartGraphics(browser, tab);
   await becomes(() => tab.texts("#headline"), ["Jay, pick a letter to swap two neighbors."], 60);
   await tab.shows(".purse.jay strong", "65");
-
-  // Any smear would be missing from a plate that's painted afresh.
-  const after = await picture(tab);
-  await tab.reload();
-  await looksLike(tab, after);
+  await looksFresh(tab);
 });
+
+// Each of these restarts the graphics at an awkward moment.
+const mishaps = {
+  "while the tab is hidden": async (browser, tab) => {
+    await browser.openTab();
+    await becomes(() => tab.run(() => document.hidden), true);
+    await browser.send("Browser.crashGpuProcess");
+    await tab.send("Page.bringToFront");
+  },
+  "while the tab is on another page": async (browser, tab) => {
+    await tab.visit(otherSite);
+    await browser.send("Browser.crashGpuProcess");
+    await tab.back(1);
+  },
+  "as the window is resized": async (browser, tab) => {
+    await restartGraphics(browser, tab);
+    const size = { width: 1000, height: 800, deviceScaleFactor: 1, mobile: false };
+    await tab.send("Emulation.setDeviceMetricsOverride", size);
+  },
+  "as a new meal is dealt": async (browser, tab) => {
+    await tab.click("New meal");
+    await restartGraphics(browser, tab);
+    await tab.click("Leave");
+  },
+};
+
+for (const [when, mishap] of Object.entries(mishaps)) {
+  await test(`the plate is whole after a restart ${when}`, async browser => {
+    const tab = await openStillTable(browser);
+    await picture(tab);
+    await mishap(browser, tab);
+    await looksFresh(tab);
+  });
+}

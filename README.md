@@ -68,6 +68,7 @@ These must always hold:
 - Until a bird has a line or its name in ink, its caption lists what it paid, and nothing tells which line a sighting counts toward. From then on, the dots on a blank line count that line's sightings.
 - The Dipper takes 3, and the Mimic copies a theft, only as far as the saucer goes. If it's empty they pass, which doesn't count toward the line about stealing.
 - Equal purses are a draw. Whoever moves second has seen one more course, so the opener changes with each new meal, and gets nothing extra.
+- If the browser restarts its graphics, the plate comes back by itself, and a trip goes on.
 - New meal asks first, except before the first move and after coffee.
 
 ## Keeping the meal
@@ -142,6 +143,7 @@ A narrow screen leaves the captions, the course's number and "the waiter's" off 
 - What shows on the canvas, and that the page hands the painters the right meal, captions and moment. A test of the layout finds each stack's top clear of the saucer and the letters, at every seat and size of pile. That's while they're at rest, on a screen of 360 pixels or more. On one plate, tests count the coins of every pile and of the saucer from the pixels, watch a coin fly, and sample birds, arrows, ink and pencil. They see that a price and a count are in ink and change when they should, but no test reads the letters.
 - That a reload brings back the same meal, call, guesses and forecasts, from a fresh tab, a saved meal, one saved before there were guesses or calls, or an unreadable one. After every event of every page test, two `tested claim`s in game.stet compare the meal with what's saved and with its plate.
 - That Back, Forward and the game's address bring back the latest meal. Scripts try drawn routes through an ordinary Chromium's history, a duplicated tab, and full and blocked storage.
+- That the plate comes back whole after the graphics process is crashed: at rest, in a trip, in a hidden tab, on another page, and during a resize or a new deal.
 - The deal, for all 3,999 plates.
 - That a step's coins have all landed when it ends.
 - The page and its sentences. Tests play by pointer and keyboard, read back the purses, bills, captions and notes, look for a species named too soon, press every button of a turn by key, and try double clicks and leaving in the middle of a trip.

@@ -17,6 +17,9 @@ import ./route
 // At this width style.css crops the plate's sides, where the captions would be.
 const cropped = "(width < 860px)"
 
+// When a browser restarts its graphics, it gives every canvas back blank, the prints among them.
+var are_prints_wiped = false
+
 pub view Plate() {
   <canvas
     role="img"
@@ -25,7 +28,7 @@ pub view Plate() {
   ></canvas>
 }
 
-// The slow paintings, which are made once for each size of canvas.
+// The slow paintings. They're kept until the canvas changes size, or the browser wipes them.
 data Prints {
   scale: F64,
   backdrop: HTMLCanvasElement,
@@ -55,10 +58,11 @@ fn keep_painted(canvas: HTMLCanvasElement) {
   pen = canvas.get_context("2d") else return
   is_reduced = Window.matches_media("(prefers-reduced-motion: reduce)")
   var moving = Motion(game.meal, game.shown_seating, is_reduced)
+  canvas.on_contextrestored(_ => @are_prints_wiped = true)
   var prints = fit(canvas)
   var last_frame = await Window.next_frame()
   loop {
-    if scale_of(canvas) != prints.scale { prints = fit(canvas) }
+    if @are_prints_wiped or scale_of(canvas) != prints.scale { prints = fit(canvas) }
     paint(pen, prints, moving)
     now = await Window.next_frame()
     seconds = (now - last_frame) / 1000.0
@@ -70,6 +74,7 @@ fn keep_painted(canvas: HTMLCanvasElement) {
 
 // Gives the canvas a pixel for each of the screen's, and makes prints to match.
 fn fit(canvas: HTMLCanvasElement) -> Prints {
+  @are_prints_wiped = false
   prints = Prints(scale_of(canvas))
   canvas.width = prints.backdrop.width
   canvas.height = prints.backdrop.height

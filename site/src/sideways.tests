@@ -1,7 +1,8 @@
 // A phone that's held sideways.
-import test_tabs { BoundingBox, BrowserTab, becomes_true, css, open_blank_tab, wait }
-import ./helpers { headline }
+import test_tabs { BoundingBox, BrowserTab, css, open_blank_tab, wait }
+import ./helpers { load_meal }
 import ./plate/layout
+import ./rules/pencil { ticket_moves }
 
 with test_tabs
 
@@ -60,4 +61,28 @@ test "a move is made and its whole trip is watched, without scrolling" {
 
   expect tab.texts(css("#news")) == ["Aperitif raised 11 of 11: Jay owes nothing."]
   expect tab.bounding_box(css("canvas")).y == top
+}
+
+// From the smallest phones to the largest, with and without the browser's bars.
+const screens = [
+  (568, 320), (640, 360), (667, 331), (740, 360), (812, 375), (844, 340), (859, 412), (860, 412),
+  (915, 412), (956, 440), (1080, 499),
+]
+
+test "on any phone the table and the turn fit together, with numbers as large as when upright" {
+  set_time_limit(240s)
+  tab = open_phone(390, 800)
+  upright = tab.bounding_box(css("canvas")).width
+
+  // Named birds and a forecast make for the longest sentences.
+  load_meal(tab, ticket_moves[..4])
+  for key in ["i", "p"] { tab.press(key) }
+  for (width, height) in screens {
+    tab.resize(width, height)
+    tab.scroll_by(css("#headline"), 0.0, -2000.0)
+    expect_all_in_sight(tab, width, height)
+    expect tab.bounding_box(css("canvas")).width >= upright
+    expect tab.bounding_box(css(".guide")).width > 300.0
+    expect not tab.overflows_horizontally(css("html, .turn-bar"))
+  }
 }

@@ -240,13 +240,14 @@ test "a wreath at the head of the table leaves clear paper under the title" {
 test "the small print is on the cloth on a wide screen, and left off on a phone" {
   set_time_limit(120s)
   tab = open_table()
-  inked = [(1280, Numerals.usual), (390, Numerals.large)].map(((width, numerals)) => {
-    tab.resize(width, 800, pixel_ratio: 2.0)
+  screens = [(1280, 800, Numerals.usual), (390, 800, Numerals.large), (932, 430, Numerals.large)]
+  inked = screens.map(((width, height, numerals)) => {
+    tab.resize(width, height, pixel_ratio: 2.0)
     wait(400ms)
     [layout.bill - Point(0.0, 35.0), layout.till + numerals.under_pile() + Point(0.0, 9.0)].map(
       middle => not strokes_across(tab, middle, 8).is_empty()
     )
   })
 
-  expect inked == [[true, true], [false, false]]
+  expect inked == [[true, true], [false, false], [false, false]]
 }

@@ -68,6 +68,7 @@ These must always hold:
 - Until a bird has a line or its name in ink, its caption lists what it paid, and nothing tells which line a sighting counts toward. From then on, the dots on a blank line count that line's sightings.
 - The Dipper takes 3, and the Mimic copies a theft, only as far as the saucer goes. If it's empty they pass, which doesn't count toward the line about stealing.
 - Equal purses are a draw. Whoever moves second has seen one more course, so the opener changes with each new meal, and gets nothing extra.
+- A phone that's held sideways has the controls beside the table, so a trip can be watched without scrolling. That's any window from 560 to 1,139 pixels wide and under 500 high.
 - If the browser restarts its graphics, the plate comes back by itself, and a trip goes on.
 - New meal asks first, except before the first move and after coffee.
 
@@ -136,7 +137,7 @@ These claims are in site/src/plate. They say which coins and words the plate is 
 - **Each bird that's painted has its own caption,** with each line and name that has been inked, and none that hasn't. It also has any credit or guess, and its sightings until it's named, but the words of those three aren't proved.
 - **The cloth has a number for each payment** of the latest course or of a forecast, with "?" where a forecast stops. After coffee the ribbon has the verdict's sentence.
 
-A narrow screen leaves the captions, the course's number and "the waiter's" off the plate, and has them as text below it. That text is only tested.
+A phone, either way up, leaves the captions, the course's number and "the waiter's" off the plate, and has them as text below it. That text is only tested.
 
 ## What's only tested
 
@@ -148,7 +149,7 @@ A narrow screen leaves the captions, the course's number and "the waiter's" off 
 - That a step's coins have all landed when it ends.
 - The page and its sentences. Tests play by pointer and keyboard, read back the purses, bills, captions and notes, look for a species named too soon, press every button of a turn by key, and try double clicks and leaving in the middle of a trip.
 - The key: its twelve entries, a bird's sightings, and that no key, held Enter or double click in it makes a move. Two plates that have looked alike are compared, screen for screen.
-- The sizes of captions at 1366 by 650 and of numerals at 390 wide, and that Jay's tail, the bill's price and the title are clear. That the buttons after coffee are centered.
+- The sizes of captions at 1366 by 650 and of numerals at 390 wide, and that Jay's tail, the bill's price and the title are clear. That the buttons after coffee are centered. That the table and the turn fit together on fourteen sideways screens.
 - The sound, for its notes, for stopping when a trip is cut short, and for not failing. Nobody has listened to it.
 
 Generated meals, with their guesses, prizes and calls for coffee, are also compared with plain models. Pairs of them that differ in one bird have their captions compared, for as long as they've looked alike.

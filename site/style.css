@@ -70,9 +70,23 @@ dialog { background: var(--paper); color: var(--ink) }
   .toasts { --toasts-inset: auto 1rem 1rem auto }
 }
 
-/* A narrow screen shows only the middle of the plate, and lists the captions below it. */
-@media (width < 860px) {
+/* A small screen shows only the middle of the plate, and lists the captions below it. */
+@media (width < 860px), (width < 1140px) and (height < 500px) {
   .plate { overflow: clip; background: var(--paper) }
   .picture { margin: 0 -26% -10.5% }
 }
+
+/* A phone that's held sideways has the controls beside that middle, which is 842 by 616 without its
+   title. It's as large as fits under the toolbar, and never smaller than on an upright phone. */
+@media (560px <= width < 1140px) and (height < 500px) {
+  main {
+    display: grid;
+    grid-template-columns: clamp(390px, 100% - 250px, (100dvh - 36px) * 842 / 616) minmax(0, 1fr);
+    width: 100%;
+  }
+
+  .picture { margin-top: -5.5% }
+  .toasts { --toasts-inset: auto 1rem 1rem auto }
+}
+
 button.ghost:enabled:hover { background: #8a6a3a1c }

@@ -105,7 +105,7 @@ button.guess:hover { background: #8a6a3a14 }
 .purse strong { font-size: 36px; font-weight: normal; line-height: 1.05 }
 
 /* In a small window the row of aids spreads under the purses, to leave room for its sentence. */
-@media (width >= 860px) {
+@media (width >= 1140px), (width >= 860px) and (height >= 500px) {
   @container (800px <= width < 1100px) {
     .purse { align-self: start }
     .aids { margin-inline: -110px }
@@ -123,7 +123,7 @@ button.guess:hover { background: #8a6a3a14 }
   .turn .aids p { flex: none; min-height: 3lh; text-align: center }
 }
 
-@media (width < 860px) {
+@media (width < 860px), (width < 1140px) and (height < 500px) {
   button.guess {
     top: calc((var(--perch-y) - 100) * 100% / 750);
     left: calc((var(--perch-x) - 45) * 100% / 1280);
@@ -139,4 +139,21 @@ button.guess:hover { background: #8a6a3a14 }
   .turn p { display: grid; min-height: 3lh; line-height: 1.3 }
   .aids { flex-wrap: wrap; margin-top: 4px }
   .turn .aids p { flex-basis: 100%; min-height: 40px; text-align: center }
+}
+
+/* Here style.css puts the bar beside the table. It's kept to the screen's height, so that giving it
+   the focus doesn't scroll the table away. */
+@media (560px <= width < 1140px) and (height < 500px) {
+  .turn-bar { align-self: start; gap: 4px; max-height: 100dvh; padding: 4px 6px; overflow-y: auto }
+  .purse { padding: 2px 0 0; font-size: 13px; line-height: 1.1; white-space: nowrap }
+  .purse strong { font-size: 24px }
+  .turn { grid-area: 2 / 1 / 3 / 3 }
+  .turn p { min-height: 5lh; font-size: 14px; line-height: 1.15 }
+  .buttons { gap: 5px }
+  .directions { flex-wrap: wrap; width: 100% }
+  .directions label { flex: auto; padding: 6px 4px; font-size: 14px }
+  .buttons button { flex: auto; padding-inline: 4px; font-size: 14px }
+  .aids { gap: 4px; margin-top: 0 }
+  .aids button { flex: auto; padding-inline: 4px; font-size: 13px }
+  .turn .aids p { min-height: 36px }
 }

@@ -17,7 +17,7 @@ h2 { margin: 0; font-size: 17px; font-variant: small-caps; font-weight: normal }
 .credit { color: var(--player); font-style: italic }
 i, .blank { color: var(--faded-ink) }
 
-@media (width >= 860px) {
+@media (width >= 1140px), (width >= 860px) and (height >= 500px) {
   .bill, .guide {
     position: absolute;
     width: 1px;
@@ -26,4 +26,8 @@ i, .blank { color: var(--faded-ink) }
     overflow: hidden;
     clip-path: inset(50%);
   }
+}
+
+@media (560px <= width < 1140px) and (height < 500px) {
+  .bill, .guide { grid-column: 1 / -1 }
 }

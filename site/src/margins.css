@@ -21,7 +21,7 @@ kbd {
   line-height: 1.2;
 }
 
-@media (width < 860px) {
+@media (width < 860px), (width < 1140px) and (height < 500px) {
   .margin {
     position: relative;
     inset: auto;

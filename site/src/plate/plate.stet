@@ -14,8 +14,8 @@ import ./plumage
 import ./portrait
 import ./route
 
-// At this width style.css crops the plate's sides, where the captions would be.
-const cropped = "(width < 860px)"
+// At these sizes style.css crops the plate's sides, where the captions would be.
+const cropped = "(width < 860px), (width < 1140px) and (height < 500px)"
 
 // When a browser restarts its graphics, it gives every canvas back blank, the prints among them.
 var are_prints_wiped = false

@@ -195,13 +195,17 @@ class Tab {
     });
   }
 
-  // The pixels that are on the screen where an element is, as [red, green, blue], in rows.
-  async pixels(selector, scale = 1) {
-    const clip = await this.run(selector => {
+  // Where an element is on the page.
+  box(selector) {
+    return this.run(selector => {
       const { x, y, width, height } = document.querySelector(selector).getBoundingClientRect();
       return { x: x + scrollX, y: y + scrollY, width, height };
     }, selector);
-    const { data } = await this.send("Page.captureScreenshot", { clip: { ...clip, scale } });
+  }
+
+  // The pixels that are on the screen in a box, row after row, each as [red, green, blue].
+  async pixels(box, scale = 1) {
+    const { data } = await this.send("Page.captureScreenshot", { clip: { ...box, scale } });
     return this.run(async data => {
       const picture = await createImageBitmap(new Blob([Uint8Array.fromBase64(data)]));
       const pen = new OffscreenCanvas(picture.width, picture.height).getContext("2d");

@@ -16,7 +16,7 @@ async function picture(tab) {
   await tab.run(async () => {
     for (let frame = 0; frame < 2; frame++) await new Promise(requestAnimationFrame);
   });
-  return tab.pixels("canvas", 0.25);
+  return tab.pixels(await tab.box("canvas"), 0.25);
 }
 
 // A single stack of coins covers some twenty pixels of a picture.

@@ -195,24 +195,28 @@ class Tab {
     });
   }
 
-  // Where an element is on the page.
   box(selector) {
-    return this.run(selector => {
-      const { x, y, width, height } = document.querySelector(selector).getBoundingClientRect();
-      return { x: x + scrollX, y: y + scrollY, width, height };
-    }, selector);
+    return this.run(selector => document.querySelector(selector).getBoundingClientRect().toJSON(), selector);
   }
 
-  // The pixels that are on the screen in a box, row after row, each as [red, green, blue].
-  async pixels(box, scale = 1) {
-    const { data } = await this.send("Page.captureScreenshot", { clip: { ...box, scale } });
-    return this.run(async data => {
+  // What's on the screen in each of these boxes, as a list of pixels that are [red, green, blue].
+  async pixels(boxes, scale = 1) {
+    const clip = await this.run(async scale => {
+      for (let frame = 0; frame < 2; frame++) await new Promise(requestAnimationFrame);
+      return { x: scrollX, y: scrollY, width: innerWidth, height: innerHeight, scale };
+    }, scale);
+    const { data } = await this.send("Page.captureScreenshot", { clip, optimizeForSpeed: true });
+    const crops = await this.run(async (data, boxes, scale) => {
       const picture = await createImageBitmap(new Blob([Uint8Array.fromBase64(data)]));
       const pen = new OffscreenCanvas(picture.width, picture.height).getContext("2d");
       pen.drawImage(picture, 0, 0);
-      const bytes = pen.getImageData(0, 0, picture.width, picture.height).data;
-      return Array.from({ length: bytes.length / 4 }, (_, at) => [...bytes.slice(at * 4, at * 4 + 3)]);
-    }, data);
+      return boxes.map(({ x, y, width, height }) => {
+        const crop = pen.getImageData(...[x, y, width, height].map(length => Math.round(length * scale)));
+        return new Uint8Array(crop.data).toBase64();
+      });
+    }, data, boxes, scale);
+    return crops.map(crop => Buffer.from(crop, "base64")).map(bytes =>
+      Array.from({ length: bytes.length / 4 }, (_, at) => [...bytes.subarray(at * 4, at * 4 + 3)]));
   }
 
   texts(selector) {

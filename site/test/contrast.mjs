@@ -1,5 +1,6 @@
 #!/usr/bin/env node
 // High-contrast mode, judged from the pixels on the screen.
+import { deepEqual } from "node:assert/strict";
 import { becomes, moves, test } from "./chromium.mjs";
 
 // The contrast of two colors runs from 1 to 21. These are WCAG's least for a mark and for text.
@@ -18,12 +19,16 @@ function ground(pixels) {
   return [...Map.groupBy(pixels, String).values()].sort((a, b) => b.length - a.length)[0][0];
 }
 
-async function isLegible(tab, box) {
-  const pixels = await tab.pixels(box, 2), behind = ground(pixels);
+function isLegible(pixels) {
+  const behind = ground(pixels);
   return pixels.some(pixel => contrast(pixel, behind) >= legible);
 }
 
-const look = async (tab, selector) => tab.pixels(await tab.box(selector));
+// The pixels of an element, or of a part of its box. The focus ring is no mark of what's chosen.
+async function look(tab, selector, part = box => box) {
+  await tab.run(() => document.activeElement.blur());
+  return (await tab.pixels([part(await tab.box(selector))], 2))[0];
+}
 
 // Whether a twentieth or more of a control has plainly changed.
 function differs(before, after) {
@@ -42,6 +47,10 @@ async function openForced(browser, scheme) {
   return tab;
 }
 
+const topEdge = box => ({ ...box, height: 3 });
+const middle = ({ x, y, width, height }) =>
+  ({ x: x + width / 6, y: y + height / 6, width: width / 1.5, height: height / 1.5 });
+
 const letter = name => `label:has(#swap-${"abcdefghi".indexOf(name)})`;
 const clockwise = ".directions label:first-child";
 const counterclockwise = ".directions label:last-child";
@@ -55,12 +64,8 @@ for (const scheme of ["light", "dark"]) {
 
     const page = ground(await look(tab, ".turn-bar"));
     const standsOut = color => contrast(color, page) >= plainToSee;
-    const isFilled = async selector => {
-      const { x, y, width, height } = await tab.box(selector);
-      const middle = { x: x + width / 6, y: y + height / 6, width: width / 1.5, height: height / 1.5 };
-      return standsOut(ground(await tab.pixels(middle)));
-    };
-    const isFramed = async selector => (await tab.pixels({ ...await tab.box(selector), height: 3 })).some(standsOut);
+    const isFilled = async selector => standsOut(ground(await look(tab, selector, middle)));
+    const isFramed = async selector => (await look(tab, selector, topEdge)).some(standsOut);
     await becomes(async () => ({
       directions: [await isFilled(clockwise), await isFilled(counterclockwise)],
       letters: [await isFilled(letter("b")), await isFilled(letter("c"))],
@@ -68,10 +73,62 @@ for (const scheme of ["light", "dark"]) {
       purses: [await isFramed(".purse.robin"), await isFramed(".purse.jay")],
     }), { directions: [false, true], letters: [false, true], isBarred: true, purses: [false, true] });
 
-    const canRead = async selector => isLegible(tab, await tab.box(selector));
+    const canRead = async selector => isLegible(await look(tab, selector));
     await tab.click("Guess at No. 1");
     await becomes(() => canRead("[role=tab][aria-selected=true]"), true);
     await tab.click("Lark");
     await becomes(() => canRead("[role=tab][aria-selected=true] .penciled"), true);
+  });
+}
+
+// Each text and icon of a control that can be used, in the dialog if one is open.
+function markings() {
+  const scope = document.querySelector("dialog[open]") ?? document;
+  const controls = scope.querySelectorAll("button:enabled:not([aria-disabled=true]), label, .purse, .whose");
+  return [...controls].flatMap(control => {
+    const found = [], nodes = document.createTreeWalker(control), range = new Range();
+    while (nodes.nextNode()) {
+      const node = nodes.currentNode, name = node.nodeName === "svg" ? "an icon" : node.nodeValue?.trim();
+      if (!name || node.parentElement.matches(".sr-only")) continue;
+      range.selectNode(node);
+      const { x, y, width, height } = range.getBoundingClientRect();
+      found.push({ name, x, y, width, height });
+    }
+
+    return found;
+  });
+}
+
+async function faintMarkings(tab) {
+  const found = await tab.run(markings), pixels = await tab.pixels(found, 2);
+  return found.filter((_, index) => !isLegible(pixels[index])).map(marking => marking.name);
+}
+
+// Each step, and the controls whose state it changes.
+const steps = [
+  [["a"], [letter("a")]],
+  [["Counterclockwise"], [clockwise, counterclockwise]],
+  [["Guess at No. 1"], []],
+  [["No. 2"], ["[role=tab]:nth-of-type(1)", "[role=tab]:nth-of-type(2)"]],
+  [["Mimic"], [".entries button"]],
+  [["Back to the table"], []],
+  [["Send the saucer", "Skip ahead"], [".purse.robin", letter("a")]],
+];
+
+for (const scheme of ["light", "dark"]) {
+  await test(`in a ${scheme} scheme every change of state shows, and every control can be read`, async browser => {
+    const tab = await openForced(browser, scheme);
+    const faults = new Set();
+    for (const [presses, changing] of steps) {
+      const before = [];
+      for (const selector of changing) before.push(await look(tab, selector));
+      for (const text of presses) await tab.click(text);
+      for (const name of await faintMarkings(tab)) faults.add(`faint: ${name}`);
+      for (const [index, selector] of changing.entries()) {
+        if (!differs(before[index], await look(tab, selector))) faults.add(`unchanged: ${selector}`);
+      }
+    }
+
+    deepEqual([...faults], []);
   });
 }

@@ -12,12 +12,7 @@ async function openStillTable(browser) {
   return tab;
 }
 
-async function picture(tab) {
-  await tab.run(async () => {
-    for (let frame = 0; frame < 2; frame++) await new Promise(requestAnimationFrame);
-  });
-  return tab.pixels(await tab.box("canvas"), 0.25);
-}
+const picture = async tab => (await tab.pixels([await tab.box("canvas")], 0.25))[0];
 
 // A single stack of coins covers some twenty pixels of a picture.
 function looksLike(tab, expected) {

@@ -69,6 +69,7 @@ These must always hold:
 - The Dipper takes 3, and the Mimic copies a theft, only as far as the saucer goes. If it's empty they pass, which doesn't count toward the line about stealing.
 - Equal purses are a draw. Whoever moves second has seen one more course, so the opener changes with each new meal, and gets nothing extra.
 - A phone that's held sideways has the controls beside the table, so a trip can be watched without scrolling. That's any window from 560 to 1,139 pixels wide and under 500 high.
+- With forced colors, whatever is chosen has the system's highlight, the barred letter is struck through, and only the mover's purse has a frame. The plate keeps its own colors.
 - If the browser restarts its graphics, the plate comes back by itself, and a trip goes on.
 - New meal asks first, except before the first move and after coffee.
 
@@ -145,6 +146,7 @@ A phone, either way up, leaves the captions, the course's number and "the waiter
 - That a reload brings back the same meal, call, guesses and forecasts, from a fresh tab, a saved meal, one saved before there were guesses or calls, or an unreadable one. After every event of every page test, two `tested claim`s in game.stet compare the meal with what's saved and with its plate.
 - That Back, Forward and the game's address bring back the latest meal. Scripts try drawn routes through an ordinary Chromium's history, a duplicated tab, and full and blocked storage.
 - That the plate comes back whole after the graphics process is crashed: at rest, in a trip, in a hidden tab, on another page, and during a resize or a new deal.
+- That forced colors, light and dark, show each control's state and leave it legible. That's measured from the screen's pixels.
 - The deal, for all 3,999 plates.
 - That a step's coins have all landed when it ends.
 - The page and its sentences. Tests play by pointer and keyboard, read back the purses, bills, captions and notes, look for a species named too soon, press every button of a turn by key, and try double clicks and leaving in the middle of a trip.

@@ -157,3 +157,22 @@ button.guess:hover { background: #8a6a3a14 }
   .aids button { flex: auto; padding-inline: 4px; font-size: 13px }
   .turn .aids p { min-height: 36px }
 }
+
+/* Forced colors would flatten every mark here, so each is drawn in the system's own colors. */
+@media (forced-colors: active) {
+  label { --player: CanvasText; --paper: Canvas; forced-color-adjust: none }
+  label:has(:checked) { --player: Highlight; color: HighlightText }
+  label:has(:disabled) { --player: GrayText }
+  label:has(:checked:disabled) { color: Canvas }
+  .directions label { --ink: CanvasText }
+
+  .swaps label:has(:disabled) {
+    border-style: dashed;
+    background: linear-gradient(135deg, #0000 45%, GrayText 46% 54%, #0000 55%) Canvas;
+  }
+
+  .purse:not(.moving) { border-color: Canvas }
+
+  /* These lie on the canvas, which keeps its colors. */
+  button.guess { forced-color-adjust: none }
+}

@@ -73,3 +73,14 @@ h2 {
 .prompt { display: flex; align-items: center; justify-content: space-between; gap: 8px; padding: 6px 0 6px 8px }
 .prompt button { flex: none; border: 1px solid var(--faded-ink); background: none }
 .prompt p { color: var(--player); font-weight: bold; line-height: 1.2 }
+
+/* With forced colors, what's chosen has the system's highlight, and so has all that's written on it. */
+@media (forced-colors: active) {
+  .key :global([role="tab"][aria-selected="true"]), .entries button[aria-pressed="true"] {
+    --graphite: HighlightText;
+    --faded-ink: HighlightText;
+    background: Highlight;
+    color: HighlightText;
+    forced-color-adjust: none;
+  }
+}

@@ -86,6 +86,25 @@ await test("a duplicated tab has its own meal from then on", async browser => {
   await twin.shows(standing, "80", "80", "Course 1 of 12: Aperitif, 11 due.");
 });
 
+await test("Back keeps the meal after the later visit crashes", async browser => {
+  const tab = await browser.openTable();
+  await visitTwice(tab, [sameSite, otherSite]);
+  await tab.crash();
+  const { entries } = await tab.send("Page.getNavigationHistory");
+  await tab.send("Page.navigateToHistoryEntry", { entryId: entries.at(-4).id });
+  await tab.shows(standing, ...fish);
+});
+
+await test("Back keeps a move that was made after a crash and a reload", async browser => {
+  const tab = await browser.openTable();
+  await visitTwice(tab, [sameSite, otherSite]);
+  await tab.crash();
+  await tab.send("Page.reload");
+  await tab.play([moves[4]]);
+  await tab.back(3);
+  await tab.shows(".purse strong", "78", "65");
+});
+
 await test("Back keeps the meal even if the earlier visit stays in the cache", async browser => {
   const tab = await browser.openTable();
   await tab.runFirst(() => { BroadcastChannel.prototype.postMessage = () => {}; });

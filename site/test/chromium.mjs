@@ -161,6 +161,13 @@ class Tab {
   visit(url) { return this.#arriveBy("Page.navigate", { url, transitionType: "typed" }); }
   reload() { return this.#arriveBy("Page.reload"); }
 
+  // Kills the page's process, once its last writes have had time to leave it.
+  async crash() {
+    await sleep(1000);
+    this.send("Page.crash").catch(() => {});
+    await sleep(2000);
+  }
+
   // Goes this far through the tab's history in one step.
   async jump(distance) {
     const { entries, currentIndex } = await this.send("Page.getNavigationHistory");

@@ -89,7 +89,7 @@ It has these limits:
 - **If storage is full,** the page may be unable to get the latest meal. It then says so, shows no table, and offers a new meal. The visit where it was last played may still have it.
 - **If storage is blocked,** the page says that it can't save, and deals a new meal each time that it's loaded. That includes going Back to it once the game has been opened again, in any tab.
 - **A tab that's duplicated while it's on another page** can't be told from the first. Either takes up the meal where the other left it, until both show the game at once.
-- **A visit that crashes** looks like a second tab that's still open. Reloading it keeps the meal, but going Back to a visit from before the crash may show an older one, and the page can't tell.
+- **On a site without HTTPS,** other than localhost, a visit that has crashed looks like a second tab that's still open. Going Back to an earlier visit may then show an older meal, and the page can't tell.
 
 ## What's proved
 
@@ -144,7 +144,7 @@ A phone, either way up, leaves the captions, the course's number and "the waiter
 
 - What shows on the canvas, and that the page hands the painters the right meal, captions and moment. A test of the layout finds each stack's top clear of the saucer and the letters, at every seat and size of pile. That's while they're at rest, on a screen of 360 pixels or more. On one plate, tests count the coins of every pile and of the saucer from the pixels, watch a coin fly, and sample birds, arrows, ink and pencil. They see that a price and a count are in ink and change when they should, but no test reads the letters.
 - That a reload brings back the same meal, call, guesses and forecasts, from a fresh tab, a saved meal, one saved before there were guesses or calls, or an unreadable one. After every event of every page test, two `tested claim`s in game.stet compare the meal with what's saved and with its plate.
-- That Back, Forward and the game's address bring back the latest meal. Scripts try drawn routes through an ordinary Chromium's history, a duplicated tab, and full and blocked storage.
+- That Back, Forward and the game's address bring back the latest meal. Scripts try drawn routes through an ordinary Chromium's history, a duplicated tab, a crash, and full and blocked storage.
 - That the plate comes back whole after the graphics process is crashed: at rest, in a trip, in a hidden tab, on another page, and during a resize or a new deal.
 - That forced colors, light and dark, show each control's state and leave it legible. That's measured from the screen's pixels.
 - The deal, for all 3,999 plates.

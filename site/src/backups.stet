@@ -55,6 +55,27 @@ pub fn release(stamp: Stamp?) {
   }
 }
 
+// A page that crashes can't say that it has left, but the browser frees its locks. This holds one
+// for as long as the task that calls it.
+pub fn hold_lock(tab: Str) {
+  if not navigator.supports("locks") { return }
+  _ = await navigator.locks.request(prefix + tab, LockOptions(mode: :shared), _ => {
+    loop { await sleep(24h) }
+  }) catch _ {
+    none
+  }
+}
+
+// Releases a backup whose page has crashed. Returns false if that page may still be showing.
+pub fn release_if_crashed(stamp: Stamp) -> Bool {
+  if not navigator.supports("locks") { return false }
+  locks = await navigator.locks.query() catch _ { return false }
+  if (locks.held else []).any(lock => lock.name == key(stamp)) { return false }
+  backup = read(stamp) else return false
+  store(stamp, Backup { ..backup, is_showing: false })
+  true
+}
+
 pub fn sweep() {
   for name in Storage.keys(:local).filter(name => name.starts_with(prefix)) {
     backup = json.try_decode<Backup>(Storage.get(:local, name) else continue) else continue

@@ -19,6 +19,7 @@ import ./wording
 // Each tab has a meal of its own, which outlasts a reload or a visit to another page.
 live saved = storage.slot("meal", Record { plate: 1, opener: :robin }, area: :tab)
 
+// What the tab's storage had on arrival, which may be older than its backup.
 var own = @saved.found else Record { plate: random_plate(), opener: :robin }
 var latest = backup.latest(@own, backups.read(@own.stamp))
 var opening = @latest else @own
@@ -73,6 +74,21 @@ fn save() {
 task save_on_arrival {
   backups.sweep()
   if not @is_behind { save() }
+
+  // What looked like a duplicate of a tab is that tab itself, if the page before has crashed.
+  if @own.stamp is some(first)
+      and @opening.stamp is none
+      and await backups.release_if_crashed(first) {
+    @stamp = first
+    @saved.set(@record)
+    resume()
+  }
+}
+
+task hold_tab_lock {
+  restart on @stamp?.tab
+
+  if @stamp?.tab is some(tab) { await backups.hold_lock(tab) }
 }
 
 task follow_visits {
@@ -87,7 +103,7 @@ task follow_visits {
   }
 }
 
-// The browser has brought this visit back just as it was left.
+// Plays on from what this page has, unless the tab has saved something later.
 fn resume() {
   if backups.has_later(@stamp) { @is_behind = true }
   if @is_behind { window.location.reload() } else { save() }

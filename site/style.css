@@ -55,6 +55,8 @@ main {
 /* Whatever is in pencil is gray, and in a hand of its own. */
 .penciled { color: var(--graphite); font-family: sans-serif; font-style: italic }
 
+main.out-of-reach { display: flex; flex-direction: column; gap: 16px; max-width: 34rem; padding: 32px 16px }
+
 .toasts { --toasts-inset: auto 1rem 9.5rem auto }
 dialog { background: var(--paper); color: var(--ink) }
 .confirm-buttons .danger { background: #96283c }

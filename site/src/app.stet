@@ -22,7 +22,7 @@ view Page() {
 }
 
 view MealOutOfReach() {
-  <main class="flow narrow">
+  <main class="out-of-reach">
     <h1>"Field Guide to the Bill"</h1>
     <p role="alert">
       "This tab has a later meal that the page can't get, perhaps because the browser's storage is "

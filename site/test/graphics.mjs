@@ -24,6 +24,7 @@ function looksLike(tab, expected) {
 async function looksFresh(tab) {
   await picture(tab);
   await sleep(2000);
+  await becomes(() => tab.run(() => document.querySelector("canvas").getContext("2d").isContextLost()), false);
   const shown = await picture(tab);
   await tab.reload();
   await looksLike(tab, shown);

@@ -138,7 +138,7 @@ These claims are in site/src/plate. They say which coins and words the plate is 
 - **Each bird that's painted has its own caption,** with each line and name that has been inked, and none that hasn't. It also has any credit or guess, and its sightings until it's named, but the words of those three aren't proved.
 - **The cloth has a number for each payment** of the latest course or of a forecast, with "?" where a forecast stops. After coffee the ribbon has the verdict's sentence.
 
-A phone, either way up, leaves the captions, the course's number and "the waiter's" off the plate, and has them as text below it. That text is only tested.
+A narrow screen, or a phone held sideways, leaves the captions, the course's number and "the waiter's" off the plate, and has them as text below it. That text is only tested.
 
 ## What's only tested
 

@@ -1,7 +1,6 @@
 import test_tabs { BrowserTab, becomes_true, css }
 import ./helpers { headline, load_meal, load_played, open_table, pencil_in, purses }
-import ./rules/menu { jays_guesses }
-import ./rules/pencil { ticket_meal, ticket_moves }
+import ./rules/samples { jays_guesses, plate_806_after, six_moves }
 
 with test_tabs
 
@@ -14,7 +13,7 @@ fn call(tab: BrowserTab) {
 
 fn open_after(turns: Int) -> BrowserTab {
   tab = open_table()
-  load_meal(tab, ticket_moves[..turns])
+  load_meal(tab, six_moves[..turns])
   tab
 }
 
@@ -85,7 +84,7 @@ test "w does nothing during a trip, in the key, after a call or once Fruit is du
   }
 
   expect bill(tab) == "Course 6 of 12: Sorbet, 15 due."
-  for meal in [ticket_meal(3, [], call_after: 3), ticket_meal(10, [])] {
+  for meal in [plate_806_after(3, call_after: 3), plate_806_after(10)] {
     load_played(tab, meal)
     tab.press("w")
     expect not is_asking(tab) and tab.is_disabled("Call for coffee")
@@ -138,7 +137,7 @@ test "w does nothing behind How to play, even after a click on its bare margin" 
 test "no verdict shows until the last of Coffee's prizes has landed" {
   set_time_limit(120s)
   tab = open_table()
-  load_played(tab, ticket_meal(3, jays_guesses, call_after: 2))
+  load_played(tab, plate_806_after(3, guesses: jays_guesses, call_after: 2))
   for key in ["e", "space", "enter"] { tab.press(key) }
   for (said, jay) in [
     ("Jay wins 2 for No. 3, the Change Dipper.", "75"),

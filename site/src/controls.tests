@@ -1,6 +1,6 @@
 import test_tabs { BrowserTab, becomes_true, css, wait }
 import ./helpers { headline, load_meal, load_played, open_table, pencil_in, purses, take_turn }
-import ./rules/pencil { ticket_meal, ticket_moves }
+import ./rules/samples { plate_806_after, six_moves }
 
 with test_tabs
 
@@ -132,7 +132,7 @@ test "a fourth forecast is refused, even after a reload, but its move can be sen
 
 test "a forecast takes a named bird by its name" {
   tab = open_table()
-  load_meal(tab, ticket_moves[..4])
+  load_meal(tab, six_moves[..4])
   for key in ["b", "space", "p"] { tab.press(key) }
   expect forecast(tab)
     == "Forecast: Greater One-upper puts in 1. The forecast stops at No. 5, who needs a guess."
@@ -147,7 +147,7 @@ fn middle(tab: BrowserTab, target: Str) -> F64 {
 
 test "after coffee, Dine again and the key's button are centered together in every layout" {
   tab = open_table()
-  load_played(tab, ticket_meal(12, []))
+  load_played(tab, plate_806_after(12))
   for (width, height) in [(1280, 800), (900, 700), (1366, 650), (390, 800)] {
     tab.resize(width, height)
     for label in ["Dine again", "Key and guesses"] {

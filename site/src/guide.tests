@@ -2,7 +2,7 @@ import test_tabs { BrowserTab, css, wait }
 import ./helpers { color_on_plate, load_meal, open_table, pencil_in, take_turn }
 import ./plate/labels
 import ./plate/layout { Numerals, Point }
-import ./rules/pencil { ticket_moves }
+import ./rules/samples { six_moves }
 import ./rules/seating { Seat, Seating }
 
 with test_tabs
@@ -64,7 +64,7 @@ test "birds that have paid alike have the same captions, as text and on the plat
 
 test "after three moves only the birds with a line in ink have their lines told apart" {
   tab = open_table()
-  load_meal(tab, ticket_moves[..3])
+  load_meal(tab, six_moves[..3])
   for number in [1, 3, 4, 6] {
     expect caption_of(tab, number)[2..] == ["Not yet inked.", "Not yet inked."]
   }

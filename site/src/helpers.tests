@@ -3,12 +3,11 @@ import test_tabs { BrowserTab, TestColor, css, open_blank_tab }
 import ./plate/layout { Point }
 import ./rules/course { Move }
 import ./rules/meal { Meal }
-import ./rules/pencil { ticket_meal, unused_pencil }
-import ./rules/prizes { rival_guesses }
+import ./rules/pencil { unused_pencil }
 import ./rules/record { Record }
+import ./rules/samples { plate_806_after, rival_guesses }
 
-// Opens plate 806, where they sit clockwise from the top right as 1 Mimic, 2 Warbler, Jay,
-// 3 Dipper, 4 One-upper, 5 Chat, Robin, 6 Lark and 7 Pipit.
+// Opens a plate with Robin to move. rules/samples.tests says who sits where on plate 806.
 pub fn open_table(plate: Int = 806) -> BrowserTab {
   tab = open_blank_tab()
   tab.store(:tab, "meal", "\{\"plate\":{plate},\"opener\":\"robin\"}")
@@ -27,9 +26,9 @@ pub fn load_played(tab: BrowserTab, meal: Meal) {
   load_record(tab, Record.of(806, meal, unused_pencil))
 }
 
-// Sends the fourth saucer of the ticket's fifth case, which wins five prizes.
+// Sends the fourth saucer of a meal with `rival_guesses`, which wins five prizes.
 pub fn send_for_prizes(tab: BrowserTab) {
-  load_played(tab, ticket_meal(3, rival_guesses))
+  load_played(tab, plate_806_after(3, guesses: rival_guesses))
   for key in ["e", "space", "enter"] { tab.press(key) }
 }
 

@@ -1,6 +1,6 @@
 import test_tabs { css }
 import ./helpers { load_played, open_table, take_turn }
-import ./rules/pencil { ticket_meal }
+import ./rules/samples { plate_806_after }
 
 with test_tabs
 
@@ -23,7 +23,7 @@ test "the notes say who called for coffee, and which courses were struck off" {
   tab = open_table()
   expect tab.count(css(".call")) == 0
   notes = [0, 7, 9].flat_map(turns => {
-    load_played(tab, ticket_meal(turns, [], call_after: turns))
+    load_played(tab, plate_806_after(turns, call_after: turns))
     tab.texts(css(".call"))
   })
 
@@ -37,7 +37,7 @@ test "the notes say who called for coffee, and which courses were struck off" {
 
 test "a Fruit that comes early is listed beak by beak too" {
   tab = open_table()
-  load_played(tab, ticket_meal(5, [], call_after: 4))
+  load_played(tab, plate_806_after(5, call_after: 4))
   expect tab.texts(css("tbody tr"))[0]
     == "Fruit Robin, counterclockwise 4 +1 = 1 5 +5 = 6 Jay passes = 6 1 0 = 6 "
       + "3 −3 = 3 2 +1 = 4 6 +1 = 5 7 +1 = 6 6 12 Jay covers 6"

@@ -2,7 +2,7 @@
 import test_tabs { BoundingBox, BrowserTab, css, open_blank_tab, wait }
 import ./helpers { load_meal }
 import ./plate/layout
-import ./rules/pencil { ticket_moves }
+import ./rules/samples { six_moves }
 
 with test_tabs
 
@@ -75,7 +75,7 @@ test "on any phone the table and the turn fit together, with numbers as large as
   upright = tab.bounding_box(css("canvas")).width
 
   // Named birds and a forecast make for the longest sentences.
-  load_meal(tab, ticket_moves[..4])
+  load_meal(tab, six_moves[..4])
   for key in ["i", "p"] { tab.press(key) }
   for (width, height) in screens {
     tab.resize(width, height)

@@ -1,8 +1,8 @@
 import ./rules/course { Move }
-import ./rules/meal { sample_meal }
+import ./rules/samples { handpicked_meal }
 
 test "a bird who pays 5 calls twice, on a rising note, and five coins clink within its step" {
-  var meal = sample_meal()
+  var meal = handpicked_meal()
   expect of_next_step(meal, 1.0).is_empty()
   expect meal.send(Move { gap: 5, direction: :clockwise })
   notes = of_next_step(meal, 1.0)

@@ -2,7 +2,7 @@ import test_tabs { BrowserTab, css, role }
 import ./helpers { headline, load_meal, open_table, pencil_in }
 import ./rules/course { Move }
 import ./rules/deal
-import ./rules/pencil { ticket_moves }
+import ./rules/samples { six_moves }
 
 with test_tabs
 
@@ -53,7 +53,7 @@ test "a guess is made, moved and rubbed out by keyboard alone" {
 
 test "the key gives what an unnamed bird faced, and offers no bird or species that's in ink" {
   tab = open_table()
-  load_meal(tab, ticket_moves[..4])
+  load_meal(tab, six_moves[..4])
   tab.press("5")
   expect birds(tab) == ["No. 2", "No. 5", "No. 7"]
   expect tab.texts(css(".sightings tbody tr")) == [

@@ -1,15 +1,14 @@
 // The plate's claims take these sentences as given, so they're read here.
 import ./rules/course { Move }
-import ./rules/meal { Flock, play, sample_meal }
-import ./rules/menu { jays_guesses }
-import ./rules/pencil { ticket_meal, ticket_moves }
+import ./rules/meal { Flock }
 import ./rules/record { Record }
+import ./rules/samples { handpicked_meal, jays_guesses, plate_806_after, play, six_moves }
 import ./rules/species { Species }
 
 expect [-3, -1, 0, 1, 5].map(signed) == ["−3", "−1", "0", "+1", "+5"]
 
 test "each bill asks for what the waiter then takes" {
-  var meal = sample_meal()
+  var meal = handpicked_meal()
   for turn, (title, price) in [
     ("Aperitif", 11), ("Olives", 11), ("Soup", 13), ("Oysters", 13), ("Fish", 15), ("Sorbet", 15),
     ("Roast", 16), ("Salad", 16), ("Cheese", 13), ("Pudding", 13), ("Fruit", 12), ("Coffee", 12),
@@ -25,7 +24,7 @@ test "each bill asks for what the waiter then takes" {
 
 test "after a call, the bill counts only the courses that are served" {
   bills = [(0, 0), (3, 3), (4, 3), (4, 4), (5, 4), (6, 4), (8, 8), (9, 9)].map(
-    ((turns, call_after)) => bill(ticket_meal(turns, [], call_after: call_after))
+    ((turns, call_after)) => bill(plate_806_after(turns, call_after: call_after))
   )
   expect bills == [
     "Course 1 of 2: Fruit, 12 due.",
@@ -44,8 +43,8 @@ test "the bill keeps the course just paid until its prizes have landed" {
     (none, "Course 4 of 12: Oysters, paid.", "Course 5 of 12: Fish, 15 due."),
     (some(2), "Course 4 of 4: Coffee, paid.", "The bill is paid."),
   )
-  var meal = ticket_meal(3, jays_guesses, call_after: call_after)
-  expect meal.send(ticket_moves[3], guesses: meal.paid[1].guesses)
+  var meal = plate_806_after(3, guesses: jays_guesses, call_after: call_after)
+  expect meal.send(six_moves[3], guesses: meal.paid[1].guesses)
   while meal.current is not none { meal.advance() }
   for _ in 0..3 {
     expect bill(meal) == during
@@ -56,7 +55,7 @@ test "the bill keeps the course just paid until its prizes have landed" {
 }
 
 test "a course that raises its exact price leaves nothing owing" {
-  var meal = sample_meal()
+  var meal = handpicked_meal()
   play(edit meal, 4, :clockwise)
   expect outcome(meal.paid[0]) == "Aperitif raised 11 of 11: Jay owes nothing."
   expect part(meal, :jay) == "Sends the saucer round."
@@ -91,7 +90,7 @@ test "no sentence names a species in the first three courses" (flock: Flock, mov
 }
 
 test "a forecast says what the opponent would pocket" {
-  var meal = ticket_meal(0, [])
+  var meal = plate_806_after(0)
   play(edit meal, 7, :clockwise)
   expect forecast(Forecast { course: meal.paid[0] })
     == "It would raise 22 of 11: Jay would pocket 11."

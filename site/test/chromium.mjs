@@ -17,7 +17,7 @@ export const game = `http://127.0.0.1:${port}/`;
 export const sameSite = `http://127.0.0.1:${port}/elsewhere`;
 export const otherSite = `http://localhost:${port}/elsewhere`;
 
-// The six moves of the ticket's cases, which are for plate 806.
+// These are `six_moves` in src/rules/samples.tests, which says who sits where on plate 806.
 export const moves = [
   ["a", "Clockwise"], ["c", "Counterclockwise"], ["h", "Counterclockwise"],
   ["e", "Counterclockwise"], ["b", "Counterclockwise"], ["d", "Clockwise"],

@@ -1,10 +1,10 @@
 import ./course { Move }
 import ./deal
-import ./meal { play, sample_meal }
+import ./samples { handpicked_meal, play }
 
 // Jay's neighbor the Warbler is figure 1. These swaps leave her and the Mimic where they are.
 test "a line is inked at its third sighting, and the other line stays blank" {
-  var meal = sample_meal()
+  var meal = handpicked_meal()
   play(edit meal, 3, :counterclockwise)
   play(edit meal, 4, :counterclockwise)
   expect caption(meal, 1).lines[1] == Line { sightings: none, text: none }
@@ -19,7 +19,7 @@ test "a line is inked at its third sighting, and the other line stays blank" {
 }
 
 test "a bird that shows only one side is named at its sixth sighting" {
-  var meal = sample_meal()
+  var meal = handpicked_meal()
   for gap in [3, 4, 3, 4, 3] { play(edit meal, gap, :counterclockwise) }
   expect caption(meal, 1).name is none
   play(edit meal, 4, :counterclockwise)
@@ -27,7 +27,7 @@ test "a bird that shows only one side is named at its sixth sighting" {
 }
 
 test "a bird that shows both sides is named at its fourth sighting" {
-  var meal = sample_meal()
+  var meal = handpicked_meal()
   play(edit meal, 4, :clockwise)
   for gap in [3, 4] { play(edit meal, gap, :counterclockwise) }
   expect caption(meal, 1).name is none
@@ -36,7 +36,7 @@ test "a bird that shows both sides is named at its fourth sighting" {
 }
 
 test "after coffee even what nobody saw is written in" {
-  var meal = sample_meal()
+  var meal = handpicked_meal()
   for turn in 0..11 { play(edit meal, 3 + turn % 2, :counterclockwise) }
   expect caption(meal, 1).lines[0].text is none
   play(edit meal, 4, :counterclockwise)
@@ -46,14 +46,14 @@ test "after coffee even what nobody saw is written in" {
 
 // She's Jay's first stop, and takes a full 3 from each of Robin's saucers.
 test "a Dipper who found the saucer empty three times isn't said to have emptied it" {
-  var meal = sample_meal()
+  var meal = handpicked_meal()
   for gap in [7, 0, 7, 0, 7, 0] { play(edit meal, gap, :clockwise) }
   expect caption(meal, 2).lines[1] == Line { sightings: 3, text: "Passes an empty saucer." }
 }
 
 // The first swap puts the Mimic just after Jay.
 test "a Mimic who has only copied passes isn't said to copy thefts" {
-  var meal = sample_meal()
+  var meal = handpicked_meal()
   for gap in [0, 4, 7] { play(edit meal, gap, :counterclockwise) }
   expect caption(meal, 0).lines.filter_map(line => line.text)
     == ["Puts in whatever the last bird did."]

@@ -1,13 +1,13 @@
 import ./guesses { no_guesses }
-import ./pencil { ticket_meal, ticket_moves }
 import ./record { PlateNumber, Record }
+import ./samples { plate_806_after, six_moves }
 import ./species { Species }
 
-// What's forecast for the next of the ticket's moves, and the number of the bird that it stops at.
+// What's forecast for the next of `six_moves`, and the number of the bird that it stops at.
 fn foretold(turns: Int, penciled: [(Int, Species)]) -> (List<Int>, Int?) {
   var guesses = no_guesses
   for (number, bird) in penciled { guesses.set(number - 1, bird) }
-  forecast = Forecast.of(Known.of(ticket_meal(turns, [])), guesses, ticket_moves[turns])
+  forecast = Forecast.of(Known.of(plate_806_after(turns)), guesses, six_moves[turns])
     else panic("the move was refused")
   (
     forecast.course.visits.map(visit => Int(visit.gift)),

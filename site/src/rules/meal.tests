@@ -1,20 +1,10 @@
-import ./seating { Direction, Gap }
+import ./samples { handpicked_meal, play }
 import ./species { Offer }
-
-// At the start they sit clockwise as: Mimic, Warbler, Jay, Dipper, Lark, Chat, Robin, Finch, Pipit.
-pub fn sample_meal() -> Meal {
-  Meal([:mimic, :warbler, :dipper, :lark, :chat, :finch, :pipit], :robin)
-}
-
-pub fn play(edit meal: Meal, gap: Gap, direction: Direction) {
-  expect meal.send(Move { gap, direction })
-  meal.finish_course()
-}
 
 fn gifts(course: Course) -> List<Int> { course.visits.map(visit => Int(visit.gift)) }
 
 test "the opponent covers what the course lacks" {
-  var meal = sample_meal()
+  var meal = handpicked_meal()
 
   // The order is Finch, Pipit, Mimic, Warbler, Jay, Dipper, Chat, Lark.
   play(edit meal, 4, :clockwise)
@@ -29,7 +19,7 @@ test "the opponent covers what the course lacks" {
 }
 
 test "the opponent pockets an excess, and the saucer starts from the sender's new seat" {
-  var meal = sample_meal()
+  var meal = handpicked_meal()
 
   // The order is Chat, Finch, Pipit, Mimic, Warbler, Jay, Dipper, Lark.
   play(edit meal, 5, :clockwise)
@@ -38,7 +28,7 @@ test "the opponent pockets an excess, and the saucer starts from the sender's ne
 }
 
 test "a move is refused while the saucer travels, or if it reverses the last swap" {
-  var meal = sample_meal()
+  var meal = handpicked_meal()
   expect meal.send(Move { gap: 0, direction: :clockwise })
   expect not meal.send(Move { gap: 3, direction: :clockwise })
   meal.finish_course()

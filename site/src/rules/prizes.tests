@@ -3,54 +3,49 @@ import ./course { Move }
 import ./known { Known }
 import ./meal { Meal }
 import ./menu { CourseBeforeFruit }
-import ./pencil { ticket_meal, unused_pencil }
+import ./pencil { unused_pencil }
 import ./record { PlateNumber, Record }
-
-// The guesses of the ticket's fifth case, by turn and by bird.
-pub const rival_guesses: List<(Int, Int, Species?)> = [
-  (1, 6, :lark), (1, 2, :mimic), (2, 6, :lark), (2, 3, :dipper), (2, 4, :one_upper),
-  (3, 3, :dipper),
-]
-
-// What Robin, Jay and the waiter have.
-pub fn piles(meal: Meal) -> (Int, Int, Int) {
-  (meal.purse(:robin), meal.purse(:jay), meal.coins.at(:till))
-}
-
-pub fn listed(meal: Meal) -> Text {
-  meal.prizes.paid().map(prize => "{prize.figure + 1} {prize.winner.name} {prize.coins}").join(", ")
-}
+import ./samples { Guess, piles, plate_806_after, prizes_paid, rival_guesses }
 
 test "with no guesses there are no prizes" {
-  meal = ticket_meal(4, [])
+  meal = plate_806_after(4)
   expect piles(meal) == (78, 74, 48)
   expect captions.names(meal) == [:mimic, none, :dipper, :one_upper, none, :lark, none]
 }
 
 test "the older right guess earns 2 and the credit, and the other 1" {
-  meal = ticket_meal(4, rival_guesses)
-  expect listed(meal) == "3 jay 2, 3 robin 1, 4 jay 2, 6 robin 2, 6 jay 1"
+  meal = plate_806_after(4, guesses: rival_guesses)
+  expect prizes_paid(meal) == "3 jay 2, 3 robin 1, 4 jay 2, 6 robin 2, 6 jay 1"
   expect piles(meal) == (81, 79, 40)
   expect [0, 2, 5].map(figure => caption(meal, figure).finder) == [none, :jay, :robin]
-  expect listed(ticket_meal(6, rival_guesses)) == listed(meal)
+  expect prizes_paid(plate_806_after(6, guesses: rival_guesses)) == prizes_paid(meal)
 }
 
 test "guesses count as they stood at the last send" {
-  changed = ticket_meal(4, rival_guesses + [(4, 3, :swift)])
-  expect listed(changed) == "3 robin 2, 4 jay 2, 6 robin 2, 6 jay 1"
+  change = Guess { turn: 4, number: 3, bird: :swift }
+  changed = plate_806_after(4, guesses: rival_guesses + [change])
+  expect prizes_paid(changed) == "3 robin 2, 4 jay 2, 6 robin 2, 6 jay 1"
   expect piles(changed) == (82, 77, 41)
-  expect ticket_meal(4, rival_guesses + [(4, 3, :swift), (4, 3, :dipper)])
-    == ticket_meal(4, rival_guesses)
+
+  change_back = Guess { turn: 4, number: 3, bird: :dipper }
+  expect plate_806_after(4, guesses: rival_guesses + [change, change_back])
+    == plate_806_after(4, guesses: rival_guesses)
 }
 
 test "a guess that dates from after a line was inked earns nothing" {
-  meal = ticket_meal(6, [(3, 7, :pipit), (4, 5, :chat)])
-  expect listed(meal) == "7 robin 2" and piles(meal) == (71, 65, 76)
+  meal = plate_806_after(6, guesses: [
+    Guess { turn: 3, number: 7, bird: :pipit },
+    Guess { turn: 4, number: 5, bird: :chat },
+  ])
+  expect prizes_paid(meal) == "7 robin 2" and piles(meal) == (71, 65, 76)
 }
 
 test "a send without the guess breaks its run" {
-  expect listed(ticket_meal(6, [(2, 5, :chat)])) == "5 jay 2"
-  expect listed(ticket_meal(6, [(2, 5, :chat), (4, 5, none), (6, 5, :chat)])) == ""
+  made = Guess { turn: 2, number: 5, bird: :chat }
+  rubbed_out = Guess { turn: 4, number: 5, bird: none }
+  made_again = Guess { turn: 6, number: 5, bird: :chat }
+  expect prizes_paid(plate_806_after(6, guesses: [made])) == "5 jay 2"
+  expect prizes_paid(plate_806_after(6, guesses: [made, rubbed_out, made_again])) == ""
 }
 
 // Most random guesses would be wrong, so `right` pencils whatever the bird really is.

@@ -1,5 +1,7 @@
 import test_tabs { BrowserTab, becomes_true, css }
-import ./helpers { headline, load_meal, load_played, open_table, pencil_in, purses }
+import ./helpers {
+  click_dialog_margin, headline, load_meal, load_played, open_table, pencil_in, purses,
+}
 import ./rules/samples { jays_guesses, plate_806_after, six_moves }
 
 with test_tabs
@@ -115,9 +117,7 @@ test "neither a held Enter nor a stray key agrees to the call, or moves behind t
   tab.key_up("enter")
 
   tab.press("w")
-  tab.point_at(css("dialog[open]"), 6.0, 40.0)
-  tab.pointer_down()
-  tab.pointer_up()
+  click_dialog_margin(tab)
   for key in ["w", "a", "space", "enter"] { tab.press(key) }
   tab.click("Keep dining")
   expect headline(tab) == "Robin swaps No. 4 and No. 5. Which way round?"
@@ -127,9 +127,7 @@ test "neither a held Enter nor a stray key agrees to the call, or moves behind t
 test "w does nothing behind How to play, even after a click on its bare margin" {
   tab = open_table()
   tab.click("How to play")
-  tab.point_at(css("dialog[open]"), 6.0, 40.0)
-  tab.pointer_down()
-  tab.pointer_up()
+  click_dialog_margin(tab)
   tab.press("w")
   expect not is_asking(tab)
 }

@@ -1,5 +1,5 @@
 import test_tabs { BrowserTab, css, wait }
-import ./helpers { color_on_plate, load_meal, open_table, pencil_in, take_turn }
+import ./helpers { full_dots, load_meal, open_table, pencil_in, take_turn }
 import ./plate/labels
 import ./plate/layout { Numerals, Point }
 import ./rules/samples { six_moves }
@@ -29,14 +29,6 @@ test "the Lark's caption fills in as she's watched, and the page doesn't name he
     == ["6. Early Lark", "Vermis primus", "Pays 5 in the first three stops.", "1 of 3 sightings."]
 }
 
-// What's painted where the dots of each of a caption's two lines would be.
-fn dots_at(tab: BrowserTab, seat: Seat) -> List<Bool> {
-  List.filled_by(6, dot => {
-    at = layout.caption(seat) + Point(4.0 + F64(dot % 3) * 10.0, 32.0 + F64(dot / 3) * 18.0)
-    color_on_plate(tab, at.x, at.y).r < 100
-  })
-}
-
 // The Finch is No. 4 on plate 44, and the Babbler on 114. No. 6 is the Mimic on 1, and the Dipper
 // on 13.
 test "birds that have paid alike have the same captions, as text and on the plate" {
@@ -47,8 +39,11 @@ test "birds that have paid alike have the same captions, as text and on the plat
     tab = open_table(plate: plate)
     take_turn(tab, 'a', "Clockwise")
     wait(2s)
-    shown =
-      numbers.map(number => (caption_of(tab, number), dots_at(tab, seating.seat_of(number - 1))))
+    shown = numbers.map(number => {
+      seat = seating.seat_of(number - 1)
+      (caption_of(tab, number), full_dots(tab, seat, 0), full_dots(tab, seat, 1))
+    })
+
     if plate is 44 | 114 {
       expect shown.map(caption => caption.0[1])
         == ["−3", "+4", "0", "+1", "+1", "+2", "+1"].map(gift => "Seen: {gift}")

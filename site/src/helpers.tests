@@ -1,3 +1,4 @@
+// Ways to open, play and read the page. The meals that tests share are in rules/samples.tests.
 import json
 import test_tabs { BrowserTab, TestColor, css, open_blank_tab }
 import ./plate/layout { Point }
@@ -6,22 +7,29 @@ import ./rules/meal { Meal }
 import ./rules/pencil { unused_pencil }
 import ./rules/record { Record }
 import ./rules/samples { plate_806_after, rival_guesses }
+import ./rules/seating { Seat }
 
-// Opens a plate with Robin to move. rules/samples.tests says who sits where on plate 806.
-pub fn open_table(plate: Int = 806) -> BrowserTab {
+// Opens a plate with Robin to move. rules/samples.tests says who sits where on plate 806. `phone`
+// is the width and height of a touch screen to open it on.
+pub fn open_table(plate: Int = 806, phone: (Int, Int)? = none) -> BrowserTab {
   tab = open_blank_tab()
+  if phone is some((width, height)) {
+    tab.add_touch_screen()
+    tab.resize(width, height)
+  }
+
   tab.store(:tab, "meal", "\{\"plate\":{plate},\"opener\":\"robin\"}")
   tab.visit("/")
   tab.set_frame_rate(5)
   tab
 }
 
-// Reloads that plate with these moves already made.
+// Reloads plate 806 with these moves already made.
 pub fn load_meal(tab: BrowserTab, moves: [Move]) {
   load_record(tab, Record { plate: 806, opener: :robin, moves: copy moves })
 }
 
-// Reloads that plate as it stands in this meal.
+// Reloads plate 806 as it stands in this meal.
 pub fn load_played(tab: BrowserTab, meal: Meal) {
   load_record(tab, Record.of(806, meal, unused_pencil))
 }
@@ -47,6 +55,13 @@ pub fn take_turn(tab: BrowserTab, letter: Char, direction: Str) {
   tab.click("Skip ahead")
 }
 
+// Clicks inside the open dialog's left edge, where there's nothing to press.
+pub fn click_dialog_margin(tab: BrowserTab) {
+  tab.point_at(css("dialog[open]"), 6.0, 40.0)
+  tab.pointer_down()
+  tab.pointer_up()
+}
+
 // The canvas's color at a point that's given in the plate's own units.
 pub fn color_on_plate(tab: BrowserTab, x: F64, y: F64) -> TestColor {
   scale = tab.bounding_box(css("canvas")).width / 1280.0
@@ -56,6 +71,14 @@ pub fn color_on_plate(tab: BrowserTab, x: F64, y: F64) -> TestColor {
 pub fn is_gold(tab: BrowserTab, at: Point) -> Bool {
   color = color_on_plate(tab, at.x, at.y)
   color.r > color.g > color.b + 40
+}
+
+// Which of the three dots are full, on line 0 or 1 of the caption at this seat.
+pub fn full_dots(tab: BrowserTab, seat: Seat, line: Int) -> List<Bool> {
+  List.filled_by(3, dot => {
+    at = layout.caption(seat) + Point(4.0 + F64(dot) * 10.0, 32.0 + F64(line) * 18.0)
+    color_on_plate(tab, at.x, at.y).r < 100
+  })
 }
 
 // Pencils each species on the bird with that number, by pointer alone.

@@ -1,20 +1,10 @@
 // A phone that's held sideways.
-import test_tabs { BoundingBox, BrowserTab, css, open_blank_tab, wait }
-import ./helpers { load_meal }
+import test_tabs { BoundingBox, BrowserTab, css, wait }
+import ./helpers { load_meal, open_table }
 import ./plate/layout
 import ./rules/samples { six_moves }
 
 with test_tabs
-
-fn open_phone(width: Int, height: Int) -> BrowserTab {
-  tab = open_blank_tab()
-  tab.add_touch_screen()
-  tab.resize(width, height)
-  tab.store(:tab, "meal", `{"plate":806,"opener":"robin"}`)
-  tab.visit("/")
-  tab.set_frame_rate(5)
-  tab
-}
 
 // The part of the screen that has the nine birds, their twigs and everything on the table.
 fn table_box(tab: BrowserTab) -> BoundingBox {
@@ -47,7 +37,7 @@ fn expect_all_in_sight(tab: BrowserTab, width: Int, height: Int) {
 test "a move is made and its whole trip is watched, without scrolling" {
   set_time_limit(240s)
   (width, height) = each((844, 390), (667, 375), (932, 430))
-  tab = open_phone(width, height)
+  tab = open_table(phone: (width, height))
   top = tab.bounding_box(css("canvas")).y
   expect_all_in_sight(tab, width, height)
   expect tab.bounding_boxes(css(".swaps label")).all(letter => is_inside(letter, table_box(tab)))
@@ -71,7 +61,7 @@ const screens = [
 
 test "on any phone the table and the turn fit together, with numbers as large as when upright" {
   set_time_limit(240s)
-  tab = open_phone(390, 800)
+  tab = open_table(phone: (390, 800))
   upright = tab.bounding_box(css("canvas")).width
 
   // Named birds and a forecast make for the longest sentences.

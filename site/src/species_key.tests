@@ -1,5 +1,5 @@
 import test_tabs { BrowserTab, css, role }
-import ./helpers { headline, load_meal, open_table, pencil_in }
+import ./helpers { click_dialog_margin, headline, load_meal, open_table, pencil_in }
 import ./rules/course { Move }
 import ./rules/deal
 import ./rules/samples { six_moves }
@@ -123,9 +123,7 @@ test "a double click that closes the key doesn't go on to press what was under i
 test "after a click on the key's bare margin, the keys are still the key's" {
   tab = open_table()
   for key in ["e", "k"] { tab.press(key) }
-  tab.point_at(role(:dialog), 10.0, 200.0)
-  tab.pointer_down()
-  tab.pointer_up()
+  click_dialog_margin(tab)
   for key in ["3", "a", "enter"] { tab.press(key) }
   expect tab.is_visible("Robin, pick a species to pencil on No. 3.")
   tab.press("escape")

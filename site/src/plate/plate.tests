@@ -1,5 +1,7 @@
 import test_tabs { BrowserTab, TestColor, becomes_true, css, wait }
-import ../helpers { color_on_plate, headline, is_gold, load_meal, open_table, pencil_in, take_turn }
+import ../helpers {
+  color_on_plate, full_dots, headline, is_gold, load_meal, open_table, pencil_in, take_turn,
+}
 import ../rules/course { Move }
 import ../rules/seating { Seat }
 
@@ -71,7 +73,7 @@ test "an excess is added to the pile of the player who pockets it" {
   expect not is_gold(tab, layout.round_table(6.0, layout.purse_radii) + ninth_stack_top)
 }
 
-// Looks for dark ink along a short stretch of a caption's line, past its three drops.
+// Looks for dark ink along a short stretch of a caption's line, past its three dots.
 fn is_inked(tab: BrowserTab, seat: Seat, row: Int) -> Bool {
   start = layout.caption(seat) + Point(40.0, F64(row) * 18.0 - 4.0)
   for along in 0..20 {
@@ -106,25 +108,18 @@ test "with reduced motion, a bird is in its new seat at the next frame" {
   expect has_red_breast(tab, 5)
 }
 
-// Which of the three drops are full, on the second line of the caption at this seat.
-fn full_drops(tab: BrowserTab, seat: Seat) -> List<Bool> {
-  wait(2s)
-  List.filled_by(3, drop => {
-    at = layout.caption(seat) + Point(4.0 + F64(drop) * 10.0, 50.0)
-    color_on_plate(tab, at.x, at.y).r < 100
-  })
-}
-
 // The Lark is kept waiting once, and her first line is inked in the fourth course.
-test "a blank line has a full drop for each sighting, once its bird has something in ink" {
+test "a blank line has a full dot for each sighting, once its bird has something in ink" {
   set_time_limit(120s)
   tab = open_table()
   take_turn(tab, 'e', "Clockwise")
   take_turn(tab, 'd', "Counterclockwise")
   take_turn(tab, 'e', "Clockwise")
-  expect full_drops(tab, 7) == [false, false, false]
+  wait(2s)
+  expect full_dots(tab, 7, 1) == [false, false, false]
   take_turn(tab, 'h', "Counterclockwise")
-  expect full_drops(tab, 8) == [true, false, false]
+  wait(2s)
+  expect full_dots(tab, 8, 1) == [true, false, false]
 }
 
 // The darkest color across the figure that's written on the cloth in front of a seat. A single row

@@ -1,5 +1,5 @@
 import test_tabs { BrowserTab, css, open_blank_tab, open_tab, role, wait }
-import ./helpers { headline, open_table, purses, take_turn }
+import ./helpers { bill, headline, open_table, purses, take_turn }
 
 with test_tabs
 
@@ -57,4 +57,27 @@ test "a backup is dropped after 30 days, and nothing else is" {
   expect ["meal-of-tab-old", "meal-of-tab-recent", "other"].map(
     name => tab.stored(:local, name) is none
   ) == [true, false, false]
+}
+
+// The game wrote this on 2027-01-08. Robin had penciled Lark on No. 6, and four moves were made.
+// Robin had then penciled Chat on No. 5, forecast b counterclockwise, and called for coffee.
+const earlier_save = `{"plate":806,"opener":"robin","moves":[{"gap":0,"direction":"clockwise"},`
+  + `{"gap":2,"direction":"counterclockwise"},{"gap":7,"direction":"counterclockwise"},`
+  + `{"gap":4,"direction":"counterclockwise"}],"guesses":[`
+  + `{"birds":[null,null,null,null,null,"lark",null]},`
+  + `{"birds":[null,null,null,null,null,null,null]},`
+  + `{"birds":[null,null,null,null,null,"lark",null]},`
+  + `{"birds":[null,null,null,null,null,null,null]}],`
+  + `"pencil":{"revised":{"birds":[null,null,null,null,"chat",null,null]},`
+  + `"forecast_moves":[{"gap":1,"direction":"counterclockwise"}]},"called_in":4,`
+  + `"stamp":{"tab":"05ec7645-def6-4b80-933a-31e87b7da24b","number":8}}`
+
+test "a meal that an earlier version saved opens with its prize, guess, forecast and call" {
+  tab = open_blank_tab()
+  tab.store(:tab, "meal", earlier_save)
+  tab.visit("/")
+  expect bill(tab) == "Course 5 of 6: Fruit, 12 due." and purses(tab) == ["80", "74"]
+  expect tab.texts(css("#caption-5 .penciled")) == ["Fawning Chat?"]
+  expect tab.texts(css("#caption-6 .credit")) == ["found by Robin"]
+  expect tab.is_visible("Forecast (2 left)")
 }

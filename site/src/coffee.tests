@@ -1,12 +1,11 @@
 import test_tabs { BrowserTab, becomes_true, css }
 import ./helpers {
-  click_dialog_margin, headline, load_meal, load_played, open_table, pencil_in, purses,
+  bill, click_dialog_margin, headline, load_meal, load_played, open_table, pencil_in, purses,
 }
 import ./rules/samples { jays_guesses, plate_806_after, six_moves }
 
 with test_tabs
 
-fn bill(tab: BrowserTab) -> Text { tab.texts(css(".bill")).join("") }
 fn is_asking(tab: BrowserTab) -> Bool { tab.is_visible("Do you both agree to call for coffee?") }
 
 fn call(tab: BrowserTab) {
@@ -161,4 +160,14 @@ test "a call before the first move outlasts a reload, and every caption is fille
   expect bill(tab) == "Course 1 of 2: Fruit, 12 due."
   for key in ["a", "enter", "s", "c", "space", "enter", "s"] { tab.press(key) }
   expect headline(tab) == "Robin wins, 81 to 79." and tab.count(css(".blank")) == 0
+}
+
+test "after a call before the first move, New meal asks nothing and clears the call" {
+  tab = open_table()
+  call(tab)
+  expect tab.count(css(".call")) == 1
+  tab.click("New meal")
+  expect not tab.is_visible(css("dialog[open]")) and tab.count(css(".call")) == 0
+  expect bill(tab) == "Course 1 of 12: Aperitif, 11 due."
+  expect headline(tab) == "Jay, pick a letter to swap two neighbors."
 }

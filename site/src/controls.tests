@@ -1,5 +1,7 @@
 import test_tabs { BrowserTab, becomes_true, css, wait }
-import ./helpers { headline, load_meal, load_played, open_table, pencil_in, purses, take_turn }
+import ./helpers {
+  headline, load_meal, load_played, open_table, pencil_in, purses, take_turn, tooltip_on,
+}
 import ./rules/samples { plate_806_after, six_moves }
 
 with test_tabs
@@ -46,6 +48,12 @@ test "the last swap is barred for one turn" {
   take_turn(tab, 'i', "Counterclockwise")
   expect tab.is_enabled("Swap No. 5 and No. 4")
   expect purses(tab) == ["71", "75"]
+}
+
+test "resting the pointer on the barred letter says why it's barred" {
+  tab = open_table()
+  take_turn(tab, 'a', "Clockwise")
+  expect tooltip_on(tab, css("label:has(#swap-0)")) == ["Nobody may reverse the last swap."]
 }
 
 test "a double click sends the saucer once, and it waits while the tab is hidden" {

@@ -1,7 +1,5 @@
 import test_tabs { BrowserTab, css, wait }
 import ./helpers { full_dots, load_meal, open_table, pencil_in, take_turn }
-import ./plate/labels
-import ./plate/layout { Numerals, Point }
 import ./rules/samples { six_moves }
 import ./rules/seating { Seat, Seating }
 
@@ -94,35 +92,4 @@ test "only the mover's guesses show by the captions" {
   pencil_in(tab, [(3, "Dipper")])
   take_turn(tab, 'c', "Counterclockwise")
   expect tab.texts(css(".guide .penciled")) == ["Widdershins Wagtail?"]
-}
-
-test "at 1366 by 650 captions are 13 pixels or more, and the whole turn is on the first screen" {
-  tab = open_table()
-  tab.resize(1366, 650)
-  for key in ["a", "enter", "s", "c", "p"] { tab.press(key) }
-  expect tab.bounding_box(css("canvas")).width / 1280.0 * labels.small_size >= 13.0
-  expect tab.texts(css(".margin b")) == ["The field notes are below. ↓"]
-  for part in ["canvas", ".margin b", ".turn"] {
-    box = tab.bounding_box(css(part))
-    expect box.y + box.height <= 650.5 and box.x + box.width <= 1366.0
-  }
-}
-
-test "at 390 wide the table's numerals are 11 pixels or more, and Jay's tail is whole" {
-  tab = open_table()
-  tab.resize(390, 800)
-  wait(400ms)
-  canvas = tab.bounding_box(css("canvas"))
-  large = Numerals.large
-  for size in [large.pile, large.saucer, large.diner, large.gift, large.price] {
-    expect size * canvas.width / 1280.0 >= 11.0
-  }
-
-  has_blue = [380.0, 389.0].map(x => {
-    List
-      .filled_by(24, y => tab.color_at(css("canvas"), x - canvas.x, F64(176 + y)))
-      .any(color => color.b > color.r)
-  })
-
-  expect has_blue == [true, false]
 }

@@ -1,6 +1,6 @@
 // Ways to open, play and read the page. The meals that tests share are in rules/samples.tests.
 import json
-import test_tabs { BrowserTab, TestColor, css, open_blank_tab }
+import test_tabs { BrowserTab, TestColor, css, open_blank_tab, role, wait }
 import ./plate/layout { Point }
 import ./rules/course { Move }
 import ./rules/meal { Meal }
@@ -46,6 +46,7 @@ fn load_record(tab: BrowserTab, record: Record) {
 }
 
 pub fn purses(tab: BrowserTab) -> List<Text> { tab.texts(css(".purse strong")) }
+pub fn bill(tab: BrowserTab) -> Text { tab.texts(css(".bill")).join("") }
 pub fn headline(tab: BrowserTab) -> Text { tab.texts(css("#headline")).join("") }
 
 pub fn take_turn(tab: BrowserTab, letter: Char, direction: Str) {
@@ -60,6 +61,12 @@ pub fn click_dialog_margin(tab: BrowserTab) {
   tab.point_at(css("dialog[open]"), 6.0, 40.0)
   tab.pointer_down()
   tab.pointer_up()
+}
+
+pub fn tooltip_on(tab: BrowserTab, target: Str) -> List<Text> {
+  tab.hover(target)
+  wait(1s)
+  tab.texts(role(:tooltip))
 }
 
 // The canvas's color at a point that's given in the plate's own units.

@@ -12,6 +12,14 @@ test "both players can take their turns from the keyboard" {
   expect purses(tab) == ["71", "75"]
 }
 
+test "with no swap tried, an arrow tries the one on that side of the mover" {
+  (arrow, letter, neighbor) = each(("right", "#swap-6", "No. 6"), ("left", "#swap-5", "No. 5"))
+  tab = open_table()
+  tab.press(arrow)
+  expect tab.is_checked(css(letter))
+  expect headline(tab) == "Robin changes places with {neighbor}. Which way round?"
+}
+
 test "no key reverses the last swap" {
   tab = open_table()
   for key in ["e", "enter", "s", "e", "enter"] { tab.press(key) }

@@ -1,5 +1,5 @@
-import test_tabs { css }
-import ./helpers { load_played, open_table, take_turn }
+import test_tabs { css, wait }
+import ./helpers { load_played, open_table, take_turn, tooltip_on }
 import ./rules/samples { plate_806_after }
 
 with test_tabs
@@ -16,6 +16,16 @@ test "the notes list each course beak by beak, but not before it has been watche
     "Aperitif Robin, clockwise 6 +5 = 5 7 +1 = 6 1 +1 = 7 2 +1 = 8 Jay passes = 8 "
       + "3 −3 = 5 5 0 = 5 4 +1 = 6 6 11 Jay covers 5",
   ]
+}
+
+test "resting the pointer on a payment says it in words" {
+  tab = open_table()
+  take_turn(tab, 'a', "Clockwise")
+
+  // A scroll puts a tooltip away, so the notes are brought into view first.
+  tab.scroll_by(css("#headline"), 0.0, 2000.0)
+  wait(1s)
+  expect tooltip_on(tab, css(".trip li", showing: "−3")) == ["No. 3 takes out 3"]
 }
 
 test "the notes say who called for coffee, and which courses were struck off" {

@@ -51,6 +51,16 @@ test "a guess is made, moved and rubbed out by keyboard alone" {
   expect tab.is_checked("Clockwise")
 }
 
+test "the key says what's penciled on a bird, and asks again once that's rubbed out" {
+  tab = open_table()
+  tab.press("3")
+  expect tab.texts(css(".sightings")) == ["No. 3 has not yet been observed."]
+  tab.click(css(".entries button", showing: "Change Dipper"))
+  expect tab.texts(css(".prompt p")) == ["Robin has penciled Change Dipper on No. 3."]
+  tab.click("Rub out")
+  expect tab.texts(css(".prompt p")) == ["Robin, pick a species to pencil on No. 3."]
+}
+
 test "the key gives what an unnamed bird faced, and offers no bird or species that's in ink" {
   tab = open_table()
   load_meal(tab, six_moves[..4])

@@ -1,5 +1,5 @@
 // Drives the built site in an ordinary Chromium, for what a page test can't bring about: the
-// back/forward cache, a restart of the graphics process, and forced colors.
+// back/forward cache, a restart of the graphics process, forced colors, and the canvas's words.
 import { spawn } from "node:child_process";
 import { once } from "node:events";
 import { mkdtemp, readFile, rm } from "node:fs/promises";
@@ -194,6 +194,11 @@ class Tab {
     for (const move of moves) {
       for (const text of [...move, "Send the saucer", "Skip ahead"]) await this.click(text);
     }
+  }
+
+  async resize(width, height) {
+    await this.send("Emulation.setDeviceMetricsOverride", { width, height, deviceScaleFactor: 1, mobile: false });
+    await becomes(() => this.run(() => [innerWidth, innerHeight]), [width, height]);
   }
 
   setMedia(features) {

@@ -69,8 +69,7 @@ const mishaps = {
   },
   "as the window is resized": async (browser, tab) => {
     await restartGraphics(browser, tab);
-    const size = { width: 1000, height: 800, deviceScaleFactor: 1, mobile: false };
-    await tab.send("Emulation.setDeviceMetricsOverride", size);
+    await tab.resize(1000, 800);
   },
   "as a new meal is dealt": async (browser, tab) => {
     await tab.click("New meal");

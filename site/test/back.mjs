@@ -105,6 +105,56 @@ await test("Back keeps a move that was made after a crash and a reload", async b
   await tab.shows(".purse strong", "78", "65");
 });
 
+const savedIn = tab => tab.run(() => sessionStorage.getItem("meal"));
+
+// Opens the game from this copy of a tab's storage. Until `answerLocks`, the browser doesn't say
+// which locks are held, so the page can't tell a duplicate from a crash.
+async function openInDoubt(browser, saved) {
+  const tab = await browser.openTab();
+  await tab.visit(sameSite);
+  await tab.run(saved => sessionStorage.setItem("meal", saved), saved);
+  await tab.runFirst(() => {
+    const query = navigator.locks.query.bind(navigator.locks);
+    const answered = new Promise(resolve => { window.answerLocks = resolve; });
+    navigator.locks.query = () => answered.then(query);
+  });
+  await tab.visit(game);
+  return tab;
+}
+
+await test("a duplicate has its own meal, even if it moves or leaves before the lock answers", async browser => {
+  const tab = await browser.openTable();
+  await tab.play(moves.slice(0, 2));
+  const mover = await openInDoubt(browser, await savedIn(tab));
+  await mover.play(moves.slice(2, 4));
+  const leaver = await openInDoubt(browser, await savedIn(tab));
+  await leaver.visit(sameSite);
+
+  await tab.send("Page.bringToFront");
+  await tab.reload();
+  await tab.shows(standing, ...soup);
+  await tab.play(moves.slice(2, 5));
+  await tab.visit(sameSite);
+  for (const [twin, own] of [[mover, fish], [leaver, soup]]) {
+    await twin.send("Page.bringToFront");
+    await twin.visit(game);
+    await twin.shows(standing, ...own);
+  }
+});
+
+await test("after a crash the latest meal comes back, even if a move beats the lock's answer", async browser => {
+  const crashed = await browser.openTable();
+  await crashed.play(moves.slice(0, 2));
+  const oldCopy = await savedIn(crashed);
+  await crashed.play(moves.slice(2, 4));
+  await crashed.crash();
+
+  const tab = await openInDoubt(browser, oldCopy);
+  await tab.play([["i", "Clockwise"]]);
+  await tab.run(() => answerLocks());
+  await tab.shows(standing, ...fish);
+});
+
 await test("Back keeps the meal even if the earlier visit stays in the cache", async browser => {
   const tab = await browser.openTable();
   await tab.runFirst(() => { BroadcastChannel.prototype.postMessage = () => {}; });

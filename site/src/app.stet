@@ -4,6 +4,7 @@ import widgets/tooltips
 import ./controls { GuessButtons, SwapLetters, TurnBar }
 import ./game
 import ./guide { Guide }
+import ./keeping/keeping
 import ./keys
 import ./margins { Margins }
 import ./notes { FieldNotes }
@@ -18,7 +19,7 @@ with Speaker = WebAudio {}
 claim before game.call_for_coffee() { dialog.confirm returned true }
 
 view Page() {
-  if game.is_behind { <MealOutOfReach/> } else { <Table/> }
+  if keeping.is_behind { <MealOutOfReach/> } else { <Table/> }
 }
 
 view MealOutOfReach() {

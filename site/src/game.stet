@@ -1,40 +1,25 @@
 // The page's state: the meal, and the move that's being chosen.
-import browser
-import storage
 import widgets/toasts
-import ./backups
+import ./keeping/keeping
 import ./plate/flight { Flight }
-import ./rules/backup
 import ./rules/captions
 import ./rules/course { Move }
 import ./rules/deal
 import ./rules/known { Known }
 import ./rules/pencil { unused_pencil }
 import ./rules/players { Player, WildFigure, wild_count }
-import ./rules/record { PlateNumber, Record, plate_count }
+import ./rules/record { PlateNumber, Record, random_plate }
 import ./rules/seating { Direction, Gap, seat_after }
 import ./rules/species { Species }
 import ./wording
 
-// Each tab has a meal of its own, which outlasts a reload or a visit to another page.
-live saved = storage.slot("meal", Record { plate: 1, opener: :robin }, area: :tab)
-
-// What the tab's storage had on arrival, which may be older than its backup.
-var own = @saved.found else Record { plate: random_plate(), opener: :robin }
-var latest = backup.latest(@own, backups.read(@own.stamp))
-var opening = @latest else @own
-
-// The tab has a later meal than this one, which is then neither shown nor saved.
-pub var is_behind = @latest is none
-
-pub var plate: PlateNumber = @opening.plate
-pub var meal = @opening.replay()
-pub var pencil = @opening.pencil
-var stamp = @opening.stamp
-live record = Record { ..Record.of(@plate, @meal, @pencil), stamp: @stamp }
+pub var plate: PlateNumber = keeping.record.plate
+pub var meal = keeping.record.replay()
+pub var pencil = keeping.record.pencil
+live record = Record.of(@plate, @meal, @pencil)
 
 // Whatever has just happened, a reload would bring back these moves, guesses and birds.
-tested claim if @saved.found is some(found) { found == @record }
+tested claim @record == Record { ..keeping.record, stamp: none }
 tested claim @meal.flock == deal.flock(@plate)
 
 pub var gap: Gap? = none
@@ -61,53 +46,9 @@ pub live shown_coins = match @meal.next_transfer() {
 // A chosen swap is shown at once, though it isn't made until the saucer is sent.
 pub live shown_seating = if @gap is some(gap) { @meal.seating.swapped(gap) } else { @meal.seating }
 
-fn random_plate() -> PlateNumber { 1 + Random.below(plate_count) }
+task begin_keeping { await keeping.begin(@record) }
 
-fn save() {
-  stamp_now = backups.stamp_after(@stamp)
-  @stamp = stamp_now
-  @saved.set(@record)
-  backups.write(stamp_now, @record)
-}
-
-// A plate that has just been dealt has to outlast a reload too, before any move is made.
-task save_on_arrival {
-  backups.sweep()
-  if not @is_behind { save() }
-
-  // What looked like a duplicate of a tab is that tab itself, if the page before has crashed.
-  if @own.stamp is some(first)
-      and @opening.stamp is none
-      and await backups.release_if_crashed(first) {
-    @stamp = first
-    @saved.set(@record)
-    resume()
-  }
-}
-
-task hold_tab_lock {
-  restart on @stamp?.tab
-
-  if @stamp?.tab is some(tab) { await backups.hold_lock(tab) }
-}
-
-task follow_visits {
-  backups.retire_earlier_visits()
-
-  // The next page may start before this one hears pagehide, and some browsers have only that.
-  window.on_beforeunload(_ => backups.release(@stamp))
-  window.on_pagehide(_ => backups.release(@stamp))
-  loop {
-    shown = await window.next_pageshow()
-    if shown.persisted { resume() }
-  }
-}
-
-// Plays on from what this page has, unless the tab has saved something later.
-fn resume() {
-  if backups.has_later(@stamp) { @is_behind = true }
-  if @is_behind { window.location.reload() } else { save() }
-}
+fn save() { keeping.save(@record) }
 
 // Whoever moves second has seen one more course, so the players take turns to open.
 pub fn start_new_meal() {
@@ -117,7 +58,6 @@ pub fn start_new_meal() {
   @progress = 0.0
   @meal = Record { plate: @plate, opener: @meal.opener.opponent() }.replay()
   @pencil = unused_pencil
-  @is_behind = false
   save()
 }
 

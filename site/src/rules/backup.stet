@@ -1,7 +1,7 @@
 // A tab that comes back to the game may be handed an old copy of its own storage. So each save has
 // a backup where every page sees it afresh, and this chooses between the two.
 import json { Json }
-import ./record { Record }
+import ./record { Record, Stamp }
 
 pub data Backup {
   // The number of the tab's last save.
@@ -15,24 +15,50 @@ pub data Backup {
 
 pub Backup is Json { is_saved = true }
 
-// The record to play on from. It's none if the tab has a later one that can't be had.
-pub fn latest(own: Record, backup: Backup?) -> Record? {
+// Where a page stands with its tab's meal.
+pub type Standing =
+  | up_to_date
+  // The tab has a later meal that the page can't get, so this one is neither shown nor saved.
+  | behind
+  // Another page is said to be showing the meal with this stamp. Either this tab is a duplicate of
+  // that page's, or that page has crashed, and only its lock can tell.
+  | contested(Stamp)
+
+pub data Kept { record: Record, standing: Standing }
+
+// `in_tab` is what the tab's storage has, which may be older than its backup.
+pub fn Kept.on_arrival(in_tab: Record, backup: Backup?) -> Kept {
   // A tab that comes back plays on from its last save, or not at all.
-  claim if own.stamp is some(stamp) and backup is some(last) and not last.is_showing {
-    result == (if last.number > stamp.number { last.record } else { own })
+  claim if in_tab.stamp is some(stamp) and backup is some(last) and not last.is_showing {
+    spec latest = if last.number > stamp.number { last.record } else { in_tab }
+    if latest is some(record) {
+      result == Kept { record, standing: :up_to_date }
+    } else {
+      result == Kept { record: in_tab, standing: :behind }
+    }
   }
 
   // A duplicated tab keeps the meal that it was given, and never saves as the tab that it came
   // from.
-  claim if own.stamp is not none and backup?.is_showing == true {
-    result == Record { ..own, stamp: none }
+  claim if in_tab.stamp is some(stamp) and backup?.is_showing == true {
+    result == Kept { record: in_tab, standing: :contested(stamp) } and result.own_stamp() is none
   }
 
   // With nothing to compare it with, a tab's own record stands.
-  claim if own.stamp is none or backup is none { result == own }
+  claim if in_tab.stamp is none or backup is none {
+    result == Kept { record: in_tab, standing: :up_to_date }
+  }
 
-  stamp = own.stamp else return own
-  last = backup else return own
-  if last.is_showing { return Record { ..own, stamp: none } }
-  if last.number > stamp.number { last.record } else { own }
+  as_found = Kept { record: in_tab, standing: :up_to_date }
+  stamp = in_tab.stamp else return as_found
+  last = backup else return as_found
+  if last.is_showing { return Kept { record: in_tab, standing: :contested(stamp) } }
+  if last.number <= stamp.number { return as_found }
+  later = last.record else return Kept { record: in_tab, standing: :behind }
+  Kept { record: later, standing: :up_to_date }
+}
+
+// The stamp that the page's next save follows on from, if the page has a name to save under.
+pub fn Kept.own_stamp(self) -> Stamp? {
+  if @standing is :contested(_) { none } else { @record.stamp }
 }

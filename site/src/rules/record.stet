@@ -15,6 +15,8 @@ pub const plate_count = 3999
 // A plate's number is the seed that its birds are dealt from.
 pub type PlateNumber = Int where 1 <= it <= plate_count
 
+pub fn random_plate() -> PlateNumber { 1 + Random.below(plate_count) }
+
 // Which tab saved a record. Each of a tab's saves has a higher number than the one before.
 pub data Stamp { tab: Text, number: Size }
 pub Stamp is Json
@@ -28,6 +30,7 @@ pub data Record {
   pencil: Pencil = unused_pencil,
   // The course that was due when coffee was called for.
   called_in: CourseBeforeFruit? = none,
+  // It's none for a meal that has never been saved, or that was saved before there were stamps.
   stamp: Stamp? = none,
 }
 

@@ -1,5 +1,5 @@
 import test_tabs { BrowserTab, css, open_blank_tab, open_tab, role, wait }
-import ./helpers { bill, headline, open_table, purses, take_turn }
+import ../helpers { bill, headline, open_table, purses, take_turn }
 
 with test_tabs
 

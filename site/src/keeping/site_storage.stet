@@ -1,16 +1,17 @@
-// Keeps each tab's backup in the storage that all the site's tabs share.
+// Each tab's backup, in the local storage that all the site's tabs share, or else in a cookie.
+// keeping.stet says what they're for.
 import browser
 import json
 import page
-import ./rules/backup { Backup }
-import ./rules/record { Record, Stamp }
+import ../rules/backup { Backup }
+import ../rules/record { Record, Stamp }
 
 const prefix = "meal-of-tab-"
 
 // A page can't tell that another tab has closed, so its backup is kept until it's this old.
 const lifetime = 24h * 30
 
-fn key(stamp: Stamp) -> Text { prefix + stamp.tab }
+pub fn key(stamp: Stamp) -> Text { prefix + stamp.tab }
 
 pub fn read(stamp: Stamp?) -> Backup? {
   name = key(try stamp)
@@ -55,25 +56,9 @@ pub fn release(stamp: Stamp?) {
   }
 }
 
-// A page that crashes can't say that it has left, but the browser frees its locks. This holds one
-// for as long as the task that calls it.
-pub fn hold_lock(tab: Str) {
-  if not navigator.supports("locks") { return }
-  _ = await navigator.locks.request(prefix + tab, LockOptions(mode: :shared), _ => {
-    loop { await sleep(24h) }
-  }) catch _ {
-    none
-  }
-}
-
-// Releases a backup whose page has crashed. Returns false if that page may still be showing.
-pub fn release_if_crashed(stamp: Stamp) -> Bool {
-  if not navigator.supports("locks") { return false }
-  locks = await navigator.locks.query() catch _ { return false }
-  if (locks.held else []).any(lock => lock.name == key(stamp)) { return false }
-  backup = read(stamp) else return false
-  store(stamp, Backup { ..backup, is_showing: false })
-  true
+// Notes the same for a page that has crashed, whichever save it had got to.
+pub fn release_crashed(stamp: Stamp) {
+  if read(stamp) is some(backup) { store(stamp, Backup { ..backup, is_showing: false }) }
 }
 
 pub fn sweep() {
@@ -81,13 +66,4 @@ pub fn sweep() {
     backup = json.try_decode<Backup>(Storage.get(:local, name) else continue) else continue
     if Clock.now() - backup.saved_at > lifetime { _ = Storage.set(:local, name, none) }
   }
-}
-
-// A browser drops a page from its back/forward cache when a message comes for it. So earlier visits
-// are loaded afresh, even where nothing can be stored. This lasts as long as the task that calls
-// it.
-pub fn retire_earlier_visits() {
-  visits = BroadcastChannel("visits")
-  visits.on_message(_ => {})
-  visits.post_message("arrived")
 }

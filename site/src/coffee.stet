@@ -10,7 +10,7 @@ pub action propose() {
   if not game.meal.can_call() { return }
   is_agreed = await dialog.confirm(
     "Do you both agree to call for coffee?",
-    detail: wording.call_terms(game.meal.paid.size),
+    detail: wording.call_terms(game.meal.turn()),
     accept: "We both agree",
     decline: "Keep dining",
     is_destructive: true,

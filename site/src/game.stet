@@ -32,7 +32,7 @@ pub live forecast = if @tried is some(move) { @pencil.forecast(@known, move) } e
 pub var progress = 0.0
 
 pub live is_traveling = not @meal.is_at_rest()
-pub live is_choosing = not @is_traveling and not @meal.is_over()
+pub live is_choosing = @meal.is_choosing()
 pub live written = List.filled_by(wild_count, figure => captions.caption(@meal, figure))
 pub live known = Known.of(@meal)
 pub live guesses = @pencil.guesses(@known)

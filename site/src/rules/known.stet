@@ -21,10 +21,9 @@ pub fn Known.of(meal: Meal) -> Known {
   claim (result.choosing is not none) == (meal.is_at_rest() and not meal.is_over())
 
   mover = meal.mover()
-  is_choosing = meal.is_at_rest() and not meal.is_over()
   Known {
     mover,
-    choosing: if is_choosing { meal.menu.served(meal.paid.size) } else { none },
+    choosing: if meal.is_choosing() { meal.menu.served(meal.turn()) } else { none },
     seating: meal.seating,
     names: captions.names(meal),
     sent: meal.courses().last_where(course => course.sender == mover)?.guesses else no_guesses,

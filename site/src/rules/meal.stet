@@ -1,5 +1,8 @@
 // One whole game. A turn begins with `send`, and `advance` then plays it out a beak at a time, so
 // the rules hold at every moment that the page shows, and not only between turns.
+//
+// A turn has up to three parts: the move is chosen, its course is `current` until the waiter has
+// been paid, and then he pays any prizes.
 import ./captions
 import ./coins { Coins, Transfer }
 import ./course { Course, Move, Visit, stop_count }
@@ -52,9 +55,10 @@ pub type Meal {
   claim if @current is some(course) { trip.keeps_habits(course, @seating, @flock) }
   claim every course in @paid { trip.reaches_the_others_once(course) }
   claim captions.sights_each_bird_once(@paid)
-  // The prizes are just those that are deserved, and all are paid before the next move or the
-  // verdict.
+  // The prizes are just those that are deserved. Two players and seven birds make at most 14.
   claim @prizes.is_true_to(@paid, @flock) and @prizes.won.size <= 14
+  // All are paid before the next move or the verdict. They're owed only after a course that names a
+  // bird, which is the fourth, fifth or sixth. `Ledger.judge` proves both bounds.
   claim if @prizes.next_owed() is not none { @current is none and 4 <= @paid.size <= 6 }
   // The saucer holds just what was seen to go in, and the till the prices less the prizes.
   claim @coins.at(:saucer) == @due_in_saucer()
@@ -117,15 +121,18 @@ pub fn Meal.new(flock: Flock, opener: Player) -> Meal {
 
 pub fn Meal.purse(self, player: Player) -> Int { @coins.at(:purse(player.figure)) }
 
+// The turn that's being played, counted from 0. It's the number of courses that have been paid for,
+// except while prizes are owed: that turn's course is in `paid` by then, but the turn isn't over.
+pub fn Meal.turn(self) -> Int {
+  if @prizes.next_owed() is none { @paid.size } else { @paid.size - 1 }
+}
+
 // In a short meal Coffee can win prizes, and they count toward the verdict.
 pub fn Meal.is_over(self) -> Bool { @turn() == @menu.turn_count() }
 
+// No coin is waiting to move, so either a move is being chosen or the meal is over.
 pub fn Meal.is_at_rest(self) -> Bool { @current is none and @prizes.next_owed() is none }
-
-// A turn lasts until its prizes have been paid.
-fn Meal.turn(self) -> Int {
-  if @prizes.next_owed() is none { @paid.size } else { @paid.size - 1 }
-}
+pub fn Meal.is_choosing(self) -> Bool { @is_at_rest() and not @is_over() }
 
 fn Meal.mover_in(self, turn: Int) -> Player {
   if turn % 2 == 0 { @opener } else { @opener.opponent() }
@@ -162,7 +169,7 @@ pub fn Meal.winner(self) -> Player? {
 }
 
 pub fn Meal.can_call(self) -> Bool {
-  @is_at_rest() and @menu.called_in is none and CourseBeforeFruit.of(@paid.size) is not none
+  @is_choosing() and @menu.called_in is none and CourseBeforeFruit.of(@turn()) is not none
 }
 
 // Returns false if coffee can't be called for just now.
@@ -180,7 +187,7 @@ pub fn Meal.call_for_coffee(edit self) -> Bool {
   claim never panics
 
   if not @can_call() { return false }
-  @menu = Menu { called_in: @paid.size }
+  @menu = Menu { called_in: @turn() }
   true
 }
 
@@ -200,8 +207,8 @@ pub fn Meal.send(edit self, move: Move, guesses: Guesses = no_guesses) -> Bool {
   claim @opener == old @opener and @prizes == old @prizes and @menu == old @menu
   claim never panics
 
-  if @is_over() or not @is_at_rest() or not @seating.can_swap(move.gap) { return false }
-  course = Course { number: @menu.served(@paid.size), sender: @mover(), move, guesses }
+  if not @is_choosing() or not @seating.can_swap(move.gap) { return false }
+  course = Course { number: @menu.served(@turn()), sender: @mover(), move, guesses }
   @seating = @seating.swapped(move.gap)
   @current = course
   true
@@ -235,7 +242,8 @@ pub fn Meal.next_transfer(self) -> Transfer? {
     transfer.from != transfer.to and transfer.count <= @coins.at(transfer.from)
   }
 
-  // Four courses bring the waiter more than fourteen prizes can cost him.
+  // The waiter can afford any prize. He has at least 11 from each of four courses by then, and pays
+  // at most 2 for each of 14 prizes.
   prove @paid.sum(course => course.price()) >= 11 * @paid.size
   prove @prizes.paid_to(:robin) + @prizes.paid_to(:jay) <= 2 * @prizes.paid_count
 
@@ -326,31 +334,30 @@ pub fn Meal.advance(edit self) {
     @purse(player) == (old self).purse(player) + gain + won
   }
 
-  step = @next_step() else return
-  if step is :award(_) {
-    @coins.move(@next_transfer() else return)
-    return @prizes.mark_paid()
-  }
-
-  var course = @current else return
-
   // Settling takes this course's price off the most that its payer can still owe.
   spec round = @paid.size / 2
-  prove @menu.most_still_owed(round) == course.price() + @menu.most_still_owed(round + 1)
-  prove course.is_settled or @courses_covered(course.payer()) == round
-
-  @coins.move(@next_transfer() else return)
-  match step {
-    :visit(visit) => course.visits.push(visit)
-    :settle => course.is_settled = true
-    else => {
-      proof captions.a_trip_sights_each_bird(@paid, course, @seating, @flock)
-      @paid.push(course)
-      @prizes.judge(@paid, @flock)
-    }
+  prove if @current is some(course) {
+    @menu.most_still_owed(round) == course.price() + @menu.most_still_owed(round + 1)
   }
 
-  @current = if step == :pay_waiter { none } else { course }
+  prove if @current is some(course) {
+    course.is_settled or @courses_covered(course.payer()) == round
+  }
+
+  step = @next_step() else return
+  @coins.move(@next_transfer() else return)
+  match (step, @current) {
+    (:visit(visit), some(course)) => @current = Course { ..course, visits: course.visits + [visit] }
+    (:settle, some(course)) => @current = Course { ..course, is_settled: true }
+    (:pay_waiter, some(course)) => {
+      proof captions.a_trip_sights_each_bird(@paid, course, @seating, @flock)
+      @paid.push(course)
+      @current = none
+      @prizes.judge(@paid, @flock)
+    }
+    (:award(_), _) => @prizes.mark_paid()
+    (_, none) => panic("only a prize is paid between courses")
+  }
 }
 
 spec fn Meal.has_completed(self, begun: Course, earlier: [Course]) -> Bool {

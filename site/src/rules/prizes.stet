@@ -112,12 +112,16 @@ pub fn Ledger.judge(edit self, courses: [Course], flock: Flock) {
   claim @paid_count == old @paid_count and @paid() == old @paid()
   claim never panics
 
-  // The waiter has been paid for four courses by the time that he owes a prize.
+  // Each of the two players wins at most one prize for each of the seven birds.
   claim @won.size <= 14
+
+  // Each course is one sighting of every bird, and a bird is named at its fourth, fifth or sixth.
+  // Meal relies on these two bounds to show that the waiter can afford every prize.
   claim @won == old @won or 4 <= courses.size <= 6
 
   proof at_most_two_for_each_bird(@won, 7)
   for figure in 0..wild_count {
+    // This is looser than 14, which the lemma gives again after the loop.
     invariant @won.size <= 14 + 2 * figure
     invariant @paid_count <= @won.size and @won[..@paid_count] == old @paid()
     invariant @won == old @won or 4 <= courses.size <= 6

@@ -6,12 +6,18 @@ import ./seating { Seating, steps_between }
 import ./species { Side, Species }
 import ./trip
 
-// A side of a habit is written down once it has been seen this often.
 pub const sightings_to_ink = 3
-
-// A bird is named sooner if it has shown both sides of its habit.
 const varied_sightings_to_name = 4
 const sightings_to_name = 6
+
+// These two are the rule for inking, until everything is revealed after coffee. Each side of a
+// habit has its own line, and a bird is named sooner if it has shown both sides.
+fn earns_line(sightings: Int) -> Bool { sightings >= sightings_to_ink }
+
+fn earns_name(cued: Int, otherwise: Int) -> Bool {
+  is_varied = cued > 0 and otherwise > 0
+  cued + otherwise >= (if is_varied { varied_sightings_to_name } else { sightings_to_name })
+}
 
 pub data Name { title: Text, latin: Text }
 
@@ -35,7 +41,7 @@ pub fn caption(meal: Meal, figure: WildFigure) -> Caption {
   // Each side of the habit is told, and told truly, just when it has been seen three times.
   claim every side: Side {
     spec text = result.lines[Int(side)].text
-    if meal.is_over() or times_seen(meal, figure, side) >= 3 {
+    if meal.is_over() or sightings_with_current(meal, figure, side) >= 3 {
       text is some(told) and told == meal.flock[figure].describe(side)
     } else {
       text is none
@@ -46,12 +52,12 @@ pub fn caption(meal: Meal, figure: WildFigure) -> Caption {
   spec has_ink = result.name is not none or result.lines.any(line => line.text is not none)
   claim every side: Side {
     spec count = result.lines[Int(side)].sightings
-    if has_ink { count == times_seen(meal, figure, side) } else { count is none }
+    if has_ink { count == sightings_with_current(meal, figure, side) } else { count is none }
   }
 
   // It's given its true name at its fourth sighting if it has shown both sides, or else its sixth.
-  spec cued = times_seen(meal, figure, :cued)
-  spec otherwise = times_seen(meal, figure, :otherwise)
+  spec cued = sightings_with_current(meal, figure, :cued)
+  spec otherwise = sightings_with_current(meal, figure, :otherwise)
   claim (result.name is not none)
     == (meal.is_over()
       or cued + otherwise >= 6
@@ -62,12 +68,13 @@ pub fn caption(meal: Meal, figure: WildFigure) -> Caption {
 
   claim if result.name is not none { result.finder == meal.prizes.finder(figure) }
 
-  seen = (times_seen(meal, figure, :cued), times_seen(meal, figure, :otherwise))
-  lines = [line_about(meal, figure, :cued, seen.0), line_about(meal, figure, :otherwise, seen.1)]
-  if not earns_name(seen.0, seen.1) and not meal.is_over() {
-    if lines[0].text is none and lines[1].text is none { return unlabeled }
-    return Caption { name: none, lines }
-  }
+  on_cue = sightings_with_current(meal, figure, :cued)
+  off_cue = sightings_with_current(meal, figure, :otherwise)
+  has_name = meal.is_over() or earns_name(on_cue, off_cue)
+  if not (has_name or earns_line(on_cue) or earns_line(off_cue)) { return unlabeled }
+
+  lines = [line_about(meal, figure, :cued, on_cue), line_about(meal, figure, :otherwise, off_cue)]
+  if not has_name { return Caption { name: none, lines } }
 
   bird = meal.flock[figure]
   Caption {
@@ -77,19 +84,9 @@ pub fn caption(meal: Meal, figure: WildFigure) -> Caption {
   }
 }
 
-fn earns_name(cued: Int, otherwise: Int) -> Bool {
-  is_varied = cued > 0 and otherwise > 0
-  cued + otherwise >= (if is_varied { varied_sightings_to_name } else { sightings_to_name })
-}
-
-// These two say what a bird's caption had by the end of these courses.
-pub fn is_named(courses: [Course], figure: WildFigure) -> Bool {
-  earns_name(times_shown(courses, figure, :cued), times_shown(courses, figure, :otherwise))
-}
-
-pub fn has_inked_line(courses: [Course], figure: WildFigure) -> Bool {
-  max(times_shown(courses, figure, :cued), times_shown(courses, figure, :otherwise))
-    >= sightings_to_ink
+fn line_about(meal: Meal, figure: WildFigure, side: Side, sightings: Int) -> Line {
+  if not meal.is_over() and not earns_line(sightings) { return Line { sightings, text: none } }
+  Line { sightings, text: meal.flock[figure].describe(side) }
 }
 
 pub fn names(meal: Meal) -> Names {
@@ -105,23 +102,35 @@ pub fn names(meal: Meal) -> Names {
   inked
 }
 
-fn line_about(meal: Meal, figure: WildFigure, side: Side, sightings: Int) -> Line {
-  if sightings < sightings_to_ink and not meal.is_over() { return Line { sightings, text: none } }
-  Line { sightings, text: meal.flock[figure].describe(side) }
+// These two say what a bird's caption had by the end of these courses.
+pub fn is_named(courses: [Course], figure: WildFigure) -> Bool {
+  earns_name(sightings_in(courses, figure, :cued), sightings_in(courses, figure, :otherwise))
 }
 
-fn times_seen(meal: Meal, figure: WildFigure, side: Side) -> Int {
-  earlier = times_shown(meal.paid, figure, side)
+pub fn has_inked_line(courses: [Course], figure: WildFigure) -> Bool {
+  earns_line(sightings_in(courses, figure, :cued))
+    or earns_line(sightings_in(courses, figure, :otherwise))
+}
+
+// This counts the course that's under way, as well as those that have been paid for.
+fn sightings_with_current(meal: Meal, figure: WildFigure, side: Side) -> Int {
+  earlier = sightings_in(meal.paid, figure, side)
   if meal.current is some(course) and shows(course, figure, side) { earlier + 1 } else { earlier }
 }
 
-fn times_shown(courses: [Course], figure: WildFigure, side: Side) -> Int {
+fn sightings_in(courses: [Course], figure: WildFigure, side: Side) -> Int {
   courses.count(course => shows(course, figure, side))
 }
 
+fn shows(course: Course, figure: WildFigure, side: Side) -> Bool {
+  course.visits.any(visit => visit.figure == figure and visit.side == side)
+}
+
+// The rest of this file is for the proofs alone.
+
 pub spec fn sights_each_bird_once(courses: [Course]) -> Bool {
   every figure: WildFigure {
-    times_shown(courses, figure, :cued) + times_shown(courses, figure, :otherwise) == courses.size
+    sightings_in(courses, figure, :cued) + sightings_in(courses, figure, :otherwise) == courses.size
   }
 }
 
@@ -155,10 +164,6 @@ proof fn one_side_shows(course: Course, seating: Seating, flock: Flock, figure: 
   prove course.visits[stop - 1].figure == figure
 }
 
-fn shows(course: Course, figure: WildFigure, side: Side) -> Bool {
-  course.visits.any(visit => visit.figure == figure and visit.side == side)
-}
-
 // A caption tells two species apart only by what's in ink.
 pub proof fn only_ink_gives_a_species_away(first: Meal, second: Meal, figure: WildFigure) {
   spec one = caption(first, figure)
@@ -170,25 +175,26 @@ pub proof fn only_ink_gives_a_species_away(first: Meal, second: Meal, figure: Wi
   }
 }
 
-// The claims above rest on `times_seen`, so these say what it counts.
+// The claims of `caption` rest on `sightings_with_current`, so these say what it counts.
 pub proof fn nothing_is_seen_at_first(
   flock: Flock,
   opener: Player,
   figure: WildFigure,
   side: Side,
 ) {
-  claim times_seen(Meal(flock, opener), figure, side) == 0
+  claim sightings_with_current(Meal(flock, opener), figure, side) == 0
 }
 
 pub proof fn a_move_is_no_sighting(meal: Meal, move: Move, figure: WildFigure, side: Side) {
-  claim times_seen(after_move(meal, move), figure, side) == times_seen(meal, figure, side)
+  claim sightings_with_current(after_move(meal, move), figure, side)
+    == sightings_with_current(meal, figure, side)
 }
 
 pub proof fn each_visit_is_one_sighting(meal: Meal, figure: WildFigure, side: Side) {
   spec is_shown =
     meal.next_step() is some(:visit(visit)) and visit.figure == figure and visit.side == side
-  claim times_seen(after_step(meal), figure, side)
-    == times_seen(meal, figure, side) + (if is_shown { 1 } else { 0 })
+  claim sightings_with_current(after_step(meal), figure, side)
+    == sightings_with_current(meal, figure, side) + (if is_shown { 1 } else { 0 })
 }
 
 // Prizes are judged by the courses that have been paid for, and those agree with the captions.

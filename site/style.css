@@ -5,8 +5,10 @@
 :root {
   --paper: #f6eedb;
   --ink: #382a1e;
+  /* This is darker than the canvas's faded_ink, in plate/brush.stet. That has enough contrast on
+     paper, but would have only 4 to 1 on the ground behind the controls, where text needs 4.5. */
   --faded-ink: #6b5841;
-  --pencil: #bba987;
+  --tan: #bba987;
   --graphite: #5f6670;
   --background: var(--paper);
   --foreground: var(--ink);

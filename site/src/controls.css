@@ -87,7 +87,7 @@ button.guess:hover { background: #8a6a3a14 }
 .aids button { flex: none; border: 1px solid var(--faded-ink); background: var(--paper) }
 
 /* The number of forecasts that are left has to stay legible. */
-.aids button:disabled { border-color: var(--pencil); background: none; color: var(--faded-ink); opacity: 1 }
+.aids button:disabled { border-color: var(--tan); background: none; color: var(--faded-ink); opacity: 1 }
 
 .turn .aids p { flex: 0 1 22rem; font-size: 14px; text-align: left }
 #forecast { color: #454b54; font-size: 15px }
@@ -119,7 +119,7 @@ button.guess:hover { background: #8a6a3a14 }
   .turn { grid-area: 2 / 1 / 3 / 3; gap: 10px }
   .turn p { display: grid; gap: 4px; min-height: calc(6lh + 4px); font-size: 16px; line-height: 1.2 }
   .buttons, .directions, .aids { flex-flow: column; align-items: stretch }
-  .aids { gap: 8px; padding-top: 14px; border-top: 1px solid var(--pencil) }
+  .aids { gap: 8px; padding-top: 14px; border-top: 1px solid var(--tan) }
   .turn .aids p { flex: none; min-height: 3lh; text-align: center }
 }
 

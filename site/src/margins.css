@@ -14,7 +14,7 @@ h2 { margin: 0; color: var(--ink); font-size: 1.1em; font-variant: small-caps; f
 
 kbd {
   padding: 0 0.4em;
-  border: 1px solid var(--pencil);
+  border: 1px solid var(--tan);
   background: var(--paper);
   color: var(--ink);
   font: inherit;

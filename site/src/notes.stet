@@ -9,11 +9,11 @@ import ./rules/menu
 import ./rules/players { player_of }
 import ./wording
 
-data Note { number: Int, course: Text, sent: Text, raised: Int, price: Int, settlement: Text }
-Note is fields.Fields
+data Row { number: Int, course: Text, sent: Text, raised: Int, price: Int, settlement: Text }
+Row is fields.Fields
 
-fn Note.of(course: Course) -> Note {
-  Note {
+fn Row.of(course: Course) -> Row {
+  Row {
     number: course.number,
     course: menu.title(course.number),
     sent: "{course.sender.title}, {course.move.direction.name}",
@@ -32,22 +32,22 @@ pub view FieldNotes() {
     column("price", "Price", sortable: false, numeric: true),
     column("settlement", "Settled", sortable: false),
   ]
-  live notes = game.meal.paid.reversed().map(Note.of)
-  live table = data_table.table(@notes, note => note.course, @columns)
+  live rows = game.meal.paid.reversed().map(Row.of)
+  live table = data_table.table(@rows, row => row.course, @columns)
 
   <section aria-label="Field notes">
     <h2>"Field notes"</h2>
     if wording.call_note(game.meal) is some(said) {
       <p class="call"><Icon name={icons.coffee}/>{said}</p>
     }
-    if @notes.is_empty() {
+    if @rows.is_empty() {
       <p class="unwritten"><Icon name={icons.notebook_pen}/>"Nothing has been observed yet."</p>
     } else {
       <data_table.Table table={@table} label="Courses so far">
-        view cell(note, field) {
+        view cell(row, field) {
           if field != "trip" {
-            "{@table.cell_text(note, field)}"
-          } else if game.meal.paid.first_where(paid => paid.number == note.number) is some(course) {
+            "{@table.cell_text(row, field)}"
+          } else if game.meal.paid.first_where(paid => paid.number == row.number) is some(course) {
             <Trip course={course}/>
           }
         }

@@ -4,7 +4,7 @@ import widgets/shortcuts
 import ./game
 import ./keys
 import ./rules/captions { sightings_to_ink }
-import ./rules/menu { course_count }
+import ./rules/menu { full_menu_size }
 import ./rules/pencil { forecasts_per_turn }
 import ./rules/prizes { first_prize, second_prize }
 import ./sound
@@ -53,7 +53,7 @@ view Rules(on.close) {
       <h2 tabindex="-1" autofocus>"Notes for the observer"</h2>
       <p>
         "You and a friend are Robin and Jay, in the hats. Nobody can read the bill, so the other "
-        "seven diners pay by instinct. There are {course_count} courses, and you take them in turn."
+        "seven diners pay by instinct. There are {full_menu_size} courses, and you take them in turn."
       </p>
       <p>
         <b>"On your turn, "</b>

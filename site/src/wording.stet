@@ -153,7 +153,7 @@ pub fn total(shown: Bill) -> Text {
 pub fn bill(meal: Meal) -> Text {
   if meal.is_over() { return "The bill is paid." }
   shown = meal.bill()
-  "Course {shown.place} of {shown.course_count}: {menu.title(shown.course)}, {total(shown)}."
+  "Course {shown.place} of {shown.served_count}: {menu.title(shown.course)}, {total(shown)}."
 }
 
 pub fn census(coins: Coins) -> Text {

@@ -40,7 +40,7 @@ pub fn paint(pen: Pen, meal: Meal, numerals: Numerals) {
     fill(pen, Path2D("M -42 -43 h 89 v 92 h -89"), "#382a1e1c")
     tint(pen, Path2D("M -44 -46 h 88 v 90 {"l -4 3 l -4 -3 ".repeat(11)} Z"), "#f7efd6")
     if has_small_print {
-      write(pen, "course {bill.place} of {bill.course_count}", Point(0.0, -32.0), small)
+      write(pen, "course {bill.place} of {bill.served_count}", Point(0.0, -32.0), small)
     }
 
     write(pen, menu.title(bill.course), Point(0.0, -14.0), Lettering {

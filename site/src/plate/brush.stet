@@ -8,8 +8,12 @@ pub type Pen = CanvasRenderingContext2D
 
 pub const paper = "#f6eedb"
 pub const ink = "#382a1e"
+
+// The page's --faded-ink is darker, to be legible on its darker ground. See style.css.
 pub const faded_ink = "#77634b"
-pub const pencil = "#bba987"
+
+// Blank lines are in tan, and whatever a player has penciled is in graphite.
+pub const tan = "#bba987"
 const graphite = "#5f6670"
 
 pub table player_ink(player: Player) -> Str {

@@ -7,7 +7,7 @@ import ../rules/players { Player, player_of }
 import ../rules/seating { Figure }
 import ../rules/species { Species }
 import ../wording
-import ./brush { Lettering, Pen, faded_ink, fill, line, oval, pencil, placed, stroke, write }
+import ./brush { Lettering, Pen, faded_ink, fill, line, oval, placed, stroke, tan, write }
 import ./layout { Point, caption_width }
 import ./motion { Inking, Motion }
 
@@ -135,9 +135,9 @@ fn paint_line(pen: Pen, entry: Line, at: Point, share: F64) {
   if entry.text is some(text) { return ink_in(pen, text, at, body(), share) }
   sightings = entry.sightings else return paint_blank(pen, at)
   for sighting in 0..sightings_to_ink {
-    drop = oval(at + Point(4.0 + F64(sighting) * 10.0, -4.0), 3.2, 3.2)
-    stroke(pen, drop, faded_ink, 0.7)
-    if sighting < sightings { fill(pen, drop, brush.ink) }
+    dot = oval(at + Point(4.0 + F64(sighting) * 10.0, -4.0), 3.2, 3.2)
+    stroke(pen, dot, faded_ink, 0.7)
+    if sighting < sightings { fill(pen, dot, brush.ink) }
   }
 
   paint_blank(pen, at + Point(34.0, 0.0))
@@ -145,7 +145,7 @@ fn paint_line(pen: Pen, entry: Line, at: Point, share: F64) {
 
 fn paint_blank(pen: Pen, from: Point) {
   pen.set_line_dash([0.1, 3.9])
-  stroke(pen, line(from, Point(caption_width - 20.0, from.y)), pencil, 1.2)
+  stroke(pen, line(from, Point(caption_width - 20.0, from.y)), tan, 1.2)
   pen.set_line_dash(List<F64>())
 }
 

@@ -21,8 +21,8 @@ pub type Flock = [Species; wild_count]
 // pays any prizes.
 pub type Step = visit(Visit) | settle | pay_waiter | award(Prize)
 
-// `place` counts from 1, among the `course_count` courses that are served.
-pub data Bill { course: CourseNumber, place: Int, course_count: Int, is_paid: Bool }
+// `place` counts from 1, among the `served_count` courses that are served.
+pub data Bill { course: CourseNumber, place: Int, served_count: Int, is_paid: Bool }
 
 pub type Meal {
   pub readonly flock: Flock,
@@ -143,9 +143,9 @@ pub fn Meal.caller(self) -> Player? { @mover_in(try @menu.called_in) }
 
 // A course stays on the bill until its prizes have landed, and Coffee stays for good.
 pub fn Meal.bill(self) -> Bill {
-  course_count = @menu.turn_count()
-  turn = min(@turn(), course_count - 1)
-  Bill { course: @menu.served(turn), place: turn + 1, course_count, is_paid: turn < @paid.size }
+  served_count = @menu.turn_count()
+  turn = min(@turn(), served_count - 1)
+  Bill { course: @menu.served(turn), place: turn + 1, served_count, is_paid: turn < @paid.size }
 }
 
 // Every course that has begun, including the one that's under way.

@@ -1,9 +1,9 @@
 // The courses, what they cost, and which of them are served.
 
-pub const course_count = 12
+pub const full_menu_size = 12
 const fruit = 10
 
-pub type CourseNumber = Int where 0 <= it < course_count
+pub type CourseNumber = Int where 0 <= it < full_menu_size
 pub type CourseBeforeFruit = Int where 0 <= it < fruit
 
 const titles: List<Text> = [
@@ -26,7 +26,7 @@ pub fn Menu.turns_before_fruit(self) -> Int {
   course + course % 2
 }
 
-pub fn Menu.turn_count(self) -> Int { @turns_before_fruit() + course_count - fruit }
+pub fn Menu.turn_count(self) -> Int { @turns_before_fruit() + full_menu_size - fruit }
 
 // The course that's served in this turn. Turns are counted from 0.
 pub fn Menu.served(self, turn: Int) -> CourseNumber {

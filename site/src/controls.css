@@ -104,58 +104,11 @@ button.guess:hover { background: #8a6a3a14 }
 .purse.moving { border-color: var(--player); background: var(--paper) }
 .purse strong { font-size: 36px; font-weight: normal; line-height: 1.05 }
 
-/* In a small window the row of aids spreads under the purses, to leave room for its sentence. */
-@media (width >= 1140px), (width >= 860px) and (height >= 500px) {
-  @container (800px <= width < 1100px) {
-    .purse { align-self: start }
-    .aids { margin-inline: -110px }
-  }
-}
-
-/* Here style.css puts the bar beside the plate. */
-@media (width >= 1140px) and (aspect-ratio >= 17 / 10) {
-  .turn-bar { grid-template-columns: 1fr 1fr; align-content: start; gap: 6px 4px; padding: 12px 8px 0 14px }
-  .purse { padding-inline: 0; font-size: 14px; white-space: nowrap }
-  .turn { grid-area: 2 / 1 / 3 / 3; gap: 10px }
-  .turn p { display: grid; gap: 4px; min-height: calc(6lh + 4px); font-size: 16px; line-height: 1.2 }
-  .buttons, .directions, .aids { flex-flow: column; align-items: stretch }
-  .aids { gap: 8px; padding-top: 14px; border-top: 1px solid var(--tan) }
-  .turn .aids p { flex: none; min-height: 3lh; text-align: center }
-}
-
-@media (width < 860px), (width < 1140px) and (height < 500px) {
-  button.guess {
-    top: calc((var(--perch-y) - 100) * 100% / 750);
-    left: calc((var(--perch-x) - 45) * 100% / 1280);
-    width: calc(90 * 100% / 1280);
-    height: calc(100 * 100% / 750);
-    color: transparent;
-  }
-
-  .swaps label { width: min(24px, 6.4vw); height: min(24px, 6.4vw); font-size: 15px }
-  .swaps label:has(:focus-visible) { outline-offset: -1px }
-  .turn-bar { grid-template-columns: 1fr 1fr; padding-inline: 12px }
-  .turn { grid-area: 1 / 1 / 2 / 3 }
-  .turn p { display: grid; min-height: 3lh; line-height: 1.3 }
-  .aids { flex-wrap: wrap; margin-top: 4px }
-  .turn .aids p { flex-basis: 100%; min-height: 40px; text-align: center }
-}
-
-/* Here style.css puts the bar beside the table. It's kept to the screen's height, so that giving it
-   the focus doesn't scroll the table away. */
-@media (560px <= width < 1140px) and (height < 500px) {
-  .turn-bar { align-self: start; gap: 4px; max-height: 100dvh; padding: 4px 6px; overflow-y: auto }
-  .purse { padding: 2px 0 0; font-size: 13px; line-height: 1.1; white-space: nowrap }
-  .purse strong { font-size: 24px }
-  .turn { grid-area: 2 / 1 / 3 / 3 }
-  .turn p { min-height: 5lh; font-size: 14px; line-height: 1.15 }
-  .buttons { gap: 5px }
-  .directions { flex-wrap: wrap; width: 100% }
-  .directions label { flex: auto; padding: 6px 4px; font-size: 14px }
-  .buttons button { flex: auto; padding-inline: 4px; font-size: 14px }
-  .aids { gap: 4px; margin-top: 0 }
-  .aids button { flex: auto; padding-inline: 4px; font-size: 13px }
-  .turn .aids p { min-height: 36px }
+/* In a small window the row of aids spreads under the purses, to leave room for its sentence. The
+   Cropped layout, in ../layouts.css, undoes this. */
+@container (800px <= width < 1100px) {
+  .purse { align-self: start }
+  .aids { margin-inline: -110px }
 }
 
 /* Forced colors would flatten every mark here, so each is drawn in the system's own colors. */

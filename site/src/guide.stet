@@ -1,4 +1,4 @@
-// The bill and the captions again as text, for a screen reader or a narrow screen.
+// The bill and the captions again as text, for a screen reader or a cropped plate.
 import ./game
 import ./wording
 

@@ -1,5 +1,5 @@
-// Where things are, and how large, at each size of screen. sideways.tests has more on that layout,
-// and test/words.mjs has where the captions are.
+// Where things are, and how large, in each layout of ../layouts.css. sideways.tests has more on
+// Sideways, and ../test/words.mjs has where the captions are.
 import test_tabs { BrowserTab, css, wait }
 import ./helpers { open_table }
 import ./plate/labels

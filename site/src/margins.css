@@ -20,18 +20,3 @@ kbd {
   font: inherit;
   line-height: 1.2;
 }
-
-@media (width < 860px), (width < 1140px) and (height < 500px) {
-  .margin {
-    position: relative;
-    inset: auto;
-    width: auto;
-    padding: 6px 14px;
-    background: var(--paper);
-    font-size: max(13px, 2.2cqw);
-    line-height: 1.4;
-    text-align: left;
-  }
-
-  .keys { display: none }
-}

@@ -3,12 +3,3 @@
 
 .rules { width: min(52rem, 94vw); max-width: none }
 h2 { margin: 0; outline: none }
-
-@media (width < 860px), (width < 1140px) and (height < 500px) {
-  .toolbar { position: static; justify-content: center }
-}
-
-/* Here it covers the plate's title. */
-@media (560px <= width < 1140px) and (height < 500px) {
-  .toolbar { position: relative; inset: auto; background: var(--paper) }
-}

@@ -5,19 +5,19 @@ import ../rules/meal { Meal }
 import ../rules/menu
 import ../wording
 import ./brush { Lettering, Pen, faded_ink, fill, placed, stroke, tint, write }
-import ./layout { Numerals, Point }
+import ./layout { Framing, Point }
 
 // The price is halfway down the bill, since the saucer's badge passes over both ends.
 pub const price_line = 19.0
 
-pub fn paint(pen: Pen, meal: Meal, numerals: Numerals) {
+pub fn paint(pen: Pen, meal: Meal, framing: Framing) {
   // The bill is for the course that's due, or during prizes and after coffee the one just paid.
   spec is_paid = meal.is_over() or meal.prizes.next_owed() is not none
   spec place = if is_paid { meal.paid.size } else { meal.paid.size + 1 }
   spec course = meal.menu.served(place - 1)
 
-  // A narrow screen leaves out the first two lines, which would be too small to read.
-  spec left_out = if numerals == :large { 2 } else { 0 }
+  // A cropped plate leaves out the first two lines, which would be too small to read.
+  spec left_out = if framing == :cropped { 2 } else { 0 }
   claim left_out + write.calls.size == 4
   claim before write(_, text, _, _) {
     match left_out + write.calls.size {
@@ -29,7 +29,8 @@ pub fn paint(pen: Pen, meal: Meal, numerals: Numerals) {
   }
 
   bill = meal.bill()
-  has_small_print = numerals == :usual
+  numerals = framing.numerals()
+  has_small_print = framing == :whole
   small = Lettering { size: 12.0, style: "italic", color: faded_ink }
   if has_small_print {
     write(pen, "the waiter's", layout.till + numerals.under_pile() + Point(0.0, small.size), small)

@@ -57,7 +57,17 @@ pub fn round_table(seat: F64, radii: Point) -> Point {
 
 pub fn swap_mark(gap: Gap) -> Point { round_table(F64(gap) + 0.5, table_radii) }
 
-// The sizes of the table's numerals. A narrow screen shows the plate at under half its size.
+// How much of the plate is on the screen. Only its middle shows in the Cropped and Sideways
+// layouts, which are in site/layouts.css.
+pub type Framing = whole | cropped
+
+// A cropped plate may be shown at under half its size.
+pub table Framing.numerals(self) -> Numerals {
+  :whole   => :usual
+  :cropped => :large
+}
+
+// The sizes of the table's numerals.
 pub table Numerals | pile: F64 | saucer: F64 | diner: F64 | gift: F64 | price: F64 {
   usual            | 14.0      | 15.0        | 17.0       | 22.0      | 21.0
   large            | 25.0      | 25.0        | 27.0       | 28.0      | 26.0

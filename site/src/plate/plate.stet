@@ -7,15 +7,12 @@ import ./brush { Pen, painted }
 import ./diners
 import ./finale
 import ./labels
-import ./layout { Numerals, Point }
+import ./layout { Framing, Point }
 import ./money
 import ./motion { Motion }
 import ./plumage
 import ./portrait
 import ./route
-
-// At these sizes style.css crops the plate's sides, where the captions would be.
-const cropped = "(width < 860px), (width < 1140px) and (height < 500px)"
 
 // When a browser restarts its graphics, it gives every canvas back blank, the prints among them.
 var are_prints_wiped = false
@@ -54,6 +51,12 @@ fn scale_of(canvas: HTMLCanvasElement) -> F64 {
   (F64(canvas.client_width) * window.device_pixel_ratio / layout.width).clamp(0.25, 2.5)
 }
 
+// layouts.css decides at which sizes the plate is cropped.
+fn framing_of(canvas: HTMLCanvasElement) -> Framing {
+  framing = window.get_computed_style(canvas).get_property_value("--framing")
+  if framing.trim() == "cropped" { :cropped } else { :whole }
+}
+
 fn keep_painted(canvas: HTMLCanvasElement) {
   pen = canvas.get_context("2d") else return
   is_reduced = Window.matches_media("(prefers-reduced-motion: reduce)")
@@ -63,7 +66,7 @@ fn keep_painted(canvas: HTMLCanvasElement) {
   var last_frame = await Window.next_frame()
   loop {
     if @are_prints_wiped or scale_of(canvas) != prints.scale { prints = fit(canvas) }
-    paint(pen, prints, moving)
+    paint(pen, prints, moving, framing_of(canvas))
     now = await Window.next_frame()
     seconds = (now - last_frame) / 1000.0
     moving.follow(game.meal, game.shown_seating, seconds)
@@ -81,12 +84,11 @@ fn fit(canvas: HTMLCanvasElement) -> Prints {
   prints
 }
 
-fn paint(pen: Pen, prints: Prints, moving: Motion) {
+fn paint(pen: Pen, prints: Prints, moving: Motion, framing: Framing) {
   pen.reset_transform()
   pen.draw_image(prints.backdrop, 0, 0)
   pen.scale(prints.scale, prints.scale)
-  is_cropped = Window.matches_media(cropped)
-  numerals = if is_cropped { Numerals.large } else { Numerals.usual }
+  numerals = framing.numerals()
   match game.gap {
     some(gap) => route.paint_plan(pen, game.meal, gap, game.direction)
     none if game.meal.is_over() => finale.paint(pen, game.meal)
@@ -98,11 +100,11 @@ fn paint(pen: Pen, prints: Prints, moving: Motion) {
   }
 
   labels.paint_plate_number(pen, game.plate)
-  if not is_cropped {
+  if framing == :whole {
     labels.paint(pen, game.meal, game.written, game.guesses, moving)
   }
 
-  bill.paint(pen, game.meal, numerals)
+  bill.paint(pen, game.meal, framing)
   diners.paint(pen, prints.portraits, game.meal, game.progress, moving, numerals)
   money.paint(pen, prints.stacks, game.meal, game.progress, moving, numerals)
 }

@@ -4,6 +4,7 @@ import ../helpers {
 }
 import ../rules/course { Move }
 import ../rules/seating { Seat }
+import ./layout { Numerals }
 
 with test_tabs
 

@@ -1,5 +1,5 @@
 // Whole meals. Their results were worked out by a separate script, from the captions' words.
-import test_tabs { BrowserTab, becomes_true, css, wait }
+import test_tabs { BrowserTab, becomes_true, css, open_tab, wait }
 import ./helpers {
   color_on_plate, headline, open_table, pencil_in, purses, send_for_prizes, take_turn,
 }
@@ -10,6 +10,17 @@ fn play_clockwise(tab: BrowserTab, letters: Str) {
   for letter in letters.chars {
     for key in ["{letter}", "enter", "s"] { tab.press(key) }
   }
+}
+
+test "README.md's first turn goes as it's told there" {
+  tab = open_tab("/")
+  expect headline(tab) == "Robin, pick a letter to swap two neighbors."
+  expect purses(tab) == ["80", "80"]
+  tab.press("a")
+  expect headline(tab) == "Robin swaps No. 1 and No. 2. Which way round?"
+  for key in ["enter", "s"] { tab.press(key) }
+  expect headline(tab) == "Jay, pick a letter to swap two neighbors." and purses(tab)[0] == "80"
+  expect tab.is_visible("580 coins: 569 in purses, 0 in the saucer, 11 with the waiter.")
 }
 
 test "the fuller purse after coffee wins, and then the players can dine again" {

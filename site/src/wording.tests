@@ -101,3 +101,13 @@ test "a call in Pudding is said to strike nothing off" {
     == "Fruit and Coffee come after Pudding, so that you have equal turns. "
       + "No course will be struck off. This can't be taken back."
 }
+
+test "README.md's first turn goes the same way on every plate" {
+  for plate in 1..=3999 {
+    var meal = Record { plate, opener: :robin }.replay()
+    expect headline(meal, 0) == "Robin swaps No. 1 and No. 2. Which way round?"
+    play(edit meal, 0, :clockwise)
+    expect headline(meal, none) == "Jay, pick a letter to swap two neighbors."
+    expect meal.purse(:robin) == 80 and meal.coins.at(:till) == 11
+  }
+}

@@ -3,7 +3,7 @@
 import test_tabs { BrowserTab, css, wait }
 import ./helpers { open_table }
 import ./plate/labels
-import ./plate/layout { Numerals }
+import ./plate/layout { Framing }
 
 with test_tabs
 
@@ -42,7 +42,7 @@ test "at 390 wide the table's numerals are 11 pixels or more, and Jay's tail is 
   tab.resize(390, 800)
   wait(400ms)
   canvas = tab.bounding_box(css("canvas"))
-  large = Numerals.large
+  large = Framing.cropped.numerals()
   for size in [large.pile, large.saucer, large.diner, large.gift, large.price] {
     expect size * canvas.width / 1280.0 >= 11.0
   }
@@ -55,3 +55,5 @@ test "at 390 wide the table's numerals are 11 pixels or more, and Jay's tail is 
 
   expect has_blue == [true, false]
 }
+
+expect Framing.whole.numerals() == :usual and Framing.cropped.numerals() == :large
